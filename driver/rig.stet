@@ -1,0 +1,39 @@
+// What the driver is told about a frame and its hoists, before anything moves.
+
+import ./units {
+  Acceleration, Distance, Force, Height, MeasuredHeight, Milliseconds, Speed, TickMilliseconds, mm,
+}
+
+pub data Hoist {
+  top_speed: Speed,
+  // The length of chain that one count stands for.
+  nanometers_per_count: Int where 1 <= it <= 10_000_000,
+  // What the counter shows when the frame hangs level at height 0.
+  count_at_zero: u32 = 0,
+  // The chain is slack below min_load, and the hoist is overloaded above max_load.
+  min_load: LoadLimit,
+  max_load: LoadLimit,
+} where min_load <= max_load, "min_load can't be above max_load"
+
+// A limit is at least 1, so that a dead sensor shows a slack chain, and not a load that any motor
+// could prove it holds.
+pub type LoadLimit = Int where 1 <= it <= 1_000_000_000
+
+pub data Rig {
+  hoists: List<Hoist>,
+  // The range that a move's target has to be in.
+  lowest_target: Height,
+  highest_target: Height,
+  // The time from one control tick to the next.
+  tick_ms: TickMilliseconds = 10,
+  // The most that the highest hoist may be above the lowest.
+  max_height_difference: Distance = 20 * mm,
+}
+  where hoists.size >= 1, "a rig needs a hoist",
+    lowest_target <= highest_target, "lowest_target can't be above highest_target"
+
+// A counter counts up as its hoist lifts, and rolls over. So a count stands for the nearest height
+// to zero that would show it.
+pub fn Hoist.height_at(self, count: u32) -> MeasuredHeight {
+  (Int(i32.wrap(count -% @count_at_zero)) * @nanometers_per_count).floor_div(1000)
+}
