@@ -24,4 +24,5 @@ pub type Height = units.Height
 pub type MeasuredHeight = units.MeasuredHeight
 pub type Distance = units.Distance
 pub type Speed = units.Speed
+pub type Acceleration = units.Acceleration
 pub type TickMilliseconds = units.TickMilliseconds

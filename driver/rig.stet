@@ -28,6 +28,8 @@ pub data Rig {
   tick_ms: TickMilliseconds = 10,
   // The most that the highest hoist may be above the lowest.
   max_height_difference: Distance = 20 * mm,
+  // How quickly a move gains speed, and loses it again before the target.
+  acceleration: Acceleration = 200 * mm,
 }
   where hoists.size >= 1, "a rig needs a hoist",
     lowest_target <= highest_target, "lowest_target can't be above highest_target"

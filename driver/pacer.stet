@@ -1,0 +1,81 @@
+// The shared virtual position, which every hoist follows from the start of a move to its target.
+
+import ./rig { Rig }
+import ./units { Height, MeasuredHeight, Speed, Velocity, meter }
+
+// Nanometers, so that a speed in micrometers per second times a tick in milliseconds is exact.
+type Nanometers = Int where -(1000 << 45) <= it <= 1000 << 45
+type Pace = Int where 0 <= it <= 10 * meter
+
+pub type Pacer {
+  pub readonly target: Height,
+  start: MeasuredHeight,
+  position_nm: Nanometers,
+  cruise_speed: Speed,
+  speed: Pace = 0,
+}
+
+pub fn Pacer.new(start: MeasuredHeight, target: Height, cruise_speed: Speed) -> Pacer {
+  Pacer { target, start, position_nm: start * 1000, cruise_speed }
+}
+
+pub fn Pacer.position(self) -> MeasuredHeight { @position_nm / 1000 }
+pub fn Pacer.is_lifting(self) -> Bool { @position_nm < @target * 1000 }
+pub fn Pacer.has_arrived(self) -> Bool { @remaining_nm() == 0 }
+
+fn Pacer.remaining_nm(self) -> Int { (@target * 1000 - @position_nm).abs() }
+
+// How much of the way has been covered, rounded down.
+pub fn Pacer.percent(self) -> Int {
+  whole = (@target - @start).abs()
+  if whole == 0 { 100 } else { (@position() - @start).abs() * 100 / whole }
+}
+
+// Moves on by one tick, and returns the velocity over that tick. `trailing` is the height of the
+// hoist that has furthest to go.
+pub fn Pacer.advance(edit self, rig: Rig, trailing: MeasuredHeight) -> Velocity {
+  @speed = min(@ramped_speed(rig), @speed_limit(rig, trailing))
+  step_nm = min(@speed * rig.tick_ms, @remaining_nm())
+  pace = min(@speed, @remaining_nm() / rig.tick_ms)
+  if @is_lifting() {
+    @position_nm += step_nm
+    pace
+  } else {
+    @position_nm -= step_nm
+    -pace
+  }
+}
+
+pub fn Pacer.is_held_back(self, rig: Rig, trailing: MeasuredHeight) -> Bool {
+  @speed_limit(rig, trailing) < @cruise_speed
+}
+
+// The position may lead the trailing hoist by half of the height difference that would stop the
+// group. Over the second half of that lead, its speed falls evenly to zero. This ignores the rig's
+// acceleration, since a level frame matters more than a smooth ride.
+fn Pacer.speed_limit(self, rig: Rig, trailing: MeasuredHeight) -> Pace {
+  max_lead = rig.max_height_difference / 2
+  slowing_zone = max_lead / 2
+  lead = if @is_lifting() { @position() - trailing } else { trailing - @position() }
+  room = max_lead - lead
+  if room <= 0 { return 0 }
+  slowed = if room < slowing_zone { @cruise_speed * room / slowing_zone } else { @cruise_speed }
+
+  // A long tick could otherwise step over the whole zone.
+  min(slowed, room * 1000 / rig.tick_ms)
+}
+
+// Speeds up if there would still be room to stop at the target, and slows down once it has to. It
+// never slows to zero, so that it can't come to rest just short.
+fn Pacer.ramped_speed(self, rig: Rig) -> Int {
+  change = rig.acceleration * rig.tick_ms / 1000
+  if @can_stop_from(@speed + change, change, rig) { return @speed + change }
+  max(if @can_stop_from(@speed, change, rig) { @speed } else { @speed - change }, change)
+}
+
+// Whether a tick at `speed`, and then ticks that are each `change` slower, fit in what's left.
+fn Pacer.can_stop_from(self, speed: Int, change: Int, rig: Rig) -> Bool {
+  require 0 <= speed <= 11 * meter, 1 <= change <= meter
+
+  speed * (speed + change) * rig.tick_ms / (2 * change) <= @remaining_nm()
+}

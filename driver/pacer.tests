@@ -1,0 +1,58 @@
+import ./rig { Hoist }
+import ./units { Acceleration, TickMilliseconds, mm }
+
+const hoist = Hoist { top_speed: mm, nanometers_per_count: 1000, min_load: 1, max_load: 1 }
+const usual = Rig { hoists: [hoist], lowest_target: 0, highest_target: meter }
+
+test "a meter at 100 mm/s takes ten seconds, and half a second more for the ramps" {
+  var pacer = Pacer(0, each(meter, -meter), 100 * mm), ticks = 0
+  while not pacer.has_arrived() {
+    _ = pacer.advance(usual, pacer.position())
+    ticks += 1
+    if ticks == 525 { expect pacer.percent() == 50 }
+  }
+
+  expect ticks == 1049 and pacer.percent() == 100
+}
+
+type BriskSpeed = Int where 10 * mm <= it <= 10 * meter
+
+test "it ramps within its limits, and lands gently on the target" (
+  start: i16,
+  target: i16,
+  speed: BriskSpeed,
+  acceleration: Acceleration,
+  tick_ms: TickMilliseconds,
+) {
+  rig = Rig { ..usual, acceleration, tick_ms, max_height_difference: 10 * meter }
+  change = acceleration * tick_ms / 1000
+  var pacer = Pacer(start, target, speed)
+  while not pacer.has_arrived() {
+    before = pacer
+    velocity = pacer.advance(rig, pacer.position())
+    expect velocity.abs() <= speed and (pacer.speed - before.speed).abs() <= change
+    expect pacer.remaining_nm() < before.remaining_nm()
+    expect min(start, target) <= pacer.position() <= max(start, target)
+  }
+
+  expect pacer.position() == target and pacer.speed <= 2 * change
+}
+
+test "it waits 10 mm ahead of a hoist that doesn't move" {
+  direction = each(1, -1)
+  rig = Rig { ..usual, tick_ms: each(1, 10, 100) }
+  var pacer = Pacer(0, direction * meter, 500 * mm)
+  for _ in 0..2000 { _ = pacer.advance(rig, 0) }
+  expect pacer.position() == direction * 10 * mm and pacer.is_held_back(rig, 0)
+  expect pacer.advance(rig, 0) == 0
+}
+
+test "it settles at the speed of a slow hoist" {
+  var pacer = Pacer(0, meter, 100 * mm), height = 0
+  for _ in 0..500 {
+    _ = pacer.advance(usual, height)
+    height = min(height + 400, pacer.position())
+  }
+
+  expect pacer.advance(usual, height) == 40 * mm
+}
