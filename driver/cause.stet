@@ -1,15 +1,32 @@
 // Why a group stopped. A number is a hoist's index in the rig.
-pub type Cause = slack_chain(Size) | overload(Size) | out_of_level(Tilt)
+pub type Cause =
+  | arrived
+  | requested
+  | slack_chain(Size)
+  | overload(Size)
+  | out_of_level(Tilt)
+  | torque_while_off(Size)
+  | torque_not_proved(Size)
+  | brake_not_open(Size)
+  | brake_not_closed(Size)
 
 // The lowest hoist and the highest.
 pub data Tilt { low: Size, high: Size }
 
+pub fn Cause.is_fault(self) -> Bool { self is not :arrived | :requested }
+
 pub Cause is Shown {
   fn text(self) -> Text {
     match self {
+      :arrived => "the frame has arrived"
+      :requested => "a stop was requested"
       :slack_chain(hoist) => "hoist {hoist}'s chain is slack"
       :overload(hoist) => "hoist {hoist} is overloaded"
       :out_of_level(tilt) => "hoist {tilt.high} is too far above hoist {tilt.low}"
+      :torque_while_off(hoist) => "hoist {hoist} shows torque while its motor is off"
+      :torque_not_proved(hoist) => "hoist {hoist}'s motor didn't prove that it can hold the load"
+      :brake_not_open(hoist) => "hoist {hoist}'s brake wasn't open when it should have been"
+      :brake_not_closed(hoist) => "hoist {hoist}'s brake wasn't closed when it should have been"
     }
   }
 }

@@ -11,7 +11,7 @@ pub type Pacer {
   pub readonly target: Height,
   start: MeasuredHeight,
   position_nm: Nanometers,
-  cruise_speed: Speed,
+  pub readonly cruise_speed: Speed,
   speed: Pace = 0,
 }
 

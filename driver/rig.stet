@@ -1,7 +1,7 @@
 // What the driver is told about a frame and its hoists, before anything moves.
 
 import ./units {
-  Acceleration, Distance, Force, Height, MeasuredHeight, Milliseconds, Speed, TickMilliseconds, mm,
+  Acceleration, Distance, Height, MeasuredHeight, Milliseconds, Speed, TickMilliseconds, mm,
 }
 
 pub data Hoist {
@@ -30,9 +30,22 @@ pub data Rig {
   max_height_difference: Distance = 20 * mm,
   // How quickly a move gains speed, and loses it again before the target.
   acceleration: Acceleration = 200 * mm,
+  // A move ends when every hoist is this close to the target.
+  tolerance: Distance = mm,
+  // The speed that a hoist adds to catch up, in mm/s for each mm that it's behind.
+  gain: Int where 1 <= it <= 500 = 5,
+  // How long the slowest motor may take to build torque, and the slowest brake to open or close.
+  torque_ms: Milliseconds = 1000,
+  brake_open_ms: Milliseconds = 500,
+  brake_close_ms: Milliseconds = 500,
 }
   where hoists.size >= 1, "a rig needs a hoist",
-    lowest_target <= highest_target, "lowest_target can't be above highest_target"
+    lowest_target <= highest_target, "lowest_target can't be above highest_target",
+    hoists.all(hoist => 2 * hoist.nanometers_per_count <= tolerance * 1000),
+    "tolerance has to be at least two counts of every hoist, or a move might never end",
+    4 * tolerance <= max_height_difference,
+    "max_height_difference has to be at least four times tolerance",
+    gain * tick_ms <= 500, "gain times tick_ms can't be above 500, or the hoists would oscillate"
 
 // A counter counts up as its hoist lifts, and rolls over. So a count stands for the nearest height
 // to zero that would show it.

@@ -3,7 +3,7 @@
 import ./cause { Cause, Tilt }
 import ./rig { Rig }
 import ./signals { Reading }
-import ./units { MeasuredHeight }
+import ./units { Distance, MeasuredHeight }
 
 pub data Point { hoist: Size, height: MeasuredHeight }
 
@@ -30,4 +30,19 @@ pub fn Survey.new(rig: Rig, readings: [Reading]) -> Survey {
   }
 
   Survey { lowest, highest, hazard }
+}
+
+pub fn Survey.middle(self) -> MeasuredHeight { (@lowest.height + @highest.height) / 2 }
+
+// The hoist that has furthest to go.
+pub fn Survey.trailing(self, is_lifting: Bool) -> Point {
+  if is_lifting { @lowest } else { @highest }
+}
+
+// Returns the hoist that's furthest from a height, if it's more than `limit` away.
+pub fn Survey.hoist_beyond(self, limit: Distance, height: MeasuredHeight) -> Size? {
+  below = height - @lowest.height
+  above = @highest.height - height
+  if max(below, above) <= limit { return none }
+  if below >= above { @lowest.hoist } else { @highest.hoist }
 }

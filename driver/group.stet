@@ -1,0 +1,225 @@
+// The driver. Each tick takes every hoist's reading, makes one decision for the whole group, and
+// only then writes the orders, so no hoist can act on news that another hasn't had.
+
+import ./cause { Cause }
+import ./pacer { Pacer }
+import ./rig { Hoist, Rig }
+import ./signals { Order, Reading }
+import ./survey { Survey }
+import ./units { Height, MeasuredHeight, Milliseconds, Speed, Velocity }
+
+// Shares of a hoist's load. A motor is asked for more than it has to show, and has to show more
+// than it then has to keep, so that a noisy sensor doesn't sit on a threshold.
+const asked_percent = 120
+const proof_percent = 110
+const kept_percent = 100
+
+pub type Phase =
+  // The brakes are closed and the motors are off.
+  | parked
+  // The motors are still off, and have to show it. A torque reading that's stuck proves nothing.
+  | starting
+  // The motors build torque against the closed brakes.
+  | proving
+  // The motors hold the frame while the brakes open.
+  | releasing
+  | moving
+  // The motors hold the frame while the brakes close.
+  | stopping
+  // This hoist's brake hasn't closed in time, and the motors hold the frame until it does.
+  | holding(Size)
+
+pub data Move { target: Height, speed: Speed }
+pub type Refusal = not_parked | target_out_of_range
+
+pub Refusal is Shown {
+  fn text(self) -> Text {
+    match self {
+      :not_parked => "the group isn't parked"
+      :target_out_of_range => "the target is outside the rig's range"
+    }
+  }
+}
+
+pub data Report {
+  phase: Phase,
+  // Why the group stopped, from the tick of the stop until the next move starts.
+  cause: Cause?,
+}
+
+pub type Group {
+  pub readonly rig: Rig,
+  pub readonly phase: Phase = :parked,
+  cause: Cause? = none,
+  pacer: Pacer = Pacer(0, 0, 1),
+  time_left_ms: Milliseconds = 0,
+  is_stop_requested: Bool = false,
+}
+
+pub fn Group.new(take rig: Rig) -> Group { Group { rig } }
+
+// Begins a move on the next tick, at no more than the slowest hoist's top speed.
+pub fn Group.start(edit self, move: Move) fails Refusal {
+  if @phase is not :parked { fail :not_parked }
+  if not (@rig.lowest_target <= move.target <= @rig.highest_target) { fail :target_out_of_range }
+
+  var speed = move.speed
+  for hoist in @rig.hoists { speed = min(speed, hoist.top_speed) }
+
+  // The next tick's readings will say where the move starts from.
+  @pacer = Pacer(move.target, move.target, speed)
+  @cause = none
+  @enter(:starting)
+}
+
+// Stops the group on the next tick, as a fault would.
+pub fn Group.stop(edit self) { @is_stop_requested = true }
+
+// Call this every `rig.tick_ms`, with a new reading from each hoist, and send each its order.
+pub fn Group.tick(edit self, readings: [Reading], edit orders: [Order]) -> Report {
+  require readings.size == @rig.hoists.size, orders.size == @rig.hoists.size
+
+  survey = Survey(@rig, readings)
+  @decide(readings, survey)
+
+  trailing = survey.trailing(@pacer.is_lifting())
+  position = @pacer.position()
+  velocity = if @phase is :moving { @pacer.advance(@rig, trailing.height) } else { 0 }
+  for index, hoist in @rig.hoists {
+    orders[index] = @order(hoist, readings[index], position, velocity)
+  }
+
+  Report { phase: @phase, cause: @cause }
+}
+
+fn Group.decide(edit self, readings: [Reading], survey: Survey) {
+  @time_left_ms = max(@time_left_ms - @rig.tick_ms, 0)
+  is_stop_requested = replace(edit @is_stop_requested, false)
+  if @phase is :starting {
+    @pacer = Pacer(survey.middle(), @pacer.target, @pacer.cruise_speed)
+  }
+
+  match @phase {
+    :parked => if unclosed_brake(readings) is some(hoist) { @stop_for(:brake_not_closed(hoist)) }
+    :starting | :proving | :releasing | :moving => {
+      if (survey.hazard else @sequence_fault(readings)) is some(cause) {
+        @stop_for(cause)
+      } else if is_stop_requested {
+        @stop_for(:requested)
+      } else {
+        @continue_move(readings, survey)
+      }
+    }
+    :stopping | :holding(_) => @continue_stop(readings, survey)
+  }
+}
+
+// Returns the first brake or motor that has undone a step that it had finished.
+fn Group.sequence_fault(self, readings: [Reading]) -> Cause? {
+  match @phase {
+    :starting | :proving => :brake_not_closed(try unclosed_brake(readings))
+    :releasing => :torque_not_proved(try readings.find_where(reading => {
+      reading.brake is :closed and not pulls(reading, kept_percent)
+    }))
+    :moving => :brake_not_open(try unopened_brake(readings))
+    :parked | :stopping | :holding(_) => none
+  }
+}
+
+fn Group.continue_move(edit self, readings: [Reading], survey: Survey) {
+  match @phase {
+    :starting => match readings.find_where(reading => pulls(reading, kept_percent)) {
+      some(hoist) => @stop_if_late(:torque_while_off(hoist))
+      none => @enter(:proving)
+    }
+    :proving => match readings.find_where(reading => not pulls(reading, proof_percent)) {
+      some(hoist) => @stop_if_late(:torque_not_proved(hoist))
+      none => @enter(:releasing)
+    }
+    :releasing => match unopened_brake(readings) {
+      some(hoist) => @stop_if_late(:brake_not_open(hoist))
+      none => @enter(:moving)
+    }
+    :moving => if @pacer.has_arrived()
+        and survey.hoist_beyond(@rig.tolerance, @pacer.target) is none {
+      @stop_for(:arrived)
+    }
+    :parked | :stopping | :holding(_) => {}
+  }
+}
+
+fn Group.continue_stop(edit self, readings: [Reading], survey: Survey) {
+  if survey.hazard is some(hazard) { @note_fault(hazard) }
+
+  // The brakes get all of their time even if they read closed, since one that was only just told to
+  // release may yet open before it closes again.
+  if @time_left_ms > 0 { return }
+  if unclosed_brake(readings) is some(hoist) {
+    @note_fault(:brake_not_closed(hoist))
+    @enter(:holding(hoist))
+  } else {
+    @enter(:parked)
+  }
+}
+
+fn Group.stop_for(edit self, cause: Cause) {
+  @cause = cause
+  @enter(:stopping)
+}
+
+fn Group.stop_if_late(edit self, cause: Cause) {
+  if @time_left_ms == 0 { @stop_for(cause) }
+}
+
+// A fault during an ordinary stop becomes its cause. After another fault, it's likely an effect.
+fn Group.note_fault(edit self, fault: Cause) {
+  if @cause is some(cause) and cause.is_fault() { return }
+  @cause = fault
+}
+
+fn Group.enter(edit self, phase: Phase) {
+  @phase = phase
+  @time_left_ms = match phase {
+    :starting | :proving => @rig.torque_ms
+    :releasing => @rig.brake_open_ms
+    :stopping => @rig.brake_close_ms
+    :parked | :moving | :holding(_) => 0
+  }
+}
+
+fn Group.order(
+  self,
+  hoist: Hoist,
+  reading: Reading,
+  position: MeasuredHeight,
+  velocity: Velocity,
+) -> Order {
+  // A faulty sensor mustn't make a motor pull with more than its hoist is meant to carry, or push.
+  load = Int(reading.load).clamp(0, hoist.max_load)
+  asked = (load * asked_percent).ceil_div(100)
+  match @phase {
+    :parked | :starting => Order {}
+    :proving => Order { motor: :hold(asked) }
+    :releasing => Order { motor: :hold(asked), release_brake: true }
+    :moving => {
+      // Catching up is kept gentle, so that a slow move is slow for every hoist.
+      max_correction = @pacer.cruise_speed.ceil_div(4)
+      behind = position - hoist.height_at(reading.count)
+      wanted = velocity + (behind * @rig.gain).clamp(-max_correction, max_correction)
+      Order { motor: :run(wanted.clamp(-hoist.top_speed, hoist.top_speed)), release_brake: true }
+    }
+    :stopping | :holding(_) => Order { motor: :hold(load) }
+  }
+}
+
+fn pulls(reading: Reading, percent_of_load: u8) -> Bool {
+  Int(reading.torque) * 100 >= Int(reading.load) * percent_of_load
+}
+
+fn unclosed_brake(readings: [Reading]) -> Size? {
+  readings.find_where(reading => reading.brake is not :closed)
+}
+
+fn unopened_brake(readings: [Reading]) -> Size? {
+  readings.find_where(reading => reading.brake is not :open)
+}

@@ -1,0 +1,187 @@
+// These tests write each reading by hand, to show exactly which tick a decision falls on.
+
+import ./cause { Tilt }
+import ./signals { BrakePosition }
+import ./units { meter, mm }
+
+// One count is a micrometer.
+const usual_hoist = Hoist {
+  top_speed: 100 * mm,
+  nanometers_per_count: 1000,
+  min_load: 100,
+  max_load: 2000,
+}
+
+const three_hoists = Rig {
+  hoists: [usual_hoist, usual_hoist, usual_hoist],
+  lowest_target: 0,
+  highest_target: meter,
+}
+
+type Bench { group: Group, readings: [Reading; 3], orders: [Order; 3] = [Order {}; 3] }
+
+// Takes a group with 1000 N on each hoist as far as the first tick of a phase.
+fn Bench.new(phase: Phase) -> Bench {
+  at_rest = Reading { count: 0, load: 1000, torque: 0, brake: :closed }
+  var bench = Bench { group: Group(three_hoists), readings: [at_rest; 3] }
+  if phase is not :parked { bench.start(meter) }
+  while bench.group.phase != phase {
+    if bench.group.phase is :proving { bench.set_torques(1100) }
+    if bench.group.phase is :releasing { bench.set_brakes(:open) }
+    if bench.group.phase is :moving { bench.group.stop() }
+    _ = bench.tick()
+  }
+
+  bench
+}
+
+fn Bench.start(edit self, target: Height) { @group.start(Move { target, speed: 100 * mm }) }
+fn Bench.tick(edit self) -> Report { @group.tick(@readings, edit @orders) }
+
+fn Bench.set_torques(edit self, torque: i32) {
+  for edit reading in @readings { reading.torque = torque }
+}
+
+fn Bench.set_brakes(edit self, brake: BrakePosition) {
+  for edit reading in @readings { reading.brake = brake }
+}
+
+fn Bench.expect_orders(edit self, ticks: Int, order: Order) {
+  for _ in 0..ticks {
+    _ = @tick()
+    expect @orders == [order; 3]
+  }
+}
+
+fn Bench.expect_stop(edit self, cause: Cause) {
+  report = @tick()
+  expect report.phase == :stopping and report.cause == cause
+  expect @orders.all(order => order.motor is :hold(_) and not order.release_brake)
+}
+
+fn Bench.park(edit self) -> Report {
+  @set_brakes(:closed)
+  @set_torques(0)
+  loop {
+    report = @tick()
+    if report.phase is :parked { return report }
+  }
+}
+
+const under_way: [Phase; 4] = [:starting, :proving, :releasing, :moving]
+
+test "no brake is released until every motor shows 110% of its load" {
+  var bench = Bench(:proving)
+  bench.set_torques(1100)
+  bench.readings[each(0..3)].torque = 1099
+  bench.expect_orders(5, Order { motor: :hold(1200) })
+  bench.set_torques(1100)
+  bench.expect_orders(1, Order { motor: :hold(1200), release_brake: true })
+}
+
+test "a motor has a second to prove its torque" {
+  var bench = Bench(:proving)
+  bench.readings[0].torque = 1200
+  bench.expect_orders(99, Order { motor: :hold(1200) })
+  bench.expect_stop(:torque_not_proved(1))
+}
+
+test "a torque reading that's stuck high proves nothing" {
+  var bench = Bench(:starting)
+  bench.readings[2].torque = 1200
+  bench.expect_orders(99, Order {})
+  bench.expect_stop(:torque_while_off(2))
+}
+
+test "a motor that fades before its brake opens cancels the release" {
+  var bench = Bench(:releasing)
+  bench.readings[1].torque = 1000
+  expect bench.tick().phase == :releasing
+  bench.readings[1].torque = 999
+  bench.expect_stop(:torque_not_proved(1))
+}
+
+test "nothing moves while a brake lags, and after half a second the group stops" {
+  var bench = Bench(:releasing)
+  bench.set_brakes(:open)
+  bench.readings[2].brake = each(:closed, :between)
+  bench.expect_orders(49, Order { motor: :hold(1200), release_brake: true })
+  bench.expect_stop(:brake_not_open(2))
+}
+
+test "a brake that drops during a move stops the group" {
+  var bench = Bench(:moving)
+  bench.readings[0].brake = each(:closed, :between)
+  bench.expect_stop(:brake_not_open(0))
+}
+
+test "the motors catch the frame if a brake opens unasked" {
+  var bench = Bench(each(:parked, :starting, :proving))
+  bench.readings[1].brake = each(:open, :between)
+  bench.expect_stop(:brake_not_closed(1))
+}
+
+test "a slack chain or an overload stops every hoist on the same tick" {
+  var bench = Bench(each(under_way))
+  hoist = each(0..3)
+  (load, cause) = each((i32(99), Cause.slack_chain(hoist)), (i32(2001), Cause.overload(hoist)))
+  bench.readings[hoist].load = load
+  bench.expect_stop(cause)
+}
+
+test "a tilt stops every hoist on the same tick" {
+  var bench = Bench(each(under_way))
+  bench.readings[1].count = 20_001
+  bench.expect_stop(:out_of_level(Tilt { low: 0, high: 1 }))
+}
+
+test "a wild load reading isn't passed on to the motor" {
+  var bench = Bench(:moving)
+  bench.readings[0].load = i32.max_value()
+  bench.readings[1].load = i32.min_value()
+  bench.expect_stop(:overload(0))
+  expect bench.orders.map(order => order.motor) == [:hold(2000), :hold(0), :hold(1000)]
+}
+
+test "after a stop the motors hold for the brakes' whole time, even if they read closed" {
+  var bench = Bench(each(under_way))
+  bench.group.stop()
+  bench.expect_stop(:requested)
+  bench.set_brakes(:closed)
+  bench.expect_orders(49, Order { motor: :hold(1000) })
+  bench.expect_orders(1, Order {})
+}
+
+test "the motors hold for as long as a brake stays open" {
+  var bench = Bench(:stopping)
+  bench.readings[0].brake = :closed
+  bench.expect_orders(1000, Order { motor: :hold(1000) })
+  expect bench.tick().phase == :holding(1)
+  expect bench.park().cause == :brake_not_closed(1)
+}
+
+test "the first fault stays the cause of a stop" {
+  var bench = Bench(each(:moving, :stopping))
+  bench.readings[2].load = 0
+  bench.expect_stop(:slack_chain(2))
+  bench.readings[0].load = 3000
+  bench.group.stop()
+  expect bench.park().cause == :slack_chain(2)
+}
+
+test "a move ends only when every hoist is within the tolerance" {
+  var bench = Bench(:moving)
+  bench.group.pacer = Pacer(0, 0, 100 * mm)
+  bench.readings[1].count = 1001
+  expect bench.tick().phase == :moving
+  expect bench.orders.map(order => order.motor) == [:run(0), :run(-5005), :run(0)]
+  bench.readings[1].count = 1000
+  bench.expect_stop(:arrived)
+}
+
+test "a move is refused if the group is busy, or the target is out of range" {
+  var busy = Bench(each(:starting, :moving, :stopping)), parked = Bench(:parked)
+  expect busy.start(0) fails :not_parked
+  expect parked.start(each(-1, meter + 1)) fails :target_out_of_range
+  parked.expect_orders(5, Order {})
+}
