@@ -10,6 +10,7 @@ import ./driver/units
 
 pub type Group = group.Group
 pub type Move = group.Move
+pub type Ticket = group.Ticket
 pub type Refusal = group.Refusal
 
 pub type Rig = rig.Rig

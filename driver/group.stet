@@ -29,13 +29,18 @@ pub type Phase =
   // This hoist's brake hasn't closed in time, and the motors hold the frame until it does.
   | holding(Size)
 
-pub data Move { target: Height, speed: Speed }
-pub type Refusal = not_parked | target_out_of_range
+// A move has to quote the ticket that the group gave out when it last parked. So a command that's
+// held down, sent twice or delayed past a stop can't restart anything.
+pub type Ticket = Int
+
+pub data Move { ticket: Ticket, target: Height, speed: Speed }
+pub type Refusal = not_parked | stale_ticket | target_out_of_range
 
 pub Refusal is Shown {
   fn text(self) -> Text {
     match self {
       :not_parked => "the group isn't parked"
+      :stale_ticket => "the command wasn't made since the group last parked"
       :target_out_of_range => "the target is outside the rig's range"
     }
   }
@@ -50,17 +55,29 @@ pub data Report {
 pub type Group {
   pub readonly rig: Rig,
   pub readonly phase: Phase = :parked,
+  latest_ticket: Ticket,
   cause: Cause? = none,
   pacer: Pacer = Pacer(0, 0, 1),
   time_left_ms: Milliseconds = 0,
   is_stop_requested: Bool = false,
 }
 
-pub fn Group.new(take rig: Rig) -> Group { Group { rig } }
+// If commands can outlive a group, as when a controller restarts, give the new one a first ticket
+// that's higher than any of the old one's.
+pub fn Group.new(take rig: Rig, first_ticket: Size = 0) -> Group {
+  Group { rig, latest_ticket: first_ticket }
+}
+
+// Returns the ticket for the next move, if the group is parked. Take it when the operator asks for
+// a move, and never to retry one.
+pub fn Group.ticket(self) -> Ticket? {
+  if @phase is :parked { @latest_ticket } else { none }
+}
 
 // Begins a move on the next tick, at no more than the slowest hoist's top speed.
 pub fn Group.start(edit self, move: Move) fails Refusal {
   if @phase is not :parked { fail :not_parked }
+  if move.ticket != @latest_ticket { fail :stale_ticket }
   if not (@rig.lowest_target <= move.target <= @rig.highest_target) { fail :target_out_of_range }
 
   var speed = move.speed
@@ -72,7 +89,8 @@ pub fn Group.start(edit self, move: Move) fails Refusal {
   @enter(:starting)
 }
 
-// Stops the group on the next tick, as a fault would.
+// Stops the group on the next tick, as a fault would. If it's parked, its ticket is replaced, which
+// cancels any move that's still on its way.
 pub fn Group.stop(edit self) { @is_stop_requested = true }
 
 // Call this every `rig.tick_ms`, with a new reading from each hoist, and send each its order.
@@ -100,7 +118,13 @@ fn Group.decide(edit self, readings: [Reading], survey: Survey) {
   }
 
   match @phase {
-    :parked => if unclosed_brake(readings) is some(hoist) { @stop_for(:brake_not_closed(hoist)) }
+    :parked => {
+      if unclosed_brake(readings) is some(hoist) {
+        @stop_for(:brake_not_closed(hoist))
+      } else if is_stop_requested {
+        @park()
+      }
+    }
     :starting | :proving | :releasing | :moving => {
       if (survey.hazard else @sequence_fault(readings)) is some(cause) {
         @stop_for(cause)
@@ -158,9 +182,17 @@ fn Group.continue_stop(edit self, readings: [Reading], survey: Survey) {
     @note_fault(:brake_not_closed(hoist))
     @enter(:holding(hoist))
   } else {
-    @enter(:parked)
+    @park()
   }
 }
+
+fn Group.park(edit self) {
+  @latest_ticket = @latest_ticket.checked_add(1) else tickets_ran_out()
+  @enter(:parked)
+}
+
+// At a stop every millisecond, this takes 290 million years.
+fn tickets_ran_out() -> never { panic("the group has run out of tickets") }
 
 fn Group.stop_for(edit self, cause: Cause) {
   @cause = cause

@@ -35,7 +35,11 @@ fn Bench.new(phase: Phase) -> Bench {
   bench
 }
 
-fn Bench.start(edit self, target: Height) { @group.start(Move { target, speed: 100 * mm }) }
+fn Bench.move_to(self, target: Height) -> Move {
+  Move { ticket: @group.latest_ticket, target, speed: 100 * mm }
+}
+
+fn Bench.start(edit self, target: Height) { @group.start(@move_to(target)) }
 fn Bench.tick(edit self) -> Report { @group.tick(@readings, edit @orders) }
 
 fn Bench.set_torques(edit self, torque: i32) {
@@ -184,4 +188,52 @@ test "a move is refused if the group is busy, or the target is out of range" {
   expect busy.start(0) fails :not_parked
   expect parked.start(each(-1, meter + 1)) fails :target_out_of_range
   parked.expect_orders(5, Order {})
+}
+
+test "a command that's held down doesn't restart the group when a fault clears" {
+  var bench = Bench(each(under_way))
+  held = bench.move_to(meter)
+  bench.readings[0].load = 0
+  bench.expect_stop(:slack_chain(0))
+  expect bench.group.ticket() is none
+  bench.readings[0].load = 1000
+  _ = bench.park()
+  expect bench.group.start(held) fails :stale_ticket
+  bench.expect_orders(200, Order {})
+
+  bench.group.start(Move { ..held, ticket: bench.group.ticket() else panic("it's parked") })
+  report = bench.tick()
+  expect report.phase == :proving and report.cause is none
+}
+
+test "a command that meets a hazard is used up, and doesn't wait for it to clear" {
+  var bench = Bench(:parked)
+  bench.readings[1].load = 2001
+  move = bench.move_to(meter)
+  bench.group.start(move)
+  bench.expect_stop(:overload(1))
+  bench.readings[1].load = 1000
+  _ = bench.park()
+  expect bench.group.start(move) fails :stale_ticket
+}
+
+test "a stop cancels a move that it overtook" {
+  var bench = Bench(:parked)
+  delayed = bench.move_to(meter)
+  bench.group.stop()
+  bench.expect_orders(1, Order {})
+  expect bench.group.start(delayed) fails :stale_ticket
+}
+
+test "a stop beats a move in the same tick, even a later one" {
+  var bench = Bench(:parked)
+  bench.group.stop()
+  bench.start(meter)
+  bench.expect_stop(:requested)
+}
+
+test "a new group can refuse the old one's commands" {
+  var group = Group(three_hoists, first_ticket: 1000)
+  expect group.ticket() == 1000
+  expect group.start(Bench(:parked).move_to(meter)) fails :stale_ticket
 }
