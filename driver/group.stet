@@ -50,6 +50,16 @@ pub data Report {
   phase: Phase,
   // Why the group stopped, from the tick of the stop until the next move starts.
   cause: Cause?,
+  // A slack chain, an overload or a tilt that this tick's readings show, in any phase.
+  hazard: Cause?,
+  // How much of the latest move is done. It's 100 only once the frame has arrived.
+  percent: Int,
+  // The heights of the lowest hoist and the highest.
+  lowest: MeasuredHeight,
+  highest: MeasuredHeight,
+  // The shared position's velocity, and the hoist that it's slowing for.
+  velocity: Velocity,
+  slowed_by: Size?,
 }
 
 pub type Group {
@@ -101,13 +111,23 @@ pub fn Group.tick(edit self, readings: [Reading], edit orders: [Order]) -> Repor
   @decide(readings, survey)
 
   trailing = survey.trailing(@pacer.is_lifting())
+  is_slowed = @phase is :moving and @pacer.is_held_back(@rig, trailing.height)
   position = @pacer.position()
   velocity = if @phase is :moving { @pacer.advance(@rig, trailing.height) } else { 0 }
   for index, hoist in @rig.hoists {
     orders[index] = @order(hoist, readings[index], position, velocity)
   }
 
-  Report { phase: @phase, cause: @cause }
+  Report {
+    phase: @phase,
+    cause: @cause,
+    hazard: survey.hazard,
+    percent: if @cause == :arrived { 100 } else { min(@pacer.percent(), 99) },
+    lowest: survey.lowest.height,
+    highest: survey.highest.height,
+    velocity,
+    slowed_by: if is_slowed { trailing.hoist } else { none },
+  }
 }
 
 fn Group.decide(edit self, readings: [Reading], survey: Survey) {

@@ -237,3 +237,43 @@ test "a new group can refuse the old one's commands" {
   expect group.ticket() == 1000
   expect group.start(Bench(:parked).move_to(meter)) fails :stale_ticket
 }
+
+test "progress climbs through every percent, and reaches 100 on arrival" {
+  var idle = Bench(:parked)
+  expect idle.tick().percent == 0
+
+  var bench = Bench(:moving), percents = List<Int>()
+  while bench.group.phase is :moving {
+    for edit reading in bench.readings { reading.count = u32(bench.group.pacer.position()) }
+    report = bench.tick()
+    expect (report.percent == 100) == (report.cause == :arrived) and report.slowed_by is none
+    percents.push(report.percent)
+  }
+
+  percents.dedup()
+  expect percents == List.filled_by(101, percent => percent)
+}
+
+test "the report names the hoist that the others are waiting for" {
+  var bench = Bench(:moving)
+  bench.group.pacer = Pacer(10 * mm, meter, 100 * mm)
+  bench.readings[0].count = 10_000
+  bench.readings[1].count = 9000
+  report = bench.tick()
+  expect report.slowed_by == 2 and report.velocity == 0
+  expect report.lowest == 0 and report.highest == 10 * mm
+}
+
+test "no hoist is blamed when it's a long tick that limits the speed" {
+  var bench = Bench(:moving)
+  bench.group.rig = Rig { ..three_hoists, tick_ms: 100, max_height_difference: 10 * mm }
+  expect bench.tick().slowed_by is none
+}
+
+test "a parked group reports a hazard for as long as it lasts" {
+  var bench = Bench(:parked)
+  bench.readings[1].load = 0
+  expect bench.tick().hazard == :slack_chain(1)
+  bench.readings[1].load = 1000
+  expect bench.tick().hazard is none
+}

@@ -28,7 +28,7 @@ fn Pacer.remaining_nm(self) -> Int { (@target * 1000 - @position_nm).abs() }
 // How much of the way has been covered, rounded down.
 pub fn Pacer.percent(self) -> Int {
   whole = (@target - @start).abs()
-  if whole == 0 { 100 } else { (@position() - @start).abs() * 100 / whole }
+  if whole == 0 { 0 } else { (@position() - @start).abs() * 100 / whole }
 }
 
 // Moves on by one tick, and returns the velocity over that tick. `trailing` is the height of the
@@ -47,19 +47,25 @@ pub fn Pacer.advance(edit self, rig: Rig, trailing: MeasuredHeight) -> Velocity 
 }
 
 pub fn Pacer.is_held_back(self, rig: Rig, trailing: MeasuredHeight) -> Bool {
-  @speed_limit(rig, trailing) < @cruise_speed
+  not @has_arrived() and @room(rig, trailing) < slowing_zone(rig)
 }
 
-// The position may lead the trailing hoist by half of the height difference that would stop the
-// group. Over the second half of that lead, its speed falls evenly to zero. This ignores the rig's
+// How much further the position may get ahead of the trailing hoist. It may lead by half of the
+// height difference that would stop the group.
+fn Pacer.room(self, rig: Rig, trailing: MeasuredHeight) -> Int {
+  lead = if @is_lifting() { @position() - trailing } else { trailing - @position() }
+  rig.max_height_difference / 2 - lead
+}
+
+fn slowing_zone(rig: Rig) -> Int { rig.max_height_difference / 4 }
+
+// The speed falls evenly to zero as the last of the room is used up. This ignores the rig's
 // acceleration, since a level frame matters more than a smooth ride.
 fn Pacer.speed_limit(self, rig: Rig, trailing: MeasuredHeight) -> Pace {
-  max_lead = rig.max_height_difference / 2
-  slowing_zone = max_lead / 2
-  lead = if @is_lifting() { @position() - trailing } else { trailing - @position() }
-  room = max_lead - lead
+  room = @room(rig, trailing)
   if room <= 0 { return 0 }
-  slowed = if room < slowing_zone { @cruise_speed * room / slowing_zone } else { @cruise_speed }
+  zone = slowing_zone(rig)
+  slowed = if room < zone { @cruise_speed * room / zone } else { @cruise_speed }
 
   // A long tick could otherwise step over the whole zone.
   min(slowed, room * 1000 / rig.tick_ms)
