@@ -5,6 +5,9 @@ pub type Cause =
   | slack_chain(Size)
   | overload(Size)
   | out_of_level(Tilt)
+  | load_shifted(Size)
+  | stalled(Size)
+  | off_course(Size)
   | torque_while_off(Size)
   | torque_not_proved(Size)
   | brake_not_open(Size)
@@ -23,6 +26,9 @@ pub Cause is Shown {
       :slack_chain(hoist) => "hoist {hoist}'s chain is slack"
       :overload(hoist) => "hoist {hoist} is overloaded"
       :out_of_level(tilt) => "hoist {tilt.high} is too far above hoist {tilt.low}"
+      :load_shifted(hoist) => "hoist {hoist}'s load has shifted"
+      :stalled(hoist) => "hoist {hoist} is jammed, or its counter is dead"
+      :off_course(hoist) => "hoist {hoist} is too far from the shared position"
       :torque_while_off(hoist) => "hoist {hoist} shows torque while its motor is off"
       :torque_not_proved(hoist) => "hoist {hoist}'s motor didn't prove that it can hold the load"
       :brake_not_open(hoist) => "hoist {hoist}'s brake wasn't open when it should have been"

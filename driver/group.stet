@@ -7,6 +7,7 @@ import ./rig { Hoist, Rig }
 import ./signals { Order, Reading }
 import ./survey { Survey }
 import ./units { Height, MeasuredHeight, Milliseconds, Speed, Velocity }
+import ./watch { Watch }
 
 // Shares of a hoist's load. A motor is asked for more than it has to show, and has to show more
 // than it then has to keep, so that a noisy sensor doesn't sit on a threshold.
@@ -70,12 +71,14 @@ pub type Group {
   pacer: Pacer = Pacer(0, 0, 1),
   time_left_ms: Milliseconds = 0,
   is_stop_requested: Bool = false,
-}
+  watches: List<Watch>,
+} where watches.size == rig.hoists.size
 
 // If commands can outlive a group, as when a controller restarts, give the new one a first ticket
 // that's higher than any of the old one's.
 pub fn Group.new(take rig: Rig, first_ticket: Size = 0) -> Group {
-  Group { rig, latest_ticket: first_ticket }
+  watches = List.filled(rig.hoists.size, Watch.unused())
+  Group { rig, latest_ticket: first_ticket, watches }
 }
 
 // Returns the ticket for the next move, if the group is parked. Take it when the operator asks for
@@ -114,8 +117,10 @@ pub fn Group.tick(edit self, readings: [Reading], edit orders: [Order]) -> Repor
   is_slowed = @phase is :moving and @pacer.is_held_back(@rig, trailing.height)
   position = @pacer.position()
   velocity = if @phase is :moving { @pacer.advance(@rig, trailing.height) } else { 0 }
-  for index, hoist in @rig.hoists {
-    orders[index] = @order(hoist, readings[index], position, velocity)
+  for index, reading in readings {
+    order = @order(@rig.hoists[index], reading, position, velocity)
+    if order.motor is :run(ordered) { @watches[index].ordered = ordered }
+    orders[index] = order
   }
 
   Report {
@@ -146,7 +151,8 @@ fn Group.decide(edit self, readings: [Reading], survey: Survey) {
       }
     }
     :starting | :proving | :releasing | :moving => {
-      if (survey.hazard else @sequence_fault(readings)) is some(cause) {
+      fault = survey.hazard else @sequence_fault(readings) else @watch_hoists(readings, survey)
+      if fault is some(cause) {
         @stop_for(cause)
       } else if is_stop_requested {
         @stop_for(:requested)
@@ -170,6 +176,20 @@ fn Group.sequence_fault(self, readings: [Reading]) -> Cause? {
   }
 }
 
+// Looks for the faults that can only happen while the motors carry the frame.
+fn Group.watch_hoists(edit self, readings: [Reading], survey: Survey) -> Cause? {
+  require readings.size == @watches.size
+
+  if @phase is not :releasing | :moving { return none }
+  for index, reading in readings {
+    if @watches[index].has_load_shifted(@rig.hoists[index], reading) { return :load_shifted(index) }
+    if not @watches[index].follow(@rig, reading.count) { return :stalled(index) }
+  }
+
+  // A frame that sinks or runs away as a whole is still level, so the hazards wouldn't show it.
+  :off_course(try survey.hoist_beyond(@rig.max_height_difference, @pacer.position()))
+}
+
 fn Group.continue_move(edit self, readings: [Reading], survey: Survey) {
   match @phase {
     :starting => match readings.find_where(reading => pulls(reading, kept_percent)) {
@@ -178,7 +198,10 @@ fn Group.continue_move(edit self, readings: [Reading], survey: Survey) {
     }
     :proving => match readings.find_where(reading => not pulls(reading, proof_percent)) {
       some(hoist) => @stop_if_late(:torque_not_proved(hoist))
-      none => @enter(:releasing)
+      none => {
+        for index, reading in readings { @watches[index] = Watch(reading) }
+        @enter(:releasing)
+      }
     }
     :releasing => match unopened_brake(readings) {
       some(hoist) => @stop_if_late(:brake_not_open(hoist))

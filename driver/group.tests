@@ -10,6 +10,7 @@ const usual_hoist = Hoist {
   nanometers_per_count: 1000,
   min_load: 100,
   max_load: 2000,
+  max_load_shift: 300,
 }
 
 const three_hoists = Rig {
@@ -48,6 +49,10 @@ fn Bench.set_torques(edit self, torque: i32) {
 
 fn Bench.set_brakes(edit self, brake: BrakePosition) {
   for edit reading in @readings { reading.brake = brake }
+}
+
+fn Bench.keep_up(edit self) {
+  for edit reading in @readings { reading.count = u32(@group.pacer.position()) }
 }
 
 fn Bench.expect_orders(edit self, ticks: Int, order: Order) {
@@ -137,6 +142,36 @@ test "a tilt stops every hoist on the same tick" {
   var bench = Bench(each(under_way))
   bench.readings[1].count = 20_001
   bench.expect_stop(:out_of_level(Tilt { low: 0, high: 1 }))
+}
+
+test "a load that shifts stops every hoist on the same tick, however slowly it got there" {
+  var bench = Bench(each(:releasing, :moving))
+  direction = i32(each(1, -1))
+  for _ in 0..30 {
+    bench.keep_up()
+    bench.readings[1].load += direction * 10
+    bench.readings[1].torque += direction * 10
+    expect bench.tick().cause is none
+  }
+
+  bench.readings[1].load += direction
+  bench.expect_stop(:load_shifted(1))
+}
+
+test "a frame that sinks while it stays level is stopped" {
+  var bench = Bench(each(:releasing, :moving))
+  for edit reading in bench.readings { reading.count = u32.wrap(-20_001) }
+  bench.expect_stop(:off_course(0))
+}
+
+test "a counter that flickers doesn't hide a stall" {
+  var bench = Bench(:moving)
+  for tick in 0..50 {
+    for edit reading in bench.readings { reading.count = u32(tick % 2) }
+    _ = bench.tick()
+  }
+
+  bench.expect_stop(:stalled(0))
 }
 
 test "a wild load reading isn't passed on to the motor" {
@@ -244,7 +279,7 @@ test "progress climbs through every percent, and reaches 100 on arrival" {
 
   var bench = Bench(:moving), percents = List<Int>()
   while bench.group.phase is :moving {
-    for edit reading in bench.readings { reading.count = u32(bench.group.pacer.position()) }
+    bench.keep_up()
     report = bench.tick()
     expect (report.percent == 100) == (report.cause == :arrived) and report.slowed_by is none
     percents.push(report.percent)

@@ -1,7 +1,14 @@
 import ./rig { Hoist }
 import ./units { Acceleration, TickMilliseconds, mm }
 
-const hoist = Hoist { top_speed: mm, nanometers_per_count: 1000, min_load: 1, max_load: 1 }
+const hoist = Hoist {
+  top_speed: mm,
+  nanometers_per_count: 1000,
+  min_load: 1,
+  max_load: 1,
+  max_load_shift: 1,
+}
+
 const usual = Rig { hoists: [hoist], lowest_target: 0, highest_target: meter }
 
 test "a meter at 100 mm/s takes ten seconds, and half a second more for the ramps" {

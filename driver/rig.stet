@@ -13,6 +13,8 @@ pub data Hoist {
   // The chain is slack below min_load, and the hoist is overloaded above max_load.
   min_load: LoadLimit,
   max_load: LoadLimit,
+  // The most that the load may change, either way, once the brakes have been released.
+  max_load_shift: LoadLimit,
 } where min_load <= max_load, "min_load can't be above max_load"
 
 // A limit is at least 1, so that a dead sensor shows a slack chain, and not a load that any motor

@@ -1,5 +1,12 @@
 fn hoist(nanometers_per_count: u16, count_at_zero: u32) -> Hoist {
-  Hoist { top_speed: mm, nanometers_per_count, count_at_zero, min_load: 1, max_load: 1 }
+  Hoist {
+    top_speed: mm,
+    nanometers_per_count,
+    count_at_zero,
+    min_load: 1,
+    max_load: 1,
+    max_load_shift: 1,
+  }
 }
 
 test "unequal counters show the same height" {

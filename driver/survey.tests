@@ -2,7 +2,14 @@ import ./rig { Hoist }
 import ./units { meter, mm }
 
 // One count is a micrometer.
-const hoist = Hoist { top_speed: mm, nanometers_per_count: 1000, min_load: 10, max_load: 240 }
+const hoist = Hoist {
+  top_speed: mm,
+  nanometers_per_count: 1000,
+  min_load: 10,
+  max_load: 240,
+  max_load_shift: 1,
+}
+
 const three_hoists = Rig { hoists: [hoist, hoist, hoist], lowest_target: 0, highest_target: meter }
 
 fn hazard(heights: [u16; 3], loads: [i32; 3]) -> Cause? {

@@ -66,6 +66,7 @@ test "any sound hoists arrive, and stay level on the way" (
       count_at_zero: build.count_at_zero,
       min_load: 100,
       max_load: 10_000,
+      max_load_shift: 400,
     }),
     lowest_target: -meter,
     highest_target: meter,

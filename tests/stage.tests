@@ -6,15 +6,28 @@ import hoists/rehearsal { Rehearsal }
 // The second hoist's counter rolls over just above 1.2 m.
 pub const truss = Rig {
   hoists: [
-    Hoist { top_speed: 260 * mm, nanometers_per_count: 50_000, min_load: 200, max_load: 5000 },
+    Hoist {
+      top_speed: 260 * mm,
+      nanometers_per_count: 50_000,
+      min_load: 200,
+      max_load: 5000,
+      max_load_shift: 400,
+    },
     Hoist {
       top_speed: 130 * mm,
       nanometers_per_count: 12_345,
       count_at_zero: 4_294_867_296,
       min_load: 200,
       max_load: 10_000,
+      max_load_shift: 400,
     },
-    Hoist { top_speed: 400 * mm, nanometers_per_count: 250_000, min_load: 100, max_load: 2500 },
+    Hoist {
+      top_speed: 400 * mm,
+      nanometers_per_count: 250_000,
+      min_load: 100,
+      max_load: 2500,
+      max_load_shift: 400,
+    },
   ],
   lowest_target: 0,
   highest_target: 12 * meter,

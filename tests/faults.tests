@@ -1,0 +1,116 @@
+// Things that go wrong with the simulated hoists, and what becomes of the frame.
+
+import hoists { Cause, meter, mm }
+import hoists/rehearsal { Machine }
+import ./stage { hung_at_one_meter, in_mid_move, is_at, truss }
+
+type Mishap = lands | snags | gains_a_lamp | jams | loses_its_counter
+
+// Returns the cause that the driver should give.
+fn suffer(edit machine: Machine, hoist: Size, mishap: Mishap) -> Cause {
+  match mishap {
+    :lands => {
+      machine.weight = 0
+      :slack_chain(hoist)
+    }
+    :snags => {
+      machine.weight = truss.hoists[hoist].max_load + 100
+      :overload(hoist)
+    }
+    :gains_a_lamp => {
+      machine.weight += 500
+      :load_shifted(hoist)
+    }
+    :jams => {
+      machine.top_speed = 0
+      :stalled(hoist)
+    }
+    :loses_its_counter => {
+      machine.is_counter_stuck = true
+      :stalled(hoist)
+    }
+  }
+}
+
+test "a mishap on any hoist leaves the frame parked and level, and is named" {
+  var stage = in_mid_move(each(1, -1))
+  hoist = each(0..3)
+  height = stage.tick().lowest
+  cause = suffer(edit stage.machines[hoist], hoist, each(Mishap.all))
+  report = stage.finish()
+  expect report.phase == :parked and report.cause == cause
+  expect stage.height_difference() <= 20 * mm and is_at(stage, height, 20 * mm)
+}
+
+test "a dead counter can't tilt the frame during a slow move" {
+  var stage = hung_at_one_meter()
+  stage.machines[each(0..3)].is_counter_stuck = true
+  stage.go(2 * meter, each(mm, 10 * mm))
+  expect stage.finish().cause is some(:stalled(_)) and is_at(stage, meter, 11 * mm)
+}
+
+test "a motor that's too weak for its load never has a brake released" {
+  var stage = hung_at_one_meter()
+  stage.machines[1].max_pull = each(0, 6900, 7600)
+  stage.go(2 * meter, 100 * mm)
+  while stage.tick().phase is not :parked {
+    expect stage.machines.all(machine => machine.brake() is :closed)
+  }
+
+  expect stage.tick().cause == :torque_not_proved(1) and is_at(stage, meter, 0)
+}
+
+test "a brake that lags leaves the frame where it was" {
+  var stage = hung_at_one_meter()
+  stage.machines[2].brake_open_ms = each(520, 5000)
+  stage.go(2 * meter, 100 * mm)
+  expect stage.finish().cause == :brake_not_open(2) and is_at(stage, meter, 0)
+}
+
+test "the brakes catch a hoist whose motor dies" {
+  var stage = in_mid_move(each(1, -1))
+  stage.machines[0].max_pull = 0
+  report = stage.finish()
+  expect report.phase == :parked and report.hazard is some(:out_of_level(tilt)) and tilt.low == 0
+
+  // It goes on falling until its brake grips.
+  expect stage.height_difference() < 45 * mm
+}
+
+test "the frame stays up when a brake sticks open" {
+  var stage = in_mid_move(1)
+  stage.machines[1].is_brake_stuck = true
+  expect stage.finish().phase == :holding(1)
+  for _ in 0..500 { _ = stage.tick() }
+  expect stage.go(0, 100 * mm) fails :not_parked
+
+  stage.machines[1].is_brake_stuck = false
+  for _ in 0..500 { _ = stage.tick() }
+  report = stage.tick()
+  expect report.phase == :parked and report.cause == :brake_not_closed(1)
+  expect is_at(stage, 2 * meter, mm)
+}
+
+test "a fresh command levels the frame and finishes the move, once a jam is cleared" {
+  var stage = in_mid_move(1)
+  stage.machines[0].top_speed = 0
+  stopped = stage.finish()
+  stage.machines[0].top_speed = 260 * mm
+  for _ in 0..300 { expect stage.tick() == stopped }
+
+  stage.go(2 * meter, 200 * mm)
+  expect stage.finish().cause == :arrived and is_at(stage, 2 * meter, mm)
+}
+
+test "a stop on any tick of a lift never drops the frame, and a new move can follow at once" {
+  var stage = hung_at_one_meter()
+  stage.go(meter + 20 * mm, 100 * mm)
+  for _ in 0..each(0..200) { _ = stage.tick() }
+  heights = stage.machines.map(machine => machine.height)
+  stage.group.stop()
+  expect stage.finish().cause is some(:requested | :arrived)
+  for index, machine in stage.machines { expect machine.height > heights[index] - 100.0 }
+
+  stage.go(meter, 100 * mm)
+  expect stage.finish().cause == :arrived and is_at(stage, meter, mm)
+}
