@@ -15,6 +15,10 @@ const asked_percent = 120
 const proof_percent = 110
 const kept_percent = 100
 
+// A motor that's off has to show less than this. It's far below the proof, so that a swinging load
+// can't make one stuck reading pass for both.
+const off_percent = 50
+
 pub type Phase =
   // The brakes are closed and the motors are off.
   | parked
@@ -192,7 +196,7 @@ fn Group.watch_hoists(edit self, readings: [Reading], survey: Survey) -> Cause? 
 
 fn Group.continue_move(edit self, readings: [Reading], survey: Survey) {
   match @phase {
-    :starting => match readings.find_where(reading => pulls(reading, kept_percent)) {
+    :starting => match readings.find_where(reading => pulls(reading, off_percent)) {
       some(hoist) => @stop_if_late(:torque_while_off(hoist))
       none => @enter(:proving)
     }

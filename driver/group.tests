@@ -102,6 +102,14 @@ test "a torque reading that's stuck high proves nothing" {
   bench.expect_stop(:torque_while_off(2))
 }
 
+test "a swinging load doesn't turn a stuck torque reading into a proof" {
+  var bench = Bench(:starting)
+  bench.set_torques(999)
+  bench.expect_orders(1, Order {})
+  for edit reading in bench.readings { reading.load = 900 }
+  bench.expect_orders(1, Order {})
+}
+
 test "a motor that fades before its brake opens cancels the release" {
   var bench = Bench(:releasing)
   bench.readings[1].torque = 1000
