@@ -119,12 +119,13 @@ pub fn Group.tick(edit self, readings: [Reading], edit orders: [Order]) -> Repor
 
   trailing = survey.trailing(@pacer.is_lifting())
   is_slowed = @phase is :moving and @pacer.is_held_back(@rig, trailing.height)
-  position = @pacer.position()
-  velocity = if @phase is :moving { @pacer.advance(@rig, trailing.height) } else { 0 }
-  for index, reading in readings {
-    order = @order(@rig.hoists[index], reading, position, velocity)
-    if order.motor is :run(ordered) { @watches[index].ordered = ordered }
-    orders[index] = order
+  var velocity: Velocity = 0
+  if @phase is :moving {
+    velocity = @order_running(readings, trailing.height, edit orders)
+  } else {
+    for index, hoist in @rig.hoists {
+      orders[index] = standing_order(@phase, hoist, readings[index])
+    }
   }
 
   Report {
@@ -266,28 +267,43 @@ fn Group.enter(edit self, phase: Phase) {
   }
 }
 
-fn Group.order(
-  self,
-  hoist: Hoist,
-  reading: Reading,
-  position: MeasuredHeight,
-  velocity: Velocity,
-) -> Order {
-  // A faulty sensor mustn't make a motor pull with more than its hoist is meant to carry, or push.
+// Moves the shared position on, sends every hoist after it, and returns its velocity.
+fn Group.order_running(
+  edit self,
+  readings: [Reading],
+  trailing: MeasuredHeight,
+  edit orders: [Order],
+) -> Velocity {
+  require readings.size == @rig.hoists.size, orders.size == @rig.hoists.size
+
+  position = @pacer.position()
+  velocity = @pacer.advance(@rig, trailing)
+
+  // Catching up is kept gentle, so that a slow move is slow for every hoist.
+  max_correction = @pacer.cruise_speed.ceil_div(4)
+  for index, hoist in @rig.hoists {
+    behind = position - hoist.height_at(readings[index].count)
+    correction = (behind * @rig.gain).clamp(-max_correction, max_correction)
+    ordered = (velocity + correction).clamp(-hoist.top_speed, hoist.top_speed)
+    @watches[index].ordered = ordered
+    orders[index] = Order { motor: :run(ordered), release_brake: true }
+  }
+
+  velocity
+}
+
+fn standing_order(phase: Phase, hoist: Hoist, reading: Reading) -> Order {
+  require phase is not :moving
+
+  // A faulty sensor mustn't make a motor pull far harder than its hoist is meant to, or push.
   load = Int(reading.load).clamp(0, hoist.max_load)
   asked = (load * asked_percent).ceil_div(100)
-  match @phase {
+  match phase {
     :parked | :starting => Order {}
     :proving => Order { motor: :hold(asked) }
     :releasing => Order { motor: :hold(asked), release_brake: true }
-    :moving => {
-      // Catching up is kept gentle, so that a slow move is slow for every hoist.
-      max_correction = @pacer.cruise_speed.ceil_div(4)
-      behind = position - hoist.height_at(reading.count)
-      wanted = velocity + (behind * @rig.gain).clamp(-max_correction, max_correction)
-      Order { motor: :run(wanted.clamp(-hoist.top_speed, hoist.top_speed)), release_brake: true }
-    }
     :stopping | :holding(_) => Order { motor: :hold(load) }
+    :moving => never
   }
 }
 
