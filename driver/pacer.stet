@@ -14,6 +14,8 @@ pub type Pacer {
   pub readonly cruise_speed: Speed,
   speed: Pace = 0,
 }
+  // It never passes the target.
+  claim min(@start, @target) * 1000 <= @position_nm <= max(@start, @target) * 1000
 
 pub fn Pacer.new(start: MeasuredHeight, target: Height, cruise_speed: Speed) -> Pacer {
   Pacer { target, start, position_nm: start * 1000, cruise_speed }
@@ -34,6 +36,19 @@ pub fn Pacer.percent(self) -> Int {
 // Moves on by one tick, and returns the velocity over that tick. `trailing` is the height of the
 // hoist that has furthest to go.
 pub fn Pacer.advance(edit self, rig: Rig, trailing: MeasuredHeight) -> Velocity {
+  claim @target == old @target and @cruise_speed == old @cruise_speed
+  claim result.abs() <= @cruise_speed
+  claim 0 <= (old self).remaining_nm() - @remaining_nm() <= @cruise_speed * rig.tick_ms
+
+  // It waits for the trailing hoist.
+  claim if @position() > (old self).position() {
+    @position() - trailing <= rig.max_height_difference / 2
+  }
+
+  claim if @position() < (old self).position() {
+    trailing - @position() <= rig.max_height_difference / 2
+  }
+
   @speed = min(@ramped_speed(rig), @speed_limit(rig, trailing))
   step_nm = min(@speed * rig.tick_ms, @remaining_nm())
   pace = min(@speed, @remaining_nm() / rig.tick_ms)

@@ -52,5 +52,8 @@ pub data Rig {
 // A counter counts up as its hoist lifts, and rolls over. So a count stands for the nearest height
 // to zero that would show it.
 pub fn Hoist.height_at(self, count: u32) -> MeasuredHeight {
+  spec counts = (Int(count) - Int(@count_at_zero) + (1 << 31)).floor_mod(1 << 32) - (1 << 31)
+  claim result * 1000 <= counts * @nanometers_per_count < (result + 1) * 1000
+
   (Int(i32.wrap(count -% @count_at_zero)) * @nanometers_per_count).floor_div(1000)
 }

@@ -2,6 +2,7 @@
 
 import ./cause { Cause, Tilt }
 import ./rig { Rig }
+import ./rules { height_of, is_safe, shows_hazard }
 import ./signals { Reading }
 import ./units { Distance, MeasuredHeight }
 
@@ -13,10 +14,24 @@ pub data Survey { lowest: Point, highest: Point, hazard: Cause? }
 pub fn Survey.new(rig: Rig, readings: [Reading]) -> Survey {
   require readings.size == rig.hoists.size
 
+  claim result.describes(rig, readings)
+
   first = Point { hoist: 0, height: rig.hoists[0].height_at(readings[0].count) }
   var lowest = first, highest = first
   var hazard: Cause? = none
   for index, hoist in rig.hoists {
+    invariant lowest.is_measured(rig, readings) and highest.is_measured(rig, readings)
+    invariant every i in 0..index {
+      lowest.height <= height_of(rig, readings, i) <= highest.height
+    }
+
+    invariant match hazard {
+      some(found) => shows_hazard(rig, readings, found)
+      none => every i in 0..index {
+        rig.hoists[i].min_load <= readings[i].load <= rig.hoists[i].max_load
+      }
+    }
+
     reading = readings[index]
     height = hoist.height_at(reading.count)
     if height < lowest.height { lowest = Point { hoist: index, height } }
@@ -45,4 +60,24 @@ pub fn Survey.hoist_beyond(self, limit: Distance, height: MeasuredHeight) -> Siz
   above = @highest.height - height
   if max(below, above) <= limit { return none }
   if below >= above { @lowest.hoist } else { @highest.hoist }
+}
+
+pub spec fn Survey.describes(self, rig: Rig, readings: [Reading]) -> Bool {
+  require readings.size == rig.hoists.size
+
+  @lowest.is_measured(rig, readings)
+    and @highest.is_measured(rig, readings)
+    and (every i in 0..readings.size {
+      @lowest.height <= height_of(rig, readings, i) <= @highest.height
+    })
+    and match @hazard {
+      some(hazard) => shows_hazard(rig, readings, hazard)
+      none => is_safe(rig, readings)
+    }
+}
+
+spec fn Point.is_measured(self, rig: Rig, readings: [Reading]) -> Bool {
+  require readings.size == rig.hoists.size
+
+  @hoist < readings.size and @height == height_of(rig, readings, @hoist)
 }

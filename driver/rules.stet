@@ -1,0 +1,38 @@
+// The terms that the claims are written in. They follow the specification's words, and are never
+// compiled. Keep them apart from the code that they check.
+
+import ./cause { Cause }
+import ./rig { Rig }
+import ./signals { Reading }
+
+pub spec fn height_of(rig: Rig, readings: [Reading], hoist: Int) -> Int {
+  require 0 <= hoist < readings.size, readings.size == rig.hoists.size
+
+  rig.hoists[hoist].height_at(readings[hoist].count)
+}
+
+// No chain is slack, no hoist is overloaded, and no hoist is too far above another.
+pub spec fn is_safe(rig: Rig, readings: [Reading]) -> Bool {
+  require readings.size == rig.hoists.size
+
+  (every i, hoist in rig.hoists { hoist.min_load <= readings[i].load <= hoist.max_load })
+    and every i in 0..readings.size {
+      every j in 0..readings.size {
+        height_of(rig, readings, i) - height_of(rig, readings, j) <= rig.max_height_difference
+      }
+    }
+}
+
+pub spec fn shows_hazard(rig: Rig, readings: [Reading], hazard: Cause) -> Bool {
+  require readings.size == rig.hoists.size
+
+  match hazard {
+    :slack_chain(i) => i < readings.size and readings[i].load < rig.hoists[i].min_load
+    :overload(i) => i < readings.size and readings[i].load > rig.hoists[i].max_load
+    :out_of_level(tilt) => tilt.low < readings.size
+      and tilt.high < readings.size
+      and height_of(rig, readings, tilt.high) - height_of(rig, readings, tilt.low)
+        > rig.max_height_difference
+    else => false
+  }
+}
