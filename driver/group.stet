@@ -1,9 +1,12 @@
 // The driver. Each tick takes every hoist's reading, makes one decision for the whole group, and
 // only then writes the orders, so no hoist can act on news that another hasn't had.
 
+part group_rules
+
 import ./cause { Cause }
 import ./pacer { Pacer }
 import ./rig { Hoist, Rig }
+import ./rules { height_of, is_safe, is_stop, proves_torque, shows_hazard }
 import ./signals { Order, Reading }
 import ./survey { Survey }
 import ./units { Height, MeasuredHeight, Milliseconds, Speed, Velocity }
@@ -93,6 +96,15 @@ pub fn Group.ticket(self) -> Ticket? {
 
 // Begins a move on the next tick, at no more than the slowest hoist's top speed.
 pub fn Group.start(edit self, move: Move) fails Refusal {
+  claim succeeds
+    == ((old self).ticket() == move.ticket
+      and @rig.lowest_target <= move.target <= @rig.highest_target)
+  claim if succeeds {
+    @phase is :starting and @pacer.target == move.target
+  } else {
+    identical(self, old self)
+  }
+
   if @phase is not :parked { fail :not_parked }
   if move.ticket != @latest_ticket { fail :stale_ticket }
   if not (@rig.lowest_target <= move.target <= @rig.highest_target) { fail :target_out_of_range }
@@ -108,26 +120,52 @@ pub fn Group.start(edit self, move: Move) fails Refusal {
 
 // Stops the group on the next tick, as a fault would. If it's parked, its ticket is replaced, which
 // cancels any move that's still on its way.
-pub fn Group.stop(edit self) { @is_stop_requested = true }
+pub fn Group.stop(edit self) {
+  claim identical(self, Group { ..old self, is_stop_requested: true })
+
+  @is_stop_requested = true
+}
 
 // Call this every `rig.tick_ms`, with a new reading from each hoist, and send each its order.
 pub fn Group.tick(edit self, readings: [Reading], edit orders: [Order]) -> Report {
   require readings.size == @rig.hoists.size, orders.size == @rig.hoists.size
+
+  spec before = old self
+
+  claim @follows_from(before, readings)
+  claim every i, order in orders { @calls_for(order, @rig.hoists[i]) }
+  claim result.phase == @phase and result.cause == @cause
+  claim (result.hazard is none) == is_safe(@rig, readings)
+
+  // The harms that those rule out, in terms of what each hoist is told.
+  claim every order in orders {
+    if order.release_brake and not before.is_released() {
+      every reading in readings { proves_torque(reading) }
+    }
+  }
+
+  claim every i, order in orders {
+    if order.release_brake and readings[i].brake is :closed {
+      readings[i].torque >= readings[i].load > 0
+    }
+  }
+
+  claim is_safe(@rig, readings) or every order in orders { is_stop(order) }
+
+  claim every order in orders {
+    match order.motor {
+      :run(_) => every reading in readings { reading.brake is :open }
+      :off => not order.release_brake and every reading in readings { reading.brake is :closed }
+      :hold(_) => true
+    }
+  }
 
   survey = Survey(@rig, readings)
   @decide(readings, survey)
 
   trailing = survey.trailing(@pacer.is_lifting())
   is_slowed = @phase is :moving and @pacer.is_held_back(@rig, trailing.height)
-  var velocity: Velocity = 0
-  if @phase is :moving {
-    velocity = @order_running(readings, trailing.height, edit orders)
-  } else {
-    for index, hoist in @rig.hoists {
-      orders[index] = standing_order(@phase, hoist, readings[index])
-    }
-  }
-
+  velocity = @give_orders(readings, trailing.height, edit orders)
   Report {
     phase: @phase,
     cause: @cause,
@@ -141,6 +179,11 @@ pub fn Group.tick(edit self, readings: [Reading], edit orders: [Order]) -> Repor
 }
 
 fn Group.decide(edit self, readings: [Reading], survey: Survey) {
+  require readings.size == @rig.hoists.size
+  proved require survey.describes(@rig, readings)
+
+  claim @follows_from(old self, readings)
+
   @time_left_ms = max(@time_left_ms - @rig.tick_ms, 0)
   is_stop_requested = replace(edit @is_stop_requested, false)
   if @phase is :starting {
@@ -183,7 +226,14 @@ fn Group.sequence_fault(self, readings: [Reading]) -> Cause? {
 
 // Looks for the faults that can only happen while the motors carry the frame.
 fn Group.watch_hoists(edit self, readings: [Reading], survey: Survey) -> Cause? {
-  require readings.size == @watches.size
+  require readings.size == @rig.hoists.size
+  proved require survey.describes(@rig, readings)
+
+  claim have_same_loads(@watches, old @watches)
+  claim match result {
+    some(fault) => (old self).bears_out(fault, readings)
+    none => every i in 0..readings.size { not (old self).shows_shift(readings, i) }
+  }
 
   if @phase is not :releasing | :moving { return none }
   for index, reading in readings {
@@ -196,6 +246,8 @@ fn Group.watch_hoists(edit self, readings: [Reading], survey: Survey) -> Cause? 
 }
 
 fn Group.continue_move(edit self, readings: [Reading], survey: Survey) {
+  require readings.size == @rig.hoists.size
+
   match @phase {
     :starting => match readings.find_where(reading => pulls(reading, off_percent)) {
       some(hoist) => @stop_if_late(:torque_while_off(hoist))
@@ -267,14 +319,25 @@ fn Group.enter(edit self, phase: Phase) {
   }
 }
 
-// Moves the shared position on, sends every hoist after it, and returns its velocity.
-fn Group.order_running(
+// Writes each hoist's order, and returns the shared position's velocity.
+fn Group.give_orders(
   edit self,
   readings: [Reading],
   trailing: MeasuredHeight,
   edit orders: [Order],
 ) -> Velocity {
   require readings.size == @rig.hoists.size, orders.size == @rig.hoists.size
+
+  claim every i, order in orders { @calls_for(order, @rig.hoists[i]) }
+  claim have_same_loads(@watches, old @watches) and @pacer.target == old @pacer.target
+
+  if @phase is not :moving {
+    for index, hoist in @rig.hoists {
+      orders[index] = standing_order(@phase, hoist, readings[index])
+    }
+
+    return 0
+  }
 
   position = @pacer.position()
   velocity = @pacer.advance(@rig, trailing)

@@ -3,7 +3,7 @@
 
 import ./cause { Cause }
 import ./rig { Rig }
-import ./signals { Reading }
+import ./signals { Order, Reading }
 
 pub spec fn height_of(rig: Rig, readings: [Reading], hoist: Int) -> Int {
   require 0 <= hoist < readings.size, readings.size == rig.hoists.size
@@ -35,4 +35,13 @@ pub spec fn shows_hazard(rig: Rig, readings: [Reading], hazard: Cause) -> Bool {
         > rig.max_height_difference
     else => false
   }
+}
+
+pub spec fn is_stop(order: Order) -> Bool { not order.release_brake and order.motor is not :run(_) }
+
+// The motor pulls against its closed brake with a tenth more than the load.
+pub spec fn proves_torque(reading: Reading) -> Bool {
+  reading.brake is :closed
+    and reading.load > 0
+    and Int(reading.torque) * 10 >= Int(reading.load) * 11
 }

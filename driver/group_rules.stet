@@ -1,0 +1,120 @@
+// What one tick may do to a group. This is only used by claims, and is never compiled.
+
+part of group
+
+pub spec fn Group.follows_from(self, before: Group, readings: [Reading]) -> Bool {
+  require readings.size == before.rig.hoists.size
+
+  identical(@rig, before.rig)
+    and @pacer.target == before.pacer.target
+    and @releases_on_proof(before, readings)
+    and @minds_the_brakes(before, readings)
+    and @stops_when_it_must(before, readings)
+    and @stops_for_a_reason(before, readings)
+    and @stays_stopped(before)
+}
+
+spec fn Group.releases_on_proof(self, before: Group, readings: [Reading]) -> Bool {
+  require readings.size == @watches.size == before.watches.size
+
+  not @is_released() or every i, reading in readings {
+    if before.is_released() {
+      @watches[i].proved_load == before.watches[i].proved_load
+        and (reading.brake is not :closed or reading.torque >= reading.load)
+    } else {
+      @watches[i].proved_load == reading.load and proves_torque(reading)
+    }
+  }
+}
+
+spec fn Group.minds_the_brakes(self, before: Group, readings: [Reading]) -> Bool {
+  match @phase {
+    :parked | :starting | :proving => every reading in readings { reading.brake is :closed }
+    // The wait for a lagging brake can't outlast brake_open_ms.
+    :releasing if before.phase is :releasing =>
+      0 < @time_left_ms == before.time_left_ms - @rig.tick_ms
+    :releasing => before.phase is :proving and @time_left_ms == @rig.brake_open_ms
+    :moving => every reading in readings { reading.brake is :open }
+    :stopping | :holding(_) => true
+  }
+}
+
+spec fn Group.stops_when_it_must(self, before: Group, readings: [Reading]) -> Bool {
+  require readings.size == before.rig.hoists.size
+
+  not @is_under_way()
+    or (is_safe(before.rig, readings)
+      and not before.is_stop_requested
+      and every i in 0..readings.size { not before.shows_shift(readings, i) })
+}
+
+spec fn Group.stops_for_a_reason(self, before: Group, readings: [Reading]) -> Bool {
+  require readings.size == before.rig.hoists.size
+
+  @is_under_way()
+    or not before.is_under_way()
+    or (@cause is some(cause) and before.bears_out(cause, readings))
+}
+
+// A tick never starts a move, and never gives out a ticket that has been spent.
+spec fn Group.stays_stopped(self, before: Group) -> Bool {
+  (before.is_under_way() or not @is_under_way()) and @first_unspent() >= before.first_unspent()
+}
+
+// Every hoist gets the same kind of order, so whatever ends a move stops them all on that tick.
+pub spec fn Group.calls_for(self, order: Order, hoist: Hoist) -> Bool {
+  order.release_brake == @is_released() and match order.motor {
+    :off => @phase is :parked | :starting
+    :hold(_) => @phase is :proving | :releasing | :stopping | :holding(_)
+    :run(velocity) => @phase is :moving and velocity.abs() <= hoist.top_speed
+  }
+}
+
+pub spec fn Group.is_under_way(self) -> Bool {
+  @phase is :starting | :proving | :releasing | :moving
+}
+
+pub spec fn Group.is_released(self) -> Bool { @phase is :releasing | :moving }
+
+// No ticket below this one can start a move.
+pub spec fn Group.first_unspent(self) -> Int {
+  if @phase is :parked { @latest_ticket } else { @latest_ticket + 1 }
+}
+
+pub spec fn Group.shows_shift(self, readings: [Reading], i: Int) -> Bool {
+  require 0 <= i < readings.size, readings.size == @rig.hoists.size
+
+  @is_released()
+    and (Int(readings[i].load) - Int(@watches[i].proved_load)).abs() > @rig.hoists[i].max_load_shift
+}
+
+// Whether these readings bear out a cause for ending the move.
+pub spec fn Group.bears_out(self, cause: Cause, readings: [Reading]) -> Bool {
+  require readings.size == @rig.hoists.size
+
+  size = readings.size
+  is_late = @time_left_ms <= @rig.tick_ms
+  match cause {
+    :arrived => every i in 0..size {
+      (height_of(@rig, readings, i) - @pacer.target).abs() <= @rig.tolerance
+    }
+    :requested => @is_stop_requested
+    :slack_chain(_) | :overload(_) | :out_of_level(_) => shows_hazard(@rig, readings, cause)
+    :load_shifted(i) => i < size and @shows_shift(readings, i)
+    :stalled(i) => i < size and @is_released()
+    :off_course(i) => i < size
+      and (height_of(@rig, readings, i) - @pacer.position()).abs() > @rig.max_height_difference
+    :torque_while_off(i) => i < size and @phase is :starting and is_late and readings[i].torque > 0
+    :torque_not_proved(i) =>
+      i < size and not proves_torque(readings[i]) and (is_late or @phase is :releasing)
+    :brake_not_open(i) => i < size
+      and readings[i].brake is not :open
+      and @is_released()
+      and (is_late or @phase is :moving)
+    :brake_not_closed(i) => i < size and readings[i].brake is not :closed and not @is_released()
+  }
+}
+
+spec fn have_same_loads(a: [Watch], b: [Watch]) -> Bool {
+  a.size == b.size and every i, watch in a { watch.proved_load == b[i].proved_load }
+}
