@@ -130,6 +130,10 @@ pub fn Group.stop(edit self) {
 pub fn Group.tick(edit self, readings: [Reading], edit orders: [Order]) -> Report {
   require readings.size == @rig.hoists.size, orders.size == @rig.hoists.size
 
+  claim never panics except [tickets_ran_out]
+  claim never allocates
+  claim terminates
+
   spec before = old self
 
   claim @follows_from(before, readings)
