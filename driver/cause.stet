@@ -27,7 +27,7 @@ pub Cause is Shown {
       :overload(hoist) => "hoist {hoist} is overloaded"
       :out_of_level(tilt) => "hoist {tilt.high} is too far above hoist {tilt.low}"
       :load_shifted(hoist) => "hoist {hoist}'s load has shifted"
-      :stalled(hoist) => "hoist {hoist} is jammed, or its counter is dead"
+      :stalled(hoist) => "hoist {hoist}'s counter shows no headway"
       :off_course(hoist) => "hoist {hoist} is too far from the shared position"
       :torque_while_off(hoist) => "hoist {hoist} shows torque while its motor is off"
       :torque_not_proved(hoist) => "hoist {hoist}'s motor didn't prove that it can hold the load"

@@ -182,6 +182,17 @@ test "a counter that flickers doesn't hide a stall" {
   bench.expect_stop(:stalled(0))
 }
 
+test "nor does a jammed hoist that shakes" {
+  var bench = Bench(:moving)
+  counts = each(2, 200, -200)
+  for tick in 0..60 {
+    for edit reading in bench.readings { reading.count = u32.wrap(tick % 2 * counts) }
+    _ = bench.tick()
+  }
+
+  expect bench.tick().cause == :stalled(0)
+}
+
 test "a wild load reading isn't passed on to the motor" {
   var bench = Bench(:moving)
   bench.readings[0].load = i32.max_value()

@@ -9,7 +9,7 @@ pub type Watch {
   pub readonly proved_load: Force = 0,
   // What the hoist was told to do on the last tick.
   pub ordered: Velocity = 0,
-  // The count when the hoist was last seen to move, and how far it has been told to go since.
+  // The count when the hoist last made headway, and how far it has been told to go since.
   count: u32 = 0,
   unseen_nm: Int where -1_000_000 * meter <= it <= 1_000_000 * meter = 0,
 }
@@ -29,14 +29,16 @@ pub fn Watch.has_load_shifted(self, hoist: Hoist, reading: Reading) -> Bool {
 // A jammed chain and a dead counter look alike, but with a dead counter the hoist runs on unseen.
 // So the limit is a distance and not a time, which keeps the frame level at any speed.
 pub fn Watch.follow(edit self, rig: Rig, count: u32) -> Bool {
-  // A counter that rests on an edge can flicker by one.
-  if Int(i32.wrap(count -% @count)).abs() > 1 {
+  unseen_nm = @unseen_nm + @ordered * rig.tick_ms
+
+  // Only new ground in the ordered direction counts, since a jammed hoist can shake. A counter that
+  // rests on an edge can flicker by one.
+  if Int(i32.wrap(count -% @count)) * unseen_nm.sign() > 1 {
     @count = count
     @unseen_nm = 0
     return true
   }
 
-  unseen_nm = @unseen_nm + @ordered * rig.tick_ms
   if unseen_nm.abs() > rig.max_height_difference * 1000 / 2 { return false }
   @unseen_nm = unseen_nm
   true
