@@ -45,6 +45,9 @@ pub data Rig {
     lowest_target <= highest_target, "lowest_target can't be above highest_target",
     hoists.all(hoist => 2 * hoist.nanometers_per_count <= tolerance * 1000),
     "tolerance has to be at least two counts of every hoist, or a move might never end",
+    hoists.all(
+      hoist => max(-lowest_target, highest_target) + max_height_difference < hoist.reach()
+    ), "a counter is too fine to cover the range of targets in 2^31 counts",
     4 * tolerance <= max_height_difference,
     "max_height_difference has to be at least four times tolerance",
     gain * tick_ms <= 500, "gain times tick_ms can't be above 500, or the hoists would oscillate"
@@ -57,3 +60,6 @@ pub fn Hoist.height_at(self, count: u32) -> MeasuredHeight {
 
   (Int(i32.wrap(count -% @count_at_zero)) * @nanometers_per_count).floor_div(1000)
 }
+
+// How far from zero the counter can tell heights apart.
+fn Hoist.reach(self) -> Int { Int(i32.max_value()) * @nanometers_per_count / 1000 }

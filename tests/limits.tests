@@ -1,0 +1,76 @@
+// Moves at the edges of what a rig allows.
+
+import hoists { Hoist, Rig, meter, mm }
+import sim
+import tasks
+import hoists/rehearsal { Rehearsal }
+import ./stage { hung_at_one_meter, is_at, truss }
+
+test "a group of one hoist works" {
+  var stage = Rehearsal(Rig { ..truss, hoists: [truss.hoists[0]] }, [3000])
+  stage.go(meter, meter)
+  expect stage.finish().cause == :arrived and is_at(stage, meter, mm)
+}
+
+test "the slowest speed still arrives" {
+  var stage = hung_at_one_meter()
+  stage.go(meter + each(-30, 30), 1)
+  expect stage.finish().cause == :arrived and 20s < stage.elapsed < 40s
+}
+
+test "a frame that's outside the range of targets can come back into it" {
+  var stage = Rehearsal(truss, [3000, 7000, 1500], -100 * mm)
+  stage.go(0, meter)
+  expect stage.finish().cause == :arrived and is_at(stage, 0, mm)
+}
+
+test "the longest move arrives at the highest speed" {
+  hoist = Hoist { ..truss.hoists[0], top_speed: 10 * meter }
+  rig = Rig {
+    hoists: [hoist, hoist],
+    lowest_target: -1000 * meter,
+    highest_target: 1000 * meter,
+    max_height_difference: 400 * mm,
+  }
+
+  var stage = Rehearsal(rig, [3000, 3000], rig.lowest_target)
+  stage.go(rig.highest_target, 10 * meter)
+  expect stage.finish().cause == :arrived
+    and is_at(stage, 1000 * meter, mm)
+    and stage.elapsed < 255s
+}
+
+test "fast hoists stay level when one can't reach its rated speed" {
+  hoist = Hoist { ..truss.hoists[0], top_speed: 800 * mm }
+  var stage =
+    Rehearsal(Rig { ..truss, hoists: [hoist, hoist], tick_ms: each(1, 10, 20) }, [3000, 3000])
+  stage.machines[1].top_speed = each(200 * mm, 450 * mm)
+  stage.go(6 * meter, meter)
+  while stage.tick().phase is not :parked { expect stage.height_difference() <= 12 * mm }
+  expect stage.tick().cause == :arrived
+}
+
+type Mistake = no_hoists | no_range | coarse_counter | no_room_to_level | unstable | short_counter
+
+fn rig_with(mistake: Mistake?) -> Rig {
+  fine_hoist = Hoist {
+    ..truss.hoists[0],
+    nanometers_per_count: if mistake == :short_counter { 5 } else { 6 },
+  }
+
+  Rig {
+    hoists: if mistake == :no_hoists { [] } else { truss.hoists + [fine_hoist] },
+    lowest_target: if mistake == :no_range { 12 * meter + 1 } else { 0 },
+    highest_target: 12 * meter,
+    tolerance: if mistake == :coarse_counter { 499 } else { 500 },
+    max_height_difference: if mistake == :no_room_to_level { 1999 } else { 2000 },
+    gain: if mistake == :unstable { 51 } else { 50 },
+  }
+}
+
+test "a rig that couldn't work can't be made" {
+  expect rig_with(none).hoists.size == 4
+  sim.allow_panics(1)
+  mistake = each(Mistake.all)
+  expect tasks.isolated(() => rig_with(mistake)) fails tasks.StopReport { .. }
+}
