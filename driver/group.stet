@@ -105,6 +105,8 @@ pub fn Group.start(edit self, move: Move) fails Refusal {
     identical(self, old self)
   }
 
+  claim @is_stop_requested == old @is_stop_requested and identical(@rig, old @rig)
+
   if @phase is not :parked { fail :not_parked }
   if move.ticket != @latest_ticket { fail :stale_ticket }
   if not (@rig.lowest_target <= move.target <= @rig.highest_target) { fail :target_out_of_range }
