@@ -16,3 +16,23 @@
 5. No motor lets go until every brake is closed.
 6. The frame stays level: the shared position waits for the weakest hoist, and never passes the target.
 7. The report tells the truth about why the group stopped.
+
+## Other rules
+- A move runs at no more than the slowest hoist's top speed, even if more was asked for. A hoist that's
+  catching up may add a quarter of the move's speed.
+- A frame that starts a little out of level is leveled as it moves.
+- A move's target can't be changed. Stop, and give a new command.
+- Every stop is immediate, with no ramp. The motors then hold for all of `brake_close_ms`, even if the
+  brakes read closed sooner.
+- Before it builds torque, a motor has to show less than half of its load while it's off.
+- A command that meets a hazard is accepted, stopped on its first tick, and used up.
+- A stop beats a move that's given in the same tick. While parked, it cancels the current ticket.
+- If a brake opens while the group is parked, every motor holds the frame.
+- A hazard while parked is reported, and changes nothing else. A brake that reads closed is trusted to
+  hold, and isn't tested for slipping.
+- A hoist has stalled if it's told to travel half the allowed height difference, and its counter doesn't
+  gain two counts that way.
+- A hoist is off course if it's further from the shared position than the allowed height difference.
+- The first fault stays the cause of a stop. A hazard or a late brake during an ordinary stop replaces
+  `arrived` or `requested`.
+- A frame that hangs outside the range of targets may be moved back into it.
