@@ -36,3 +36,33 @@ pub fn stays_stopped(
 
   true
 }
+
+// Once the brakes have been told to release, no motor is off until they've been told to close for
+// all of brake_close_ms, whatever their switches say.
+pub fn outlasts_the_brakes(edit group: Group, events: [Event], edit orders: [Order]) -> Bool {
+  claim result
+
+  var may_be_open_ms = 0
+  for event in events {
+    invariant may_be_open_ms <= group.powered_for_ms()
+
+    match event {
+      :start(move) => group.start(move) catch _ {}
+      :stop => group.stop()
+      :tick(readings) => {
+        _ = group.tick(readings, edit orders)
+
+        // An order stands until the next tick.
+        may_be_open_ms = if orders.any(order => order.release_brake) {
+          group.rig.tick_ms + group.rig.brake_close_ms
+        } else {
+          max(may_be_open_ms - group.rig.tick_ms, 0)
+        }
+
+        if may_be_open_ms > 0 and orders.any(order => order.motor is :off) { return false }
+      }
+    }
+  }
+
+  true
+}

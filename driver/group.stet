@@ -80,6 +80,7 @@ pub type Group {
   is_stop_requested: Bool = false,
   watches: List<Watch>,
 } where watches.size == rig.hoists.size
+  claim @time_left_ms <= time_allowed(@rig, @phase)
 
 // If commands can outlive a group, as when a controller restarts, give the new one a first ticket
 // that's higher than any of the old one's.
@@ -100,7 +101,7 @@ pub fn Group.start(edit self, move: Move) fails Refusal {
     == ((old self).ticket() == move.ticket
       and @rig.lowest_target <= move.target <= @rig.highest_target)
   claim if succeeds {
-    @phase is :starting and @pacer.target == move.target
+    @phase is :starting and @time_left_ms == @rig.torque_ms and @pacer.target == move.target
   } else {
     identical(self, old self)
   }

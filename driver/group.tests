@@ -19,12 +19,21 @@ const three_hoists = Rig {
   highest_target: meter,
 }
 
+// No two of its times are alike, and none is the default or a whole number of ticks.
+const odd_timing = Rig {
+  ..three_hoists,
+  tick_ms: 20,
+  torque_ms: 310,
+  brake_open_ms: 130,
+  brake_close_ms: 850,
+}
+
 type Bench { group: Group, readings: [Reading; 3], orders: [Order; 3] = [Order {}; 3] }
 
 // Takes a group with 1000 N on each hoist as far as the first tick of a phase.
-fn Bench.new(phase: Phase) -> Bench {
+fn Bench.new(phase: Phase, rig: Rig = three_hoists) -> Bench {
   at_rest = Reading { count: 0, load: 1000, torque: 0, brake: :closed }
-  var bench = Bench { group: Group(three_hoists), readings: [at_rest; 3] }
+  var bench = Bench { group: Group(rig), readings: [at_rest; 3] }
   if phase is not :parked { bench.start(meter) }
   while bench.group.phase != phase {
     if bench.group.phase is :proving { bench.set_torques(1100) }
@@ -95,6 +104,15 @@ test "a motor has a second to prove its torque" {
   bench.expect_stop(:torque_not_proved(1))
 }
 
+test "a motor has the rig's torque_ms to go idle, and then to prove its torque" {
+  var starting = Bench(:starting, odd_timing), proving = Bench(:proving, odd_timing)
+  starting.set_torques(1200)
+  starting.expect_orders(15, Order {})
+  starting.expect_stop(:torque_while_off(0))
+  proving.expect_orders(15, Order { motor: :hold(1200) })
+  proving.expect_stop(:torque_not_proved(0))
+}
+
 test "a torque reading that's stuck high proves nothing" {
   var bench = Bench(:starting)
   bench.readings[2].torque = 1200
@@ -124,6 +142,12 @@ test "nothing moves while a brake lags, and after half a second the group stops"
   bench.readings[2].brake = each(:closed, :between)
   bench.expect_orders(49, Order { motor: :hold(1200), release_brake: true })
   bench.expect_stop(:brake_not_open(2))
+}
+
+test "a brake has the rig's brake_open_ms to open" {
+  var bench = Bench(:releasing, odd_timing)
+  bench.expect_orders(6, Order { motor: :hold(1200), release_brake: true })
+  bench.expect_stop(:brake_not_open(0))
 }
 
 test "a brake that drops during a move stops the group" {
@@ -207,6 +231,13 @@ test "after a stop the motors hold for the brakes' whole time, even if they read
   bench.expect_stop(:requested)
   bench.set_brakes(:closed)
   bench.expect_orders(49, Order { motor: :hold(1000) })
+  bench.expect_orders(1, Order {})
+}
+
+test "the motors wait for brakes that close more slowly than they open" {
+  var bench = Bench(:stopping, odd_timing)
+  bench.set_brakes(:closed)
+  bench.expect_orders(42, Order { motor: :hold(1000) })
   bench.expect_orders(1, Order {})
 }
 

@@ -9,6 +9,7 @@ pub spec fn Group.follows_from(self, before: Group, readings: [Reading]) -> Bool
     and @pacer.target == before.pacer.target
     and @releases_on_proof(before, readings)
     and @minds_the_brakes(before, readings)
+    and @keeps_time(before)
     and @stops_when_it_must(before, readings)
     and @stops_for_a_reason(before, readings)
     and @stays_stopped(before)
@@ -30,12 +31,44 @@ spec fn Group.releases_on_proof(self, before: Group, readings: [Reading]) -> Boo
 spec fn Group.minds_the_brakes(self, before: Group, readings: [Reading]) -> Bool {
   match @phase {
     :parked | :starting | :proving => every reading in readings { reading.brake is :closed }
-    // The wait for a lagging brake can't outlast brake_open_ms.
-    :releasing if before.phase is :releasing =>
-      0 < @time_left_ms == before.time_left_ms - @rig.tick_ms
-    :releasing => before.phase is :proving and @time_left_ms == @rig.brake_open_ms
+    :releasing => before.phase is :proving | :releasing
     :moving => every reading in readings { reading.brake is :open }
     :stopping | :holding(_) => true
+  }
+}
+
+// Each phase gets the rig's own time. No wait for a motor or a brake outlasts it, and a stop takes
+// all of it.
+spec fn Group.keeps_time(self, before: Group) -> Bool {
+  is_same_phase = @phase == before.phase
+  time_left_ms = max(before.time_left_ms - @rig.tick_ms, 0)
+  @time_left_ms == (if is_same_phase { time_left_ms } else { time_allowed(@rig, @phase) })
+    and match before.phase {
+      :starting | :proving | :releasing => not (is_same_phase and before.is_late())
+      :stopping => is_same_phase != before.is_late()
+      :parked | :moving | :holding(_) => true
+    }
+    and (not before.is_released() or @is_released() or @phase is :stopping)
+}
+
+spec fn time_allowed(rig: Rig, phase: Phase) -> Int {
+  match phase {
+    :starting | :proving => rig.torque_ms
+    :releasing => rig.brake_open_ms
+    :stopping => rig.brake_close_ms
+    :parked | :moving | :holding(_) => 0
+  }
+}
+
+// Whether the phase's time runs out on the next tick.
+spec fn Group.is_late(self) -> Bool { @time_left_ms <= @rig.tick_ms }
+
+// How long after the latest tick the motors are sure to stay on.
+pub spec fn Group.powered_for_ms(self) -> Int {
+  match @phase {
+    :releasing | :moving => @rig.tick_ms + @rig.brake_close_ms
+    :stopping => @time_left_ms
+    :parked | :starting | :proving | :holding(_) => 0
   }
 }
 
@@ -93,7 +126,7 @@ pub spec fn Group.bears_out(self, cause: Cause, readings: [Reading]) -> Bool {
   require readings.size == @rig.hoists.size
 
   size = readings.size
-  is_late = @time_left_ms <= @rig.tick_ms
+  is_late = @is_late()
   match cause {
     :arrived => every i in 0..size {
       (height_of(@rig, readings, i) - @pacer.target).abs() <= @rig.tolerance
