@@ -6,7 +6,10 @@ part group_rules
 import ./cause { Cause }
 import ./pacer { Pacer }
 import ./rig { Hoist, Rig }
-import ./rules { height_of, is_safe, is_stop, proves_torque, shows_hazard }
+import ./rules {
+  are_all_closed, are_all_open, has_faded, height_of, is_safe, is_stop, proves_torque, shows_hazard,
+  shows_idle,
+}
 import ./signals { Order, Reading }
 import ./survey { Survey }
 import ./units { Height, MeasuredHeight, Milliseconds, Speed, Velocity }
@@ -189,7 +192,17 @@ fn Group.decide(edit self, readings: [Reading], survey: Survey) {
   require readings.size == @rig.hoists.size
   proved require survey.describes(@rig, readings)
 
-  claim @follows_from(old self, readings)
+  // These are the parts of follows_from, which are much quicker to prove one at a time.
+  spec before = old self
+
+  claim identical(@rig, before.rig) and @pacer.target == before.pacer.target
+  claim @releases_on_proof(before, readings)
+  claim @minds_the_brakes(readings)
+  claim @takes_each_step(before, readings)
+  claim @keeps_time(before)
+  claim @stops_when_it_must(before, readings)
+  claim @stops_for_a_reason(before, readings)
+  claim @stays_stopped(before)
 
   @time_left_ms = max(@time_left_ms - @rig.tick_ms, 0)
   is_stop_requested = replace(edit @is_stop_requested, false)

@@ -120,6 +120,15 @@ test "a torque reading that's stuck high proves nothing" {
   bench.expect_stop(:torque_while_off(2))
 }
 
+test "an idle motor has to show less than half of its load" {
+  var bench = Bench(:starting)
+  bench.set_torques(499)
+  bench.readings[each(0..3)].torque = 500
+  bench.expect_orders(5, Order {})
+  bench.set_torques(499)
+  bench.expect_orders(1, Order { motor: :hold(1200) })
+}
+
 test "a swinging load doesn't turn a stuck torque reading into a proof" {
   var bench = Bench(:starting)
   bench.set_torques(999)

@@ -8,7 +8,8 @@ pub spec fn Group.follows_from(self, before: Group, readings: [Reading]) -> Bool
   identical(@rig, before.rig)
     and @pacer.target == before.pacer.target
     and @releases_on_proof(before, readings)
-    and @minds_the_brakes(before, readings)
+    and @minds_the_brakes(readings)
+    and @takes_each_step(before, readings)
     and @keeps_time(before)
     and @stops_when_it_must(before, readings)
     and @stops_for_a_reason(before, readings)
@@ -20,35 +21,50 @@ spec fn Group.releases_on_proof(self, before: Group, readings: [Reading]) -> Boo
 
   not @is_released() or every i, reading in readings {
     if before.is_released() {
-      @watches[i].proved_load == before.watches[i].proved_load
-        and (reading.brake is not :closed or reading.torque >= reading.load)
+      @watches[i].proved_load == before.watches[i].proved_load and not has_faded(reading)
     } else {
       @watches[i].proved_load == reading.load and proves_torque(reading)
     }
   }
 }
 
-spec fn Group.minds_the_brakes(self, before: Group, readings: [Reading]) -> Bool {
+spec fn Group.minds_the_brakes(self, readings: [Reading]) -> Bool {
   match @phase {
-    :parked | :starting | :proving => every reading in readings { reading.brake is :closed }
-    :releasing => before.phase is :proving | :releasing
-    :moving => every reading in readings { reading.brake is :open }
-    :stopping | :holding(_) => true
+    :parked | :starting | :proving => are_all_closed(readings)
+    :moving => are_all_open(readings)
+    :holding(i) => i < readings.size and readings[i].brake is not :closed
+    :releasing | :stopping => true
   }
 }
 
-// Each phase gets the rig's own time. No wait for a motor or a brake outlasts it, and a stop takes
-// all of it.
-spec fn Group.keeps_time(self, before: Group) -> Bool {
-  is_same_phase = @phase == before.phase
-  time_left_ms = max(before.time_left_ms - @rig.tick_ms, 0)
-  @time_left_ms == (if is_same_phase { time_left_ms } else { time_allowed(@rig, @phase) })
-    and match before.phase {
-      :starting | :proving | :releasing => not (is_same_phase and before.is_late())
-      :stopping => is_same_phase != before.is_late()
-      :parked | :moving | :holding(_) => true
+// No step is skipped, and each is taken on the first tick whose readings allow it. A move's only
+// other way out is a stop, which needs a reason.
+spec fn Group.takes_each_step(self, before: Group, readings: [Reading]) -> Bool {
+  require readings.size == before.rig.hoists.size
+
+  if before.is_under_way() and @phase is :stopping { return true }
+  are_idle = every reading in readings { shows_idle(reading) }
+  are_proved = every reading in readings { proves_torque(reading) }
+  match before.phase {
+    :parked => @phase == if are_all_closed(readings) { :parked } else { :stopping }
+    :starting => @phase == if are_idle { :proving } else { :starting }
+    :proving => @phase == if are_proved { :releasing } else { :proving }
+    :releasing => @phase == if are_all_open(readings) { :moving } else { :releasing }
+    :moving => @phase is :moving and not before.has_arrived(readings)
+    :stopping if not before.is_late() => @phase is :stopping
+    :stopping | :holding(_) => if are_all_closed(readings) {
+      @phase is :parked
+    } else {
+      @phase is :holding(_)
     }
-    and (not before.is_released() or @is_released() or @phase is :stopping)
+  }
+}
+
+// Each phase gets the rig's own time, and doesn't outlast it.
+spec fn Group.keeps_time(self, before: Group) -> Bool {
+  if @phase != before.phase { return @time_left_ms == time_allowed(@rig, @phase) }
+  @phase is :parked | :moving | :holding(_)
+    or 0 < @time_left_ms == before.time_left_ms - @rig.tick_ms
 }
 
 spec fn time_allowed(rig: Rig, phase: Phase) -> Int {
@@ -121,6 +137,14 @@ pub spec fn Group.shows_shift(self, readings: [Reading], i: Int) -> Bool {
     and (Int(readings[i].load) - Int(@watches[i].proved_load)).abs() > @rig.hoists[i].max_load_shift
 }
 
+spec fn Group.has_arrived(self, readings: [Reading]) -> Bool {
+  require readings.size == @rig.hoists.size
+
+  @phase is :moving and @pacer.has_arrived() and every i in 0..readings.size {
+    (height_of(@rig, readings, i) - @pacer.target).abs() <= @rig.tolerance
+  }
+}
+
 // Whether these readings bear out a cause for ending the move.
 pub spec fn Group.bears_out(self, cause: Cause, readings: [Reading]) -> Bool {
   require readings.size == @rig.hoists.size
@@ -128,18 +152,18 @@ pub spec fn Group.bears_out(self, cause: Cause, readings: [Reading]) -> Bool {
   size = readings.size
   is_late = @is_late()
   match cause {
-    :arrived => every i in 0..size {
-      (height_of(@rig, readings, i) - @pacer.target).abs() <= @rig.tolerance
-    }
+    :arrived => @has_arrived(readings)
     :requested => @is_stop_requested
     :slack_chain(_) | :overload(_) | :out_of_level(_) => shows_hazard(@rig, readings, cause)
     :load_shifted(i) => i < size and @shows_shift(readings, i)
     :stalled(i) => i < size and @is_released()
     :off_course(i) => i < size
       and (height_of(@rig, readings, i) - @pacer.position()).abs() > @rig.max_height_difference
-    :torque_while_off(i) => i < size and @phase is :starting and is_late and readings[i].torque > 0
+    :torque_while_off(i) =>
+      i < size and @phase is :starting and is_late and not shows_idle(readings[i])
+    :torque_not_proved(i) if @phase is :releasing => i < size and has_faded(readings[i])
     :torque_not_proved(i) =>
-      i < size and not proves_torque(readings[i]) and (is_late or @phase is :releasing)
+      i < size and @phase is :proving and is_late and not proves_torque(readings[i])
     :brake_not_open(i) => i < size
       and readings[i].brake is not :open
       and @is_released()

@@ -39,6 +39,21 @@ pub spec fn shows_hazard(rig: Rig, readings: [Reading], hazard: Cause) -> Bool {
 
 pub spec fn is_stop(order: Order) -> Bool { not order.release_brake and order.motor is not :run(_) }
 
+pub spec fn shows_idle(reading: Reading) -> Bool { 2 * Int(reading.torque) < reading.load }
+
+// The brake is still closed, and the motor couldn't take over the load from it.
+pub spec fn has_faded(reading: Reading) -> Bool {
+  reading.brake is :closed and reading.torque < reading.load
+}
+
+pub spec fn are_all_closed(readings: [Reading]) -> Bool {
+  every reading in readings { reading.brake is :closed }
+}
+
+pub spec fn are_all_open(readings: [Reading]) -> Bool {
+  every reading in readings { reading.brake is :open }
+}
+
 // The motor pulls against its closed brake with a tenth more than the load.
 pub spec fn proves_torque(reading: Reading) -> Bool {
   reading.brake is :closed
