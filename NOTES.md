@@ -24,7 +24,10 @@
 - A move's target can't be changed. Stop, and give a new command.
 - Every stop is immediate, with no ramp. The motors then hold for all of `brake_close_ms`, even if the
   brakes read closed sooner.
-- Before it builds torque, a motor has to show less than half of its load while it's off.
+- During a stop, a motor holds with the load that its sensor shows or the one that it last proved,
+  whichever is more, since the sensor may have failed. That's kept between `min_load` and `max_load`.
+- Before it builds torque, a motor has to show less than half of its load while it's off. It's then
+  asked for 120% of its load until the move begins.
 - A command that meets a hazard is accepted, stopped on its first tick, and used up.
 - A stop beats a move that's given in the same tick. While parked, it cancels the current ticket.
 - If a brake opens while the group is parked, every motor holds the frame.

@@ -143,7 +143,7 @@ pub fn Group.tick(edit self, readings: [Reading], edit orders: [Order]) -> Repor
   spec before = old self
 
   claim @follows_from(before, readings)
-  claim every i, order in orders { @calls_for(order, @rig.hoists[i]) }
+  claim every i, order in orders { @calls_for(order, readings, i) }
   claim result.phase == @phase and result.cause == @cause
   claim (result.hazard is none) == is_safe(@rig, readings)
 
@@ -167,6 +167,13 @@ pub fn Group.tick(edit self, readings: [Reading], edit orders: [Order]) -> Repor
       :run(_) => every reading in readings { reading.brake is :open }
       :off => not order.release_brake and every reading in readings { reading.brake is :closed }
       :hold(_) => true
+    }
+  }
+
+  // Nor does a motor let go by holding with too little, even if its load sensor has failed.
+  claim every i, hoist in @rig.hoists {
+    if orders[i].motor is :hold(force) {
+      force > 0 and force >= min(readings[i].load, hoist.max_load)
     }
   }
 
@@ -348,12 +355,12 @@ fn Group.give_orders(
 ) -> Velocity {
   require readings.size == @rig.hoists.size, orders.size == @rig.hoists.size
 
-  claim every i, order in orders { @calls_for(order, @rig.hoists[i]) }
+  claim every i, order in orders { @calls_for(order, readings, i) }
   claim have_same_loads(@watches, old @watches) and @pacer.target == old @pacer.target
 
   if @phase is not :moving {
     for index, hoist in @rig.hoists {
-      orders[index] = standing_order(@phase, hoist, readings[index])
+      orders[index] = standing_order(@phase, hoist, readings[index], @watches[index])
     }
 
     return 0
@@ -375,17 +382,21 @@ fn Group.give_orders(
   velocity
 }
 
-fn standing_order(phase: Phase, hoist: Hoist, reading: Reading) -> Order {
+fn standing_order(phase: Phase, hoist: Hoist, reading: Reading, watch: Watch) -> Order {
   require phase is not :moving
 
-  // A faulty sensor mustn't make a motor pull far harder than its hoist is meant to, or push.
-  load = Int(reading.load).clamp(0, hoist.max_load)
+  // A faulty sensor mustn't make a motor pull far harder than its hoist is meant to, or let go.
+  load = Int(reading.load).clamp(hoist.min_load, hoist.max_load)
   asked = (load * asked_percent).ceil_div(100)
   match phase {
     :parked | :starting => Order {}
     :proving => Order { motor: :hold(asked) }
     :releasing => Order { motor: :hold(asked), release_brake: true }
-    :stopping | :holding(_) => Order { motor: :hold(load) }
+    // The stop may be for a load sensor that has failed, so a reading that has fallen isn't
+    // trusted.
+    :stopping | :holding(_) => Order {
+      motor: :hold(Int(watch.proved_load).clamp(load, hoist.max_load)),
+    }
     :moving => never
   }
 }

@@ -231,7 +231,22 @@ test "a wild load reading isn't passed on to the motor" {
   bench.readings[0].load = i32.max_value()
   bench.readings[1].load = i32.min_value()
   bench.expect_stop(:overload(0))
-  expect bench.orders.map(order => order.motor) == [:hold(2000), :hold(0), :hold(1000)]
+  expect bench.orders.map(order => order.motor) == [:hold(2000), :hold(1000), :hold(1000)]
+}
+
+// A brake that has been told to release may yet open, and its motor has to be ready.
+test "a load sensor that fails doesn't make its motor let go" {
+  var bench = Bench(each(:releasing, :moving))
+  bench.readings[1].load = each(0, 99, 699)
+  bench.expect_orders(50, Order { motor: :hold(1000) })
+}
+
+test "a motor that has proved nothing yet holds with at least its min_load" {
+  var bench = Bench(:parked)
+  bench.readings[1].load = 0
+  bench.readings[1].brake = :open
+  bench.expect_stop(:brake_not_closed(1))
+  expect bench.orders.map(order => order.motor) == [:hold(1000), :hold(100), :hold(1000)]
 }
 
 test "after a stop the motors hold for the brakes' whole time, even if they read closed" {

@@ -19,11 +19,12 @@ pub spec fn Group.follows_from(self, before: Group, readings: [Reading]) -> Bool
 spec fn Group.releases_on_proof(self, before: Group, readings: [Reading]) -> Bool {
   require readings.size == @watches.size == before.watches.size
 
-  not @is_released() or every i, reading in readings {
-    if before.is_released() {
-      @watches[i].proved_load == before.watches[i].proved_load and not has_faded(reading)
-    } else {
+  every i, reading in readings {
+    if @is_released() and not before.is_released() {
       @watches[i].proved_load == reading.load and proves_torque(reading)
+    } else {
+      @watches[i].proved_load == before.watches[i].proved_load
+        and not (@is_released() and has_faded(reading))
     }
   }
 }
@@ -111,10 +112,17 @@ spec fn Group.stays_stopped(self, before: Group) -> Bool {
 }
 
 // Every hoist gets the same kind of order, so whatever ends a move stops them all on that tick.
-pub spec fn Group.calls_for(self, order: Order, hoist: Hoist) -> Bool {
+pub spec fn Group.calls_for(self, order: Order, readings: [Reading], i: Int) -> Bool {
+  require 0 <= i < readings.size, readings.size == @rig.hoists.size
+
+  hoist = @rig.hoists[i]
+  load = max(Int(readings[i].load), hoist.min_load)
   order.release_brake == @is_released() and match order.motor {
     :off => @phase is :parked | :starting
-    :hold(_) => @phase is :proving | :releasing | :stopping | :holding(_)
+    :hold(force) if @phase is :proving | :releasing =>
+      force == (min(load, hoist.max_load) * 6).ceil_div(5)
+    :hold(force) => @phase is :stopping | :holding(_)
+      and force == min(max(load, Int(@watches[i].proved_load)), hoist.max_load)
     :run(velocity) => @phase is :moving and velocity.abs() <= hoist.top_speed
   }
 }
