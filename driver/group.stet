@@ -1,14 +1,14 @@
 // The driver. Each tick takes every hoist's reading, makes one decision for the whole group, and
 // only then writes the orders, so no hoist can act on news that another hasn't had.
 
-part group_rules
+part group_rules, order_rules
 
 import ./cause { Cause }
 import ./pacer { Pacer }
 import ./rig { Hoist, Rig }
 import ./rules {
   are_all_closed, are_all_open, has_faded, height_of, is_safe, is_stop, proves_torque, shows_hazard,
-  shows_idle,
+  shows_idle, spans,
 }
 import ./signals { Order, Reading }
 import ./survey { Survey }
@@ -84,6 +84,7 @@ pub type Group {
   watches: List<Watch>,
 } where watches.size == rig.hoists.size
   claim @time_left_ms <= time_allowed(@rig, @phase)
+  claim every hoist in @rig.hoists { @pacer.cruise_speed <= hoist.top_speed }
 
 // If commands can outlive a group, as when a controller restarts, give the new one a first ticket
 // that's higher than any of the old one's.
@@ -109,7 +110,14 @@ pub fn Group.start(edit self, move: Move) fails Refusal {
     identical(self, old self)
   }
 
+  claim if succeeds {
+    @pacer.cruise_speed == move.speed
+      or (@pacer.cruise_speed < move.speed
+        and any hoist in @rig.hoists { @pacer.cruise_speed == hoist.top_speed })
+  }
+
   claim @is_stop_requested == old @is_stop_requested and identical(@rig, old @rig)
+  claim identical(@watches, old @watches)
 
   if @phase is not :parked { fail :not_parked }
   if move.ticket != @latest_ticket { fail :stale_ticket }
@@ -146,6 +154,22 @@ pub fn Group.tick(edit self, readings: [Reading], edit orders: [Order]) -> Repor
   claim every i, order in orders { @calls_for(order, readings, i) }
   claim result.phase == @phase and result.cause == @cause
   claim (result.hazard is none) == is_safe(@rig, readings)
+  claim spans(@rig, readings, result.lowest, result.highest)
+
+  // The shared position starts midway between the hoists, and only moves while they may.
+  claim if @phase is :moving {
+    @paces(before.pacer, readings, result.velocity)
+  } else if before.phase is :starting {
+    result.velocity == 0 and @pacer.position_nm == (result.lowest + result.highest) / 2 * 1000
+  } else {
+    result.velocity == 0 and @pacer == before.pacer
+  }
+
+  claim every i, order in orders {
+    if order.motor is :run(speed) {
+      speed == following_speed(@rig, before.pacer, result.velocity, readings, i)
+    }
+  }
 
   // The harms that those rule out, in terms of what each hoist is told.
   claim every order in orders {
@@ -177,6 +201,23 @@ pub fn Group.tick(edit self, readings: [Reading], edit orders: [Order]) -> Repor
     }
   }
 
+  claim every i, order in orders {
+    if order.motor is :run(speed) {
+      is_gentle(speed, result.velocity, @rig, before.pacer, height_of(@rig, readings, i))
+    }
+  } by {
+    following_is_gentle(@rig, before.pacer, result.velocity, readings, i)
+  }
+
+  // While a hoist trails by half the allowed height difference, none is sent on past the position.
+  claim every i, order in orders {
+    if order.motor is :run(speed) and speed != 0 and speed.sign() == before.pacer.direction() {
+      before.pacer.lead_over(height_of(@rig, readings, i)) > 0 or every j in 0..readings.size {
+        before.pacer.lead_over(height_of(@rig, readings, j)) < @rig.max_height_difference / 2
+      }
+    }
+  }
+
   survey = Survey(@rig, readings)
   @decide(readings, survey)
 
@@ -202,7 +243,14 @@ fn Group.decide(edit self, readings: [Reading], survey: Survey) {
   // These are the parts of follows_from, which are much quicker to prove one at a time.
   spec before = old self
 
-  claim identical(@rig, before.rig) and @pacer.target == before.pacer.target
+  claim identical(@rig, before.rig)
+  claim @pacer
+    == if before.phase is :starting {
+      Pacer(survey.middle(), before.pacer.target, before.pacer.cruise_speed)
+    } else {
+      before.pacer
+    }
+
   claim @releases_on_proof(before, readings)
   claim @minds_the_brakes(readings)
   claim @takes_each_step(before, readings)
@@ -356,7 +404,21 @@ fn Group.give_orders(
   require readings.size == @rig.hoists.size, orders.size == @rig.hoists.size
 
   claim every i, order in orders { @calls_for(order, readings, i) }
-  claim have_same_loads(@watches, old @watches) and @pacer.target == old @pacer.target
+  claim have_same_loads(@watches, old @watches)
+  claim if @phase is :moving {
+    @pacer.steps_from(old @pacer, result, @rig)
+      and @pacer.waits_for(trailing, old @pacer, @rig)
+      and (@pacer.position_nm != old @pacer.position_nm
+        or not (old @pacer).may_go_on(trailing, @rig))
+  } else {
+    result == 0 and @pacer == old @pacer
+  }
+
+  claim every i, order in orders {
+    if order.motor is :run(speed) {
+      speed == following_speed(@rig, old @pacer, result, readings, i)
+    }
+  }
 
   if @phase is not :moving {
     for index, hoist in @rig.hoists {

@@ -35,14 +35,17 @@ fn Bench.new(phase: Phase, rig: Rig = three_hoists) -> Bench {
   at_rest = Reading { count: 0, load: 1000, torque: 0, brake: :closed }
   var bench = Bench { group: Group(rig), readings: [at_rest; 3] }
   if phase is not :parked { bench.start(meter) }
-  while bench.group.phase != phase {
-    if bench.group.phase is :proving { bench.set_torques(1100) }
-    if bench.group.phase is :releasing { bench.set_brakes(:open) }
-    if bench.group.phase is :moving { bench.group.stop() }
-    _ = bench.tick()
-  }
-
+  bench.go_on_to(phase)
   bench
+}
+
+fn Bench.go_on_to(edit self, phase: Phase) {
+  while @group.phase != phase {
+    if @group.phase is :proving { @set_torques(1100) }
+    if @group.phase is :releasing { @set_brakes(:open) }
+    if @group.phase is :moving { @group.stop() }
+    _ = @tick()
+  }
 }
 
 fn Bench.move_to(self, target: Height) -> Move {
@@ -290,6 +293,15 @@ test "a move ends only when every hoist is within the tolerance" {
   expect bench.orders.map(order => order.motor) == [:run(0), :run(-5005), :run(0)]
   bench.readings[1].count = 1000
   bench.expect_stop(:arrived)
+}
+
+test "the shared position starts midway, and a hoist adds a quarter of the speed to reach it" {
+  var bench = Bench(:parked)
+  bench.readings[1].count = 6000
+  bench.readings[2].count = 8000
+  bench.group.start(Move { ..bench.move_to(4 * mm), speed: 60 * mm })
+  bench.go_on_to(:moving)
+  expect bench.orders.map(order => order.motor) == [:run(15 * mm), :run(-10 * mm), :run(-15 * mm)]
 }
 
 test "a move is refused if the group is busy, or the target is out of range" {

@@ -7,6 +7,7 @@ pub spec fn Group.follows_from(self, before: Group, readings: [Reading]) -> Bool
 
   identical(@rig, before.rig)
     and @pacer.target == before.pacer.target
+    and @pacer.cruise_speed == before.pacer.cruise_speed
     and @releases_on_proof(before, readings)
     and @minds_the_brakes(readings)
     and @takes_each_step(before, readings)
@@ -111,22 +112,6 @@ spec fn Group.stays_stopped(self, before: Group) -> Bool {
   (before.is_under_way() or not @is_under_way()) and @first_unspent() >= before.first_unspent()
 }
 
-// Every hoist gets the same kind of order, so whatever ends a move stops them all on that tick.
-pub spec fn Group.calls_for(self, order: Order, readings: [Reading], i: Int) -> Bool {
-  require 0 <= i < readings.size, readings.size == @rig.hoists.size
-
-  hoist = @rig.hoists[i]
-  load = max(Int(readings[i].load), hoist.min_load)
-  order.release_brake == @is_released() and match order.motor {
-    :off => @phase is :parked | :starting
-    :hold(force) if @phase is :proving | :releasing =>
-      force == (min(load, hoist.max_load) * 6).ceil_div(5)
-    :hold(force) => @phase is :stopping | :holding(_)
-      and force == min(max(load, Int(@watches[i].proved_load)), hoist.max_load)
-    :run(velocity) => @phase is :moving and velocity.abs() <= hoist.top_speed
-  }
-}
-
 pub spec fn Group.is_under_way(self) -> Bool {
   @phase is :starting | :proving | :releasing | :moving
 }
@@ -148,7 +133,7 @@ pub spec fn Group.shows_shift(self, readings: [Reading], i: Int) -> Bool {
 spec fn Group.has_arrived(self, readings: [Reading]) -> Bool {
   require readings.size == @rig.hoists.size
 
-  @phase is :moving and @pacer.has_arrived() and every i in 0..readings.size {
+  @phase is :moving and @pacer.direction() == 0 and every i in 0..readings.size {
     (height_of(@rig, readings, i) - @pacer.target).abs() <= @rig.tolerance
   }
 }

@@ -10,7 +10,7 @@ type Pace = Int where 0 <= it <= 10 * meter
 pub type Pacer {
   pub readonly target: Height,
   start: MeasuredHeight,
-  position_nm: Nanometers,
+  pub readonly position_nm: Nanometers,
   pub readonly cruise_speed: Speed,
   speed: Pace = 0,
 }
@@ -21,7 +21,12 @@ pub fn Pacer.new(start: MeasuredHeight, target: Height, cruise_speed: Speed) -> 
   Pacer { target, start, position_nm: start * 1000, cruise_speed }
 }
 
-pub fn Pacer.position(self) -> MeasuredHeight { @position_nm / 1000 }
+pub fn Pacer.position(self) -> MeasuredHeight {
+  claim (result * 1000 - @position_nm).abs() < 1000
+
+  @position_nm / 1000
+}
+
 pub fn Pacer.is_lifting(self) -> Bool { @position_nm < @target * 1000 }
 pub fn Pacer.has_arrived(self) -> Bool { @remaining_nm() == 0 }
 
@@ -36,18 +41,9 @@ pub fn Pacer.percent(self) -> Int {
 // Moves on by one tick, and returns the velocity over that tick. `trailing` is the height of the
 // hoist that has furthest to go.
 pub fn Pacer.advance(edit self, rig: Rig, trailing: MeasuredHeight) -> Velocity {
-  claim @target == old @target and @cruise_speed == old @cruise_speed
-  claim result.abs() <= @cruise_speed
-  claim 0 <= (old self).remaining_nm() - @remaining_nm() <= @cruise_speed * rig.tick_ms
-
-  // It waits for the trailing hoist.
-  claim if @position() > (old self).position() {
-    @position() - trailing <= rig.max_height_difference / 2
-  }
-
-  claim if @position() < (old self).position() {
-    trailing - @position() <= rig.max_height_difference / 2
-  }
+  claim @steps_from(old self, result, rig)
+  claim @waits_for(trailing, old self, rig)
+  claim @position_nm != old @position_nm or not (old self).may_go_on(trailing, rig)
 
   @speed = min(@ramped_speed(rig), @speed_limit(rig, trailing))
   step_nm = min(@speed * rig.tick_ms, @remaining_nm())
@@ -99,4 +95,38 @@ fn Pacer.can_stop_from(self, speed: Int, change: Int, rig: Rig) -> Bool {
   require 0 <= speed <= 11 * meter, 1 <= change <= meter
 
   speed * (speed + change) * rig.tick_ms / (2 * change) <= @remaining_nm()
+}
+
+// 1 for a lift, -1 for a descent, and 0 at the target.
+pub spec fn Pacer.direction(self) -> Int { (@target * 1000 - @position_nm).sign() }
+
+// How far the position is ahead of a hoist, on its way to the target.
+pub spec fn Pacer.lead_over(self, height: Int) -> Int {
+  if @direction() > 0 { @position() - height } else { height - @position() }
+}
+
+// A step goes toward the target and not past it, within the speed that was asked for. The velocity
+// is that step's, rounded toward zero.
+pub spec fn Pacer.steps_from(self, before: Pacer, velocity: Int, rig: Rig) -> Bool {
+  target_nm = before.target * 1000
+  step_nm = (@position_nm - before.position_nm).abs()
+  @target == before.target
+    and @cruise_speed == before.cruise_speed
+    and min(before.position_nm, target_nm) <= @position_nm <= max(before.position_nm, target_nm)
+    and step_nm <= @cruise_speed * rig.tick_ms
+    and velocity.abs() == step_nm / rig.tick_ms
+    and (velocity == 0 or velocity.sign() == before.direction())
+}
+
+// A step never ends more than half the allowed height difference ahead of this hoist, and there's
+// none once the position is that far ahead.
+pub spec fn Pacer.waits_for(self, height: Int, before: Pacer, rig: Rig) -> Bool {
+  limit = rig.max_height_difference / 2
+  lead = if before.direction() > 0 { @position() - height } else { height - @position() }
+  @position_nm == before.position_nm or (before.lead_over(height) < limit and lead <= limit)
+}
+
+// There's further to go, and this hoist is too close behind to be waited for.
+pub spec fn Pacer.may_go_on(self, height: Int, rig: Rig) -> Bool {
+  @direction() != 0 and @lead_over(height) <= rig.max_height_difference / 4
 }

@@ -11,6 +11,15 @@ pub spec fn height_of(rig: Rig, readings: [Reading], hoist: Int) -> Int {
   rig.hoists[hoist].height_at(readings[hoist].count)
 }
 
+// These are the heights of the lowest hoist and the highest.
+pub spec fn spans(rig: Rig, readings: [Reading], lowest: Int, highest: Int) -> Bool {
+  require readings.size == rig.hoists.size
+
+  (every i in 0..readings.size { lowest <= height_of(rig, readings, i) <= highest })
+    and (any i in 0..readings.size { height_of(rig, readings, i) == lowest })
+    and any i in 0..readings.size { height_of(rig, readings, i) == highest }
+}
+
 // No chain is slack, no hoist is overloaded, and no hoist is too far above another.
 pub spec fn is_safe(rig: Rig, readings: [Reading]) -> Bool {
   require readings.size == rig.hoists.size

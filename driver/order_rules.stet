@@ -1,0 +1,66 @@
+// What one tick may tell the hoists. This is only used by claims, and is never compiled.
+
+part of group
+
+// Every hoist gets the same kind of order, so whatever ends a move stops them all on that tick.
+pub spec fn Group.calls_for(self, order: Order, readings: [Reading], i: Int) -> Bool {
+  require 0 <= i < readings.size, readings.size == @rig.hoists.size
+
+  hoist = @rig.hoists[i]
+  load = max(Int(readings[i].load), hoist.min_load)
+  order.release_brake == @is_released() and match order.motor {
+    :off => @phase is :parked | :starting
+    :hold(force) if @phase is :proving | :releasing =>
+      force == (min(load, hoist.max_load) * 6).ceil_div(5)
+    :hold(force) => @phase is :stopping | :holding(_)
+      and force == min(max(load, Int(@watches[i].proved_load)), hoist.max_load)
+    :run(velocity) => @phase is :moving and velocity.abs() <= hoist.top_speed
+  }
+}
+
+// While the group moves, the shared position takes a step that waits for every hoist, and doesn't
+// stand still unless one is trailing.
+spec fn Group.paces(self, before: Pacer, readings: [Reading], velocity: Int) -> Bool {
+  require readings.size == @rig.hoists.size
+
+  @pacer.steps_from(before, velocity, @rig)
+    and (every i in 0..readings.size {
+      @pacer.waits_for(height_of(@rig, readings, i), before, @rig)
+    })
+    and (@pacer.position_nm != before.position_nm
+      or any i in 0..readings.size { not before.may_go_on(height_of(@rig, readings, i), @rig) })
+}
+
+// A hoist runs at the shared velocity, and may add a quarter of the move's speed to catch up.
+spec fn following_speed(rig: Rig, pacer: Pacer, velocity: Int, readings: [Reading], i: Int) -> Int {
+  require 0 <= i < readings.size, readings.size == rig.hoists.size
+
+  behind = pacer.position() - height_of(rig, readings, i)
+  quarter = (pacer.cruise_speed + 3) / 4
+  top_speed = rig.hoists[i].top_speed
+  max(-top_speed, min(velocity + max(-quarter, min(behind * rig.gain, quarter)), top_speed))
+}
+
+// A hoist is only sent toward the target or the shared position, and never much faster than was
+// asked. Obeying doesn't take it further from that position, or close more than half of the gap.
+spec fn is_gentle(speed: Int, velocity: Int, rig: Rig, pacer: Pacer, height: Int) -> Bool {
+  behind = pacer.position() - height
+  extra = speed - velocity
+  (speed == 0 or speed.sign() == pacer.direction() or speed.sign() == behind.sign())
+    and 4 * speed.abs() <= 5 * pacer.cruise_speed + 3
+    and (extra == 0 or extra.sign() == behind.sign())
+    and extra.abs() * rig.tick_ms <= behind.abs() * 500
+}
+
+proof fn following_is_gentle(rig: Rig, pacer: Pacer, velocity: Int, readings: [Reading], i: Int) {
+  require 0 <= i < readings.size, readings.size == rig.hoists.size
+  require velocity.abs() <= pacer.cruise_speed <= rig.hoists[i].top_speed
+  require velocity == 0 or velocity.sign() == pacer.direction()
+
+  spec speed = following_speed(rig, pacer, velocity, readings, i)
+  claim is_gentle(speed, velocity, rig, pacer, height_of(rig, readings, i))
+
+  gap = (pacer.position() - height_of(rig, readings, i)).abs()
+  prove (speed - velocity).abs() <= gap * rig.gain
+  prove (speed - velocity).abs() * rig.tick_ms <= gap * (rig.gain * rig.tick_ms)
+}
