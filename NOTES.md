@@ -35,8 +35,8 @@
 - If a brake opens while the group is parked, every motor holds the frame.
 - A hazard while parked is reported, and changes nothing else. A brake that reads closed is trusted to
   hold, and isn't tested for slipping.
-- A hoist has stalled if it's told to travel half the allowed height difference, and its counter doesn't
-  gain two counts that way.
+- A hoist has stalled if it's told to travel over half the allowed height difference, and its counter
+  doesn't gain two counts that way from where it last made headway.
 - A hoist is off course if it's further from the shared position than the allowed height difference.
 - The first fault stays the cause of a stop. A hazard or a late brake during an ordinary stop replaces
   `arrived` or `requested`.

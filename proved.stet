@@ -66,3 +66,31 @@ pub fn outlasts_the_brakes(edit group: Group, events: [Event], edit orders: [Ord
 
   true
 }
+
+// A hoist whose counter shows one count all through a move isn't told to run any more, once it has
+// been told to travel over half the allowed height difference.
+pub fn catches_a_dead_counter(
+  edit group: Group,
+  move: Move,
+  hoist: Size,
+  count: u32,
+  ticks: [List<Reading>],
+  edit orders: [Order],
+) -> Bool {
+  claim result
+
+  group.start(move) catch _ { return true }
+  var travel_nm = 0
+  for readings in ticks {
+    invariant group.awaits_headway(hoist, count, travel_nm)
+
+    if readings[hoist].count != count { return true }
+    _ = group.tick(readings, edit orders)
+    if orders[hoist].motor is :run(velocity) {
+      if travel_nm.abs() > group.rig.max_height_difference * 500 { return false }
+      travel_nm += velocity * group.rig.tick_ms
+    }
+  }
+
+  true
+}

@@ -255,6 +255,7 @@ fn Group.decide(edit self, readings: [Reading], survey: Survey) {
   claim @minds_the_brakes(readings)
   claim @takes_each_step(before, readings)
   claim @keeps_time(before)
+  claim @tracks_headway(before, readings)
   claim @stops_when_it_must(before, readings)
   claim @stops_for_a_reason(before, readings)
   claim @stays_stopped(before)
@@ -307,7 +308,12 @@ fn Group.watch_hoists(edit self, readings: [Reading], survey: Survey) -> Cause? 
   claim have_same_loads(@watches, old @watches)
   claim match result {
     some(fault) => (old self).bears_out(fault, readings)
-    none => every i in 0..readings.size { not (old self).shows_shift(readings, i) }
+    none => every i in 0..readings.size { not (old self).shows_fault_in_motion(readings, i) }
+  }
+
+  claim result is not none or not @is_released() or every i, watch in @watches {
+    watch.follows_from((old @watches)[i], @rig, readings[i].count)
+      and watch.ordered == (old @watches)[i].ordered
   }
 
   if @phase is not :releasing | :moving { return none }
@@ -404,7 +410,13 @@ fn Group.give_orders(
   require readings.size == @rig.hoists.size, orders.size == @rig.hoists.size
 
   claim every i, order in orders { @calls_for(order, readings, i) }
-  claim have_same_loads(@watches, old @watches)
+  claim every i, watch in old @watches {
+    @watches[i].proved_load == watch.proved_load
+      and @watches[i].count == watch.count
+      and @watches[i].unseen_nm == watch.unseen_nm
+      and (@phase is :moving or @watches[i].ordered == watch.ordered)
+  }
+
   claim if @phase is :moving {
     @pacer.steps_from(old @pacer, result, @rig)
       and @pacer.waits_for(trailing, old @pacer, @rig)

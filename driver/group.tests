@@ -208,6 +208,25 @@ test "a frame that sinks while it stays level is stopped" {
   bench.expect_stop(:off_course(0))
 }
 
+test "a hoist is off course once it's past the rig's own limit, above or below" {
+  var bench = Bench(:releasing, Rig { ..three_hoists, max_height_difference: 4 * mm })
+  direction = each(1, -1)
+  for edit reading in bench.readings { reading.count = u32.wrap(direction * 4000) }
+  expect bench.tick().cause is none
+  bench.readings[2].count = u32.wrap(direction * 4001)
+  bench.expect_stop(:off_course(2))
+}
+
+test "a hoist stalls on the tick that it has been sent over half the rig's own limit" {
+  limit = each(4 * mm, 20 * mm, 90 * mm)
+  var bench = Bench(:moving, Rig { ..three_hoists, max_height_difference: limit })
+  var told_nm = 0
+  while bench.orders[0].motor is :run(velocity) {
+    told_nm += velocity * three_hoists.tick_ms
+    expect bench.tick().cause == if told_nm > limit * 500 { :stalled(0) } else { none }
+  }
+}
+
 test "a counter that flickers doesn't hide a stall" {
   var bench = Bench(:moving)
   for tick in 0..50 {

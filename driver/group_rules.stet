@@ -12,6 +12,7 @@ pub spec fn Group.follows_from(self, before: Group, readings: [Reading]) -> Bool
     and @minds_the_brakes(readings)
     and @takes_each_step(before, readings)
     and @keeps_time(before)
+    and @tracks_headway(before, readings)
     and @stops_when_it_must(before, readings)
     and @stops_for_a_reason(before, readings)
     and @stays_stopped(before)
@@ -90,13 +91,39 @@ pub spec fn Group.powered_for_ms(self) -> Int {
   }
 }
 
+// Each hoist's headway is measured from the release on.
+spec fn Group.tracks_headway(self, before: Group, readings: [Reading]) -> Bool {
+  require readings.size == @watches.size == before.watches.size
+
+  not @is_released() or every i, watch in @watches {
+    if before.is_released() {
+      watch.follows_from(before.watches[i], @rig, readings[i].count)
+        and (@phase is :moving or watch.ordered == before.watches[i].ordered)
+    } else {
+      watch.count == readings[i].count and watch.unseen_nm == 0 and watch.ordered == 0
+    }
+  }
+}
+
+// Whether a move has told a hoist to go this far, all while its counter showed this count.
+pub spec fn Group.awaits_headway(self, i: Size, count: u32, travel_nm: Int) -> Bool {
+  match @phase {
+    :starting | :proving => travel_nm == 0
+    :releasing | :moving => i < @watches.size
+      and @watches[i].count == count
+      and @watches[i].told_nm(@rig) == travel_nm
+      and (@phase is :moving or @watches[i].ordered == 0)
+    :parked | :stopping | :holding(_) => true
+  }
+}
+
 spec fn Group.stops_when_it_must(self, before: Group, readings: [Reading]) -> Bool {
   require readings.size == before.rig.hoists.size
 
   not @is_under_way()
     or (is_safe(before.rig, readings)
       and not before.is_stop_requested
-      and every i in 0..readings.size { not before.shows_shift(readings, i) })
+      and every i in 0..readings.size { not before.shows_fault_in_motion(readings, i) })
 }
 
 spec fn Group.stops_for_a_reason(self, before: Group, readings: [Reading]) -> Bool {
@@ -121,6 +148,25 @@ pub spec fn Group.is_released(self) -> Bool { @phase is :releasing | :moving }
 // No ticket below this one can start a move.
 pub spec fn Group.first_unspent(self) -> Int {
   if @phase is :parked { @latest_ticket } else { @latest_ticket + 1 }
+}
+
+spec fn Group.shows_fault_in_motion(self, readings: [Reading], i: Int) -> Bool {
+  require 0 <= i < readings.size, readings.size == @rig.hoists.size
+
+  @shows_shift(readings, i) or @shows_stall(readings, i) or @is_off_course(readings, i)
+}
+
+spec fn Group.shows_stall(self, readings: [Reading], i: Int) -> Bool {
+  require 0 <= i < readings.size, readings.size == @rig.hoists.size
+
+  @is_released() and @watches[i].shows_stall(@rig, readings[i].count)
+}
+
+spec fn Group.is_off_course(self, readings: [Reading], i: Int) -> Bool {
+  require 0 <= i < readings.size, readings.size == @rig.hoists.size
+
+  @is_released()
+    and (height_of(@rig, readings, i) - @pacer.position()).abs() > @rig.max_height_difference
 }
 
 pub spec fn Group.shows_shift(self, readings: [Reading], i: Int) -> Bool {
@@ -149,9 +195,8 @@ pub spec fn Group.bears_out(self, cause: Cause, readings: [Reading]) -> Bool {
     :requested => @is_stop_requested
     :slack_chain(_) | :overload(_) | :out_of_level(_) => shows_hazard(@rig, readings, cause)
     :load_shifted(i) => i < size and @shows_shift(readings, i)
-    :stalled(i) => i < size and @is_released()
-    :off_course(i) => i < size
-      and (height_of(@rig, readings, i) - @pacer.position()).abs() > @rig.max_height_difference
+    :stalled(i) => i < size and @shows_stall(readings, i)
+    :off_course(i) => i < size and @is_off_course(readings, i)
     :torque_while_off(i) =>
       i < size and @phase is :starting and is_late and not shows_idle(readings[i])
     :torque_not_proved(i) if @phase is :releasing => i < size and has_faded(readings[i])

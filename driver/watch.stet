@@ -10,8 +10,8 @@ pub type Watch {
   // What the hoist was told to do on the last tick.
   pub ordered: Velocity = 0,
   // The count when the hoist last made headway, and how far it has been told to go since.
-  count: u32 = 0,
-  unseen_nm: Int where -1_000_000 * meter <= it <= 1_000_000 * meter = 0,
+  pub readonly count: u32 = 0,
+  pub readonly unseen_nm: Int where -1_000_000 * meter <= it <= 1_000_000 * meter = 0,
 }
 
 pub fn Watch.unused() -> Watch { Watch {} }
@@ -29,6 +29,10 @@ pub fn Watch.has_load_shifted(self, hoist: Hoist, reading: Reading) -> Bool {
 // A jammed chain and a dead counter look alike, but with a dead counter the hoist runs on unseen.
 // So the limit is a distance and not a time, which keeps the frame level at any speed.
 pub fn Watch.follow(edit self, rig: Rig, count: u32) -> Bool {
+  claim result != (old self).shows_stall(rig, count)
+  claim not result or @follows_from(old self, rig, count)
+  claim @proved_load == old @proved_load and @ordered == old @ordered
+
   unseen_nm = @unseen_nm + @ordered * rig.tick_ms
 
   // Only new ground in the ordered direction counts, since a jammed hoist can shake. A counter that
@@ -42,4 +46,25 @@ pub fn Watch.follow(edit self, rig: Rig, count: u32) -> Bool {
   if unseen_nm.abs() > rig.max_height_difference * 1000 / 2 { return false }
   @unseen_nm = unseen_nm
   true
+}
+
+// How far the hoist will have been told to go by the next tick, since it last made headway.
+pub spec fn Watch.told_nm(self, rig: Rig) -> Int { @unseen_nm + @ordered * rig.tick_ms }
+
+pub spec fn Watch.shows_stall(self, rig: Rig, count: u32) -> Bool {
+  not @shows_headway(rig, count) and 2 * @told_nm(rig).abs() > rig.max_height_difference * 1000
+}
+
+pub spec fn Watch.follows_from(self, before: Watch, rig: Rig, count: u32) -> Bool {
+  if before.shows_headway(rig, count) {
+    @count == count and @unseen_nm == 0
+  } else {
+    @count == before.count and @unseen_nm == before.told_nm(rig)
+  }
+}
+
+// The counter has gained two counts in the direction that the hoist was told to go.
+spec fn Watch.shows_headway(self, rig: Rig, count: u32) -> Bool {
+  gained = (Int(count) - Int(@count) + (1 << 31)).floor_mod(1 << 32) - (1 << 31)
+  (@told_nm(rig) > 0 and gained >= 2) or (@told_nm(rig) < 0 and gained <= -2)
 }

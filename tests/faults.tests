@@ -1,7 +1,7 @@
 // Things that go wrong with the simulated hoists, and what becomes of the frame.
 
-import hoists { Cause, meter, mm }
-import hoists/rehearsal { Machine }
+import hoists { Cause, Rig, meter, mm }
+import hoists/rehearsal { Machine, Rehearsal }
 import ./stage { hung_at_one_meter, in_mid_move, is_at, truss }
 
 type Mishap = lands | snags | gains_a_lamp | jams | loses_its_counter
@@ -47,6 +47,28 @@ test "a dead counter can't tilt the frame during a slow move" {
   stage.machines[each(0..3)].is_counter_stuck = true
   stage.go(2 * meter, each(mm, 10 * mm))
   expect stage.finish().cause is some(:stalled(_)) and is_at(stage, meter, 11 * mm)
+}
+
+type Limit = Int where 4 * mm <= it <= 60 * mm
+type OneOfThree = Int where 0 <= it < 3
+type BriskSpeed = Int where 10 * mm <= it <= 130 * mm
+
+test "a counter that dies at any time can't tilt a rig past its own limit" (
+  max_height_difference: Limit,
+  speed: BriskSpeed,
+  is_lifting: Bool,
+  hoist: OneOfThree,
+  ticks: u8,
+) {
+  var stage = Rehearsal(Rig { ..truss, max_height_difference }, [3000, 7000, 1500], meter)
+  stage.go(if is_lifting { 2 * meter } else { 0 }, speed)
+  for _ in 0..ticks { _ = stage.tick() }
+  stage.machines[hoist].is_counter_stuck = true
+  while stage.tick().phase is not :parked {
+    expect stage.height_difference() <= max_height_difference
+  }
+
+  expect stage.tick().cause == :stalled(hoist)
 }
 
 test "a motor that's too weak for its load never has a brake released" {
