@@ -1,7 +1,7 @@
 // The driver. Each tick takes every hoist's reading, makes one decision for the whole group, and
 // only then writes the orders, so no hoist can act on news that another hasn't had.
 
-part group_rules, order_rules
+part group_rules, order_rules, report_rules
 
 import ./cause { Cause }
 import ./pacer { Pacer }
@@ -116,6 +116,7 @@ pub fn Group.start(edit self, move: Move) fails Refusal {
         and any hoist in @rig.hoists { @pacer.cruise_speed == hoist.top_speed })
   }
 
+  claim fails or @cause is none
   claim @is_stop_requested == old @is_stop_requested and identical(@rig, old @rig)
   claim identical(@watches, old @watches)
 
@@ -152,9 +153,8 @@ pub fn Group.tick(edit self, readings: [Reading], edit orders: [Order]) -> Repor
 
   claim @follows_from(before, readings)
   claim every i, order in orders { @calls_for(order, readings, i) }
-  claim result.phase == @phase and result.cause == @cause
+  claim @reports(result, before.pacer, readings)
   claim (result.hazard is none) == is_safe(@rig, readings)
-  claim spans(@rig, readings, result.lowest, result.highest)
 
   // The shared position starts midway between the hoists, and only moves while they may.
   claim if @phase is :moving {
@@ -258,6 +258,7 @@ fn Group.decide(edit self, readings: [Reading], survey: Survey) {
   claim @tracks_headway(before, readings)
   claim @stops_when_it_must(before, readings)
   claim @stops_for_a_reason(before, readings)
+  claim @keeps_the_cause(before, readings)
   claim @stays_stopped(before)
 
   @time_left_ms = max(@time_left_ms - @rig.tick_ms, 0)

@@ -304,6 +304,23 @@ test "the first fault stays the cause of a stop" {
   expect bench.park().cause == :slack_chain(2)
 }
 
+test "a fault isn't passed off as a stop that was requested on the same tick" {
+  var bench = Bench(:moving)
+  bench.group.stop()
+  bench.readings[1].load = 1301
+  bench.expect_stop(:load_shifted(1))
+}
+
+test "a hazard while the brakes close replaces an arrival" {
+  var bench = Bench(:parked)
+  bench.start(0)
+  bench.go_on_to(:moving)
+  bench.expect_stop(:arrived)
+  bench.readings[1].load = 2001
+  report = bench.park()
+  expect report.cause == :overload(1) and report.percent < 100
+}
+
 test "a move ends only when every hoist is within the tolerance" {
   var bench = Bench(:moving)
   bench.group.pacer = Pacer(0, 0, 100 * mm)

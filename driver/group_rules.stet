@@ -15,6 +15,7 @@ pub spec fn Group.follows_from(self, before: Group, readings: [Reading]) -> Bool
     and @tracks_headway(before, readings)
     and @stops_when_it_must(before, readings)
     and @stops_for_a_reason(before, readings)
+    and @keeps_the_cause(before, readings)
     and @stays_stopped(before)
 }
 
@@ -120,18 +121,22 @@ pub spec fn Group.awaits_headway(self, i: Size, count: u32, travel_nm: Int) -> B
 spec fn Group.stops_when_it_must(self, before: Group, readings: [Reading]) -> Bool {
   require readings.size == before.rig.hoists.size
 
-  not @is_under_way()
-    or (is_safe(before.rig, readings)
-      and not before.is_stop_requested
-      and every i in 0..readings.size { not before.shows_fault_in_motion(readings, i) })
+  not @is_stop_requested
+    and not (@is_under_way() and (before.is_stop_requested or before.shows_fault(readings)))
 }
 
-spec fn Group.stops_for_a_reason(self, before: Group, readings: [Reading]) -> Bool {
-  require readings.size == before.rig.hoists.size
+// Whether these readings show a fault that ends a move at once, with no wait.
+spec fn Group.shows_fault(self, readings: [Reading]) -> Bool {
+  require readings.size == @rig.hoists.size
 
-  @is_under_way()
-    or not before.is_under_way()
-    or (@cause is some(cause) and before.bears_out(cause, readings))
+  not is_safe(@rig, readings)
+    or (any i in 0..readings.size { @shows_fault_in_motion(readings, i) })
+    or match @phase {
+      :starting | :proving => not are_all_closed(readings)
+      :releasing => any reading in readings { has_faded(reading) }
+      :moving => not are_all_open(readings)
+      :parked | :stopping | :holding(_) => false
+    }
 }
 
 // A tick never starts a move, and never gives out a ticket that has been spent.
@@ -181,32 +186,6 @@ spec fn Group.has_arrived(self, readings: [Reading]) -> Bool {
 
   @phase is :moving and @pacer.direction() == 0 and every i in 0..readings.size {
     (height_of(@rig, readings, i) - @pacer.target).abs() <= @rig.tolerance
-  }
-}
-
-// Whether these readings bear out a cause for ending the move.
-pub spec fn Group.bears_out(self, cause: Cause, readings: [Reading]) -> Bool {
-  require readings.size == @rig.hoists.size
-
-  size = readings.size
-  is_late = @is_late()
-  match cause {
-    :arrived => @has_arrived(readings)
-    :requested => @is_stop_requested
-    :slack_chain(_) | :overload(_) | :out_of_level(_) => shows_hazard(@rig, readings, cause)
-    :load_shifted(i) => i < size and @shows_shift(readings, i)
-    :stalled(i) => i < size and @shows_stall(readings, i)
-    :off_course(i) => i < size and @is_off_course(readings, i)
-    :torque_while_off(i) =>
-      i < size and @phase is :starting and is_late and not shows_idle(readings[i])
-    :torque_not_proved(i) if @phase is :releasing => i < size and has_faded(readings[i])
-    :torque_not_proved(i) =>
-      i < size and @phase is :proving and is_late and not proves_torque(readings[i])
-    :brake_not_open(i) => i < size
-      and readings[i].brake is not :open
-      and @is_released()
-      and (is_late or @phase is :moving)
-    :brake_not_closed(i) => i < size and readings[i].brake is not :closed and not @is_released()
   }
 }
 
