@@ -37,6 +37,30 @@ pub fn stays_stopped(
   true
 }
 
+// A command whose ticket was taken before a stop can't release a brake or run a motor, whether it
+// arrives before the stop's tick or at any time after it.
+pub fn a_stop_cancels_the_ticket(edit group: Group, events: [Event], edit orders: [Order]) -> Bool {
+  claim result
+
+  ticket = group.ticket() else return true
+  group.stop()
+  for event in events {
+    invariant group.has_canceled(ticket)
+
+    match event {
+      :start(move) if move.ticket > ticket => return true
+      :start(move) => group.start(move) catch _ {}
+      :stop => group.stop()
+      :tick(readings) => {
+        _ = group.tick(readings, edit orders)
+        if orders.any(order => order.release_brake or order.motor is :run(_)) { return false }
+      }
+    }
+  }
+
+  true
+}
+
 // Once the brakes have been told to release, no motor is off until they've been told to close for
 // all of brake_close_ms, whatever their switches say.
 pub fn outlasts_the_brakes(edit group: Group, events: [Event], edit orders: [Order]) -> Bool {

@@ -89,6 +89,8 @@ pub type Group {
 // If commands can outlive a group, as when a controller restarts, give the new one a first ticket
 // that's higher than any of the old one's.
 pub fn Group.new(take rig: Rig, first_ticket: Size = 0) -> Group {
+  claim result.ticket() == first_ticket and result.cause is none and not result.is_stop_requested
+
   watches = List.filled(rig.hoists.size, Watch.unused())
   Group { rig, latest_ticket: first_ticket, watches }
 }
@@ -96,6 +98,11 @@ pub fn Group.new(take rig: Rig, first_ticket: Size = 0) -> Group {
 // Returns the ticket for the next move, if the group is parked. Take it when the operator asks for
 // a move, and never to retry one.
 pub fn Group.ticket(self) -> Ticket? {
+  claim match result {
+    some(ticket) => @phase is :parked and ticket == @first_unspent()
+    none => @phase is not :parked
+  }
+
   if @phase is :parked { @latest_ticket } else { none }
 }
 

@@ -382,6 +382,13 @@ test "a stop cancels a move that it overtook" {
   expect bench.group.start(delayed) fails :stale_ticket
 }
 
+test "a ticket stays good while the group is left parked" {
+  var bench = Bench(:parked)
+  delayed = bench.move_to(meter)
+  bench.expect_orders(200, Order {})
+  expect bench.group.start(delayed) succeeds
+}
+
 test "a stop beats a move in the same tick, even a later one" {
   var bench = Bench(:parked)
   bench.group.stop()

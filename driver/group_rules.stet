@@ -139,9 +139,12 @@ spec fn Group.shows_fault(self, readings: [Reading]) -> Bool {
     }
 }
 
-// A tick never starts a move, and never gives out a ticket that has been spent.
+// A tick never starts a move, and never gives out a ticket that has been spent. A parked group's
+// ticket stays good until something stops it.
 spec fn Group.stays_stopped(self, before: Group) -> Bool {
-  (before.is_under_way() or not @is_under_way()) and @first_unspent() >= before.first_unspent()
+  is_canceled = before.phase is :parked and (before.is_stop_requested or @phase is not :parked)
+  (before.is_under_way() or not @is_under_way())
+    and @first_unspent() == before.first_unspent() + if is_canceled { 1 } else { 0 }
 }
 
 pub spec fn Group.is_under_way(self) -> Bool {
@@ -153,6 +156,12 @@ pub spec fn Group.is_released(self) -> Bool { @phase is :releasing | :moving }
 // No ticket below this one can start a move.
 pub spec fn Group.first_unspent(self) -> Int {
   if @phase is :parked { @latest_ticket } else { @latest_ticket + 1 }
+}
+
+// This ticket is spent and nothing is moving, or a stop will see to both on the next tick.
+pub spec fn Group.has_canceled(self, ticket: Ticket) -> Bool {
+  (@first_unspent() > ticket and (@is_stop_requested or not @is_under_way()))
+    or (@is_stop_requested and @ticket() == ticket)
 }
 
 spec fn Group.shows_fault_in_motion(self, readings: [Reading], i: Int) -> Bool {
