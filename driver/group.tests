@@ -418,6 +418,21 @@ test "progress climbs through every percent, and reaches 100 on arrival" {
   expect percents == List.filled_by(101, percent => percent)
 }
 
+test "progress is measured from where the move began, up or down" {
+  var bench = Bench(:parked)
+  (start, target) = each((300 * mm, 700 * mm), (900 * mm, 500 * mm))
+  for edit reading in bench.readings { reading.count = u32(start) }
+  bench.start(target)
+  bench.go_on_to(:moving)
+  while (bench.group.pacer.position() - start).abs() < 100 * mm {
+    bench.keep_up()
+    _ = bench.tick()
+  }
+
+  bench.group.stop()
+  expect bench.park().percent == 25
+}
+
 test "the report names the hoist that the others are waiting for" {
   var bench = Bench(:moving)
   bench.group.pacer = Pacer(10 * mm, meter, 100 * mm)

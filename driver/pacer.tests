@@ -63,3 +63,11 @@ test "it settles at the speed of a slow hoist" {
 
   expect pacer.advance(usual, height) == 40 * mm
 }
+
+test "it slows evenly as its lead grows from 5 mm to 10 mm" {
+  direction = each(1, -1)
+  (lead, speed) = each((5 * mm, 100 * mm), (6 * mm, 80 * mm), (9 * mm, 20 * mm), (10 * mm, 0))
+  var pacer = Pacer(0, direction * meter, 100 * mm)
+  for _ in 0..100 { _ = pacer.advance(usual, pacer.position()) }
+  expect pacer.advance(usual, pacer.position() - direction * lead) == direction * speed
+}

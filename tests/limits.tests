@@ -50,17 +50,34 @@ test "fast hoists stay level when one can't reach its rated speed" {
   expect stage.tick().cause == :arrived
 }
 
-type Mistake = no_hoists | no_range | coarse_counter | no_room_to_level | unstable | short_counter
+type Mistake =
+  | no_hoists
+  | no_range
+  | coarse_counter
+  | no_room_to_level
+  | unstable
+  | short_counter
+  | too_deep
+  | no_safe_load
 
 fn rig_with(mistake: Mistake?) -> Rig {
   fine_hoist = Hoist {
     ..truss.hoists[0],
     nanometers_per_count: if mistake == :short_counter { 5 } else { 6 },
+    min_load: if mistake == :no_safe_load { 5001 } else { 5000 },
+  }
+
+  // The fine counter reaches 12_884_901 from zero, and has to cover a tilt at the lowest target.
+  lowest_target = match mistake {
+    some(:no_range) => 12 * meter + 1
+    some(:too_deep) => -12_882_901
+    some(:short_counter) => 0
+    else => -12_882_900
   }
 
   Rig {
     hoists: if mistake == :no_hoists { [] } else { truss.hoists + [fine_hoist] },
-    lowest_target: if mistake == :no_range { 12 * meter + 1 } else { 0 },
+    lowest_target,
     highest_target: 12 * meter,
     tolerance: if mistake == :coarse_counter { 499 } else { 500 },
     max_height_difference: if mistake == :no_room_to_level { 1999 } else { 2000 },
