@@ -347,6 +347,14 @@ test "a move is refused if the group is busy, or the target is out of range" {
   parked.expect_orders(5, Order {})
 }
 
+test "each refusal says what's wrong" {
+  expect Refusal.all.map(refusal => "{refusal}") == [
+    "the group isn't parked",
+    "the command wasn't made since the group last parked",
+    "the target is outside the rig's range",
+  ]
+}
+
 test "a command that's held down doesn't restart the group when a fault clears" {
   var bench = Bench(each(under_way))
   held = bench.move_to(meter)
