@@ -1,0 +1,72 @@
+// The rehearsals in tests/ are judged by these simulated hoists, so a simulator that was too kind
+// would let them pass unearned.
+
+import ./hoists { meter }
+
+const hoist = Hoist {
+  top_speed: 100 * mm,
+  nanometers_per_count: 1000,
+  min_load: 100,
+  max_load: 2000,
+  max_load_shift: 300,
+}
+
+// Each motor can pull 3000 N.
+fn three_hoists() -> Rehearsal {
+  rig = Rig { hoists: [hoist, hoist, hoist], lowest_target: 0, highest_target: meter }
+  Rehearsal(rig, [1000, 1000, 1000])
+}
+
+fn Machine.run_for(edit self, ms: Int, order: Order) {
+  for _ in 0..ms { @run_for_1ms(order, 1000.0) }
+}
+
+test "a motor takes its torque_ms to build its full pull, and can't pull more" {
+  var machine = three_hoists().machines[0]
+  machine.torque_ms = 300
+  machine.run_for(100, Order { motor: :hold(9000) })
+  expect machine.pull == 1000.0
+  machine.run_for(900, Order { motor: :hold(9000) })
+  expect machine.pull == 3000.0 and machine.height == 0.0
+}
+
+test "a brake takes its own time each way, and grips for the first half of its travel" {
+  var machine = three_hoists().machines[0]
+  machine.brake_open_ms = 128
+  machine.brake_close_ms = 32
+  steps: List<(Int, Bool, BrakePosition)> = [
+    (64, true, :closed),
+    (1, true, :between),
+    (62, true, :between),
+    (1, true, :open),
+    (15, false, :between),
+    (1, false, :closed),
+  ]
+
+  for (ms, release_brake, brake) in steps {
+    machine.run_for(ms, Order { motor: :hold(1000), release_brake })
+    expect machine.brake() == brake
+  }
+}
+
+test "a load falls if its brake is released before its motor can hold it" {
+  var ready = three_hoists().machines[0], unready = copy ready
+  ready.run_for(400, Order { motor: :hold(1200) })
+  ready.run_for(400, Order { motor: :hold(1200), release_brake: true })
+  unready.run_for(400, Order { motor: :hold(0), release_brake: true })
+  expect ready.height == 0.0 and unready.height < -F64(10 * mm)
+}
+
+test "a tilt is measured truly, and moves load to the higher hoists" {
+  var stage = three_hoists()
+  stage.machines[1].height = F64(6 * mm)
+  stage.machines[2].height = F64(-3 * mm)
+  expect stage.height_difference() == 9 * mm
+  expect stage.loads() == [990.0, 1050.0, 960.0]
+}
+
+test "sensor noise covers its whole range, and no more" {
+  var stage = three_hoists()
+  loads = List.filled_by(200, _ => Int(stage.read_sensors()[0].load))
+  expect loads.min() == 995 and loads.max() == 1005
+}
