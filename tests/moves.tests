@@ -89,3 +89,45 @@ test "any sound hoists arrive, and stay level on the way" (
   // The coarsest counter here hides half a millimeter.
   expect stage.tick().cause == :arrived and is_at(stage, target, 1500)
 }
+
+data Settings {
+  tick_ms: Int where 1 <= it <= 25,
+  max_height_difference: Int where 8 * mm <= it <= 100 * mm,
+  acceleration: Int where 20 * mm <= it <= meter,
+  tolerance: Int where 500 <= it <= 2 * mm,
+  gain: Int where 1 <= it <= 20,
+  torque_ms: Int where 0 <= it <= 2000,
+  brake_open_ms: Int where 0 <= it <= 1000,
+  brake_close_ms: Int where 0 <= it <= 1000,
+}
+
+test "a rig with other settings arrives level, on hoists that take all the time it allows" (
+  settings: Settings,
+  target: NearTarget,
+) {
+  rig = Rig {
+    ..truss,
+    tick_ms: settings.tick_ms,
+    max_height_difference: settings.max_height_difference,
+    acceleration: settings.acceleration,
+    tolerance: settings.tolerance,
+    gain: settings.gain,
+    torque_ms: settings.torque_ms,
+    brake_open_ms: settings.brake_open_ms,
+    brake_close_ms: settings.brake_close_ms,
+  }
+
+  var stage = Rehearsal(rig, [3000, 7000, 1500], meter)
+  for edit machine in stage.machines {
+    machine.torque_ms = rig.torque_ms
+    machine.brake_open_ms = max(rig.brake_open_ms - 1, 0)
+    machine.brake_close_ms = rig.brake_close_ms
+  }
+
+  stage.go(meter + target, meter)
+  while stage.tick().phase is not :parked {
+    expect stage.height_difference() <= rig.max_height_difference / 2 and stage.elapsed < 60s
+  }
+
+  expect stage.tick().cause == :arrived and is_at(stage, meter + target, rig.tolerance + 250)
+}
