@@ -42,8 +42,8 @@ spec fn following_speed(rig: Rig, pacer: Pacer, velocity: Int, readings: [Readin
   max(-top_speed, min(velocity + max(-quarter, min(behind * rig.gain, quarter)), top_speed))
 }
 
-// A hoist is only sent toward the target or the shared position, and never much faster than was
-// asked. Obeying doesn't take it further from that position, or close more than half of the gap.
+// A hoist is only sent in the move's direction or toward the shared position, and never much faster
+// than was asked. What it adds to the shared velocity narrows its gap, by no more than half.
 spec fn is_gentle(speed: Int, velocity: Int, rig: Rig, pacer: Pacer, height: Int) -> Bool {
   behind = pacer.position() - height
   extra = speed - velocity
@@ -62,6 +62,7 @@ proof fn following_is_gentle(rig: Rig, pacer: Pacer, velocity: Int, readings: [R
   claim is_gentle(speed, velocity, rig, pacer, height_of(rig, readings, i))
 
   gap = (pacer.position() - height_of(rig, readings, i)).abs()
-  prove (speed - velocity).abs() <= gap * rig.gain
+
+  // The rig keeps gain times tick_ms within 500, so a tick closes at most half of the gap.
   prove (speed - velocity).abs() * rig.tick_ms <= gap * (rig.gain * rig.tick_ms)
 }

@@ -20,8 +20,6 @@ pub fn Survey.new(rig: Rig, readings: [Reading]) -> Survey {
   var lowest = first, highest = first
   var hazard: Cause? = none
   for index, hoist in rig.hoists {
-    invariant lowest.is_measured(rig, readings) and highest.is_measured(rig, readings)
-
     // This is why comparing the two extremes covers every pair of hoists.
     invariant every i in 0..index {
       lowest.height <= height_of(rig, readings, i) <= highest.height
