@@ -63,28 +63,68 @@ A tick took about 0.1 µs for 4 hoists and 1 µs for 64 in the benchmark.
 
 ## What's proved
 These hold for any rig and any readings. They're about what the sensors show and what the hoists
-are told, and not what the hoists then do.
+are told, and not what the hoists then do. Time is counted in ticks of `rig.tick_ms`.
 
+**Starting**
+- A command is accepted exactly when the group is parked, the ticket is current and the target is in
+  range. Unless it's stopped, a move takes each step as soon as the readings allow, and skips none.
+- Torque is only built once every motor has shown under half of its load while off. Each is then
+  asked for 120% of its load.
 - Brakes are first released only on a tick when every brake is closed and every motor shows 110% of
   its load. A release is taken back if a motor shows less than its load while its brake is closed.
+- No motor is told to run unless every brake is open. The waits for a motor and for a lagging brake
+  end when the rig's `torque_ms` or `brake_open_ms` has passed, and neither is called late sooner.
+
+**Moving**
+- The shared position starts midway between the hoists. A step of it never goes backward, past the
+  target or faster than was asked, and never puts it more than half the allowed height difference
+  ahead of any hoist. During a move it only stands still at the target, or for a hoist that trails
+  by over a quarter of that difference.
+- A hoist is only sent in the move's direction or toward the shared position. It gets that position's
+  velocity, and up to a quarter of the move's speed to narrow its gap, within its own top speed.
+- While a hoist trails the shared position by half the allowed height difference, no hoist that has
+  reached that position is sent further on.
+
+**Stopping**
 - On any tick with a slack chain, an overload or too great a height difference, every brake is told
-  to close and no motor is told to run. The same goes for a requested stop, and for a load that has
-  shifted too far since the release.
-- No motor is told to run unless every brake is open, and the wait for a lagging brake ends once
-  `brake_open_ms` has passed. No hoist is told to go above its top speed.
-- No motor is off unless every brake is closed.
-- Once a move has ended, no brake is released and no motor runs until a command quotes a later ticket.
-- A step of the shared position never goes backward or past the target, and never puts it more than
-  half the allowed height difference ahead of the trailing hoist. Choosing that hoist is only tested.
-- The tick that ends a move reports a cause, and the cause is true. For example, `arrived` means that
-  every hoist is within the tolerance of the target. That a `stalled` hoist had stalled is only tested.
+  to close and no motor is told to run. The same goes for a requested stop and, once the brakes are
+  released, for a shifted load, a stall or a hoist that's off course, as [NOTES.md](NOTES.md) defines them.
+- A hoist whose counter is dead for a whole move isn't told to run again, once it has been told to
+  travel over half the allowed height difference.
+- No motor is off unless every brake reads closed. After a release, none is off until the brakes have
+  been told to close for all of `brake_close_ms`.
+- A motor that holds is never asked for less than `min_load`, or than the load that its sensor shows.
+  During a stop it's never asked for less than the load that it last proved. A load above `max_load`
+  counts as `max_load`.
+- Once a move has ended, or a parked group has been told to stop, no brake is released and no motor
+  runs until a command quotes a later ticket.
+
+**Reporting**
+- The tick that ends a move reports a cause, and the readings bear it out. For example, `arrived`
+  means that every hoist is within the tolerance of the target. A fault that has to stop the group at
+  once isn't reported as `arrived` or `requested`.
+- The cause then stays until the next move. Only a real fault replaces it: a hazard or a late brake
+  during an ordinary stop, or a brake that opens while parked.
+- The report's hazard, heights, velocity and `slowed_by` are true. Its percent is 100 exactly when the
+  cause is `arrived`.
 - Given one reading and one order for each hoist, a tick always ends, never allocates, and never
   panics, short of running out of 63-bit tickets.
 
-## What's only tested
-On simulated hoists and hand-written readings: that moves arrive and stay level, the speed ramps, the
-torque that's asked for, finding a jam, a dead counter, a stuck torque reading or a frame that sinks
-as a whole, the wait for the brakes after a stop, the progress figures, and keeping a stop's cause on
-later ticks.
+The rules for one tick are in the three `_rules.stet` files in [driver/](driver), and those for a
+series of calls are in [proved.stet](proved.stet).
 
+## What's only tested
+- On simulated hoists: that moves arrive, that the frame really stays level and doesn't drop, and
+  that a jam or a counter that dies in mid-move is found before the frame tilts past its limit.
+- On hand-written and generated inputs: the speed ramps, how the shared position slows before it has
+  to wait, the percent on the way, and the words of each cause and refusal.
+- The simulator itself, of which nothing is proved.
+
+## What's checked at run time
 A rig's settings are checked when it's made, and ones that contradict each other cause a panic there.
+So does a `tick` without one reading and one order for each hoist.
+
+## What isn't caught
+The driver believes its sensors. A counter that loses only some of its counts looks like a slow hoist,
+so the frame can tilt unseen. A stop is ordered on the same tick, but a hoist whose motor dies
+goes on falling until its brake grips, and can pass the height limit.
