@@ -136,3 +136,19 @@ test "a stop on any tick of a lift never drops the frame, and a new move can fol
   stage.go(meter, 100 * mm)
   expect stage.finish().cause == :arrived and is_at(stage, meter, mm)
 }
+
+// An operator inches the frame with a hold-to-run button, a quarter of the height limit at a time.
+test "short moves can't hide a dead counter" {
+  var stage = hung_at_one_meter()
+  hoist = each(0..3)
+  stage.machines[hoist].is_counter_stuck = true
+  target = each(0, 2 * meter)
+  while stage.tick().cause != :stalled(hoist) {
+    stage.go(target, 20 * mm)
+    while stage.tick().phase is not :moving {}
+    for _ in 0..25 { _ = stage.tick() }
+    stage.group.stop()
+    _ = stage.finish()
+    expect stage.height_difference() <= truss.max_height_difference
+  }
+}
