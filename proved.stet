@@ -91,28 +91,36 @@ pub fn outlasts_the_brakes(edit group: Group, events: [Event], edit orders: [Ord
   true
 }
 
-// A hoist whose counter shows one count all through a move isn't told to run any more, once it has
-// been told to travel over half the allowed height difference.
+// A hoist whose counter shows one count isn't told to run any more, once it has been told to travel
+// over half the allowed height difference, unless a stall is reported first. That holds however the
+// travel is split into moves. `earlier_nm` is how far it had already been told to go at that count,
+// which is 0 in a new group.
 pub fn catches_a_dead_counter(
   edit group: Group,
-  move: Move,
   hoist: Size,
   count: u32,
-  ticks: [List<Reading>],
+  earlier_nm: Int,
+  events: [Event],
   edit orders: [Order],
 ) -> Bool {
-  claim result
+  spec is_counted = (old group).awaits_headway(hoist, count, earlier_nm)
+  claim result or not is_counted
 
-  group.start(move) catch _ { return true }
-  var travel_nm = 0
-  for readings in ticks {
-    invariant group.awaits_headway(hoist, count, travel_nm)
+  var travel_nm = earlier_nm
+  for event in events {
+    invariant not is_counted or group.awaits_headway(hoist, count, travel_nm)
 
-    if readings[hoist].count != count { return true }
-    _ = group.tick(readings, edit orders)
-    if orders[hoist].motor is :run(velocity) {
-      if travel_nm.abs() > group.rig.max_height_difference * 500 { return false }
-      travel_nm += velocity * group.rig.tick_ms
+    match event {
+      :start(move) => group.start(move) catch _ {}
+      :stop => group.stop()
+      :tick(readings) => {
+        if readings[hoist].count != count { return true }
+        if group.tick(readings, edit orders).cause is some(:stalled(_)) { return true }
+        if orders[hoist].motor is :run(velocity) {
+          if travel_nm.abs() > group.rig.max_height_difference * 500 { return false }
+          travel_nm += velocity * group.rig.tick_ms
+        }
+      }
     }
   }
 

@@ -90,6 +90,9 @@ pub type Group {
 // that's higher than any of the old one's.
 pub fn Group.new(take rig: Rig, first_ticket: Size = 0) -> Group {
   claim result.ticket() == first_ticket and result.cause is none and not result.is_stop_requested
+  claim every i in 0..result.rig.hoists.size {
+    every count: u32 { result.awaits_headway(i, count, 0) }
+  }
 
   watches = List.filled(rig.hoists.size, Watch.unused())
   Group { rig, latest_ticket: first_ticket, watches }

@@ -106,16 +106,14 @@ spec fn Group.tracks_headway(self, before: Group, readings: [Reading]) -> Bool {
   }
 }
 
-// Whether a move has told a hoist to go this far, all while its counter showed this count.
-pub spec fn Group.awaits_headway(self, i: Size, count: u32, travel_nm: Int) -> Bool {
-  match @phase {
-    :starting | :proving => travel_nm == 0
-    :releasing | :moving => i < @watches.size
-      and @watches[i].count == count
-      and @watches[i].told_nm(@rig) == travel_nm
-      and (@phase is :moving or @watches[i].ordered == 0)
-    :parked | :stopping | :holding(_) => true
-  }
+// Whether a hoist has been told to go this far, all while its counter showed about this count.
+pub spec fn Group.awaits_headway(self, i: Int, count: u32, travel_nm: Int) -> Bool {
+  0 <= i < @watches.size
+    and if @watches[i].is_still_at(count) {
+      travel_nm == @watches[i].told_nm(@rig)
+    } else {
+      travel_nm == 0 and not @is_released()
+    }
 }
 
 spec fn Group.stops_when_it_must(self, before: Group, readings: [Reading]) -> Bool {

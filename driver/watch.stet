@@ -65,6 +65,11 @@ pub spec fn Watch.follows_from(self, before: Watch, rig: Rig, count: u32) -> Boo
 
 // The counter has gained two counts in the direction that the hoist was told to go.
 spec fn Watch.shows_headway(self, rig: Rig, count: u32) -> Bool {
-  gained = (Int(count) - Int(@count) + (1 << 31)).floor_mod(1 << 32) - (1 << 31)
-  (@told_nm(rig) > 0 and gained >= 2) or (@told_nm(rig) < 0 and gained <= -2)
+  (@told_nm(rig) > 0 and @gained(count) >= 2) or (@told_nm(rig) < 0 and @gained(count) <= -2)
+}
+
+pub spec fn Watch.is_still_at(self, count: u32) -> Bool { @gained(count).abs() < 2 }
+
+spec fn Watch.gained(self, count: u32) -> Int {
+  (Int(count) - Int(@count) + (1 << 31)).floor_mod(1 << 32) - (1 << 31)
 }
