@@ -36,7 +36,8 @@
 - A hazard while parked is reported, and changes nothing else. A brake that reads closed is trusted to
   hold, and isn't tested for slipping.
 - A hoist has stalled if it's told to travel over half the allowed height difference, and its counter
-  doesn't gain two counts that way from where it last made headway.
+  doesn't gain two counts that way from where it last made headway. That travel adds up from one move
+  to the next, and starts again from nothing once a stall has been reported.
 - A hoist is off course if it's further from the shared position than the allowed height difference.
 - The first fault stays the cause of a stop. A hazard or a late brake during an ordinary stop replaces
   `arrived` or `requested`.

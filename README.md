@@ -89,8 +89,8 @@ are told, and not what the hoists then do. Time is counted in ticks of `rig.tick
 - On any tick with a slack chain, an overload or too great a height difference, every brake is told
   to close and no motor is told to run. The same goes for a requested stop and, once the brakes are
   released, for a shifted load, a stall or a hoist that's off course, as [NOTES.md](NOTES.md) defines them.
-- A hoist whose counter is dead for a whole move isn't told to run again, once it has been told to
-  travel over half the allowed height difference.
+- A hoist whose counter is dead isn't told to run again without a stall being reported, once it has
+  been told to travel over half the allowed height difference. Short moves add up toward that.
 - No motor is off unless every brake reads closed. After a release, none is off until the brakes have
   been told to close for all of `brake_close_ms`.
 - A motor that holds is never asked for less than `min_load`, or than the load that its sensor shows.

@@ -322,15 +322,24 @@ fn Group.watch_hoists(edit self, readings: [Reading], survey: Survey) -> Cause? 
     none => every i in 0..readings.size { not (old self).shows_fault_in_motion(readings, i) }
   }
 
-  claim result is not none or not @is_released() or every i, watch in @watches {
-    watch.follows_from((old @watches)[i], @rig, readings[i].count)
-      and watch.ordered == (old @watches)[i].ordered
+  claim every i, watch in @watches {
+    is_followed =
+      watch.follows_from((old @watches)[i], @rig, readings[i].count) and watch.ordered == 0
+    match result {
+      some(:stalled(_)) => watch.told_nm(@rig) == 0
+      some(_) => is_followed or watch == (old @watches)[i]
+      none => if @is_released() { is_followed } else { watch == (old @watches)[i] }
+    }
   }
 
   if @phase is not :releasing | :moving { return none }
   for index, reading in readings {
     if @watches[index].has_load_shifted(@rig.hoists[index], reading) { return :load_shifted(index) }
-    if not @watches[index].follow(@rig, reading.count) { return :stalled(index) }
+    if not @watches[index].follow(@rig, reading.count) {
+      // Once a jam is cleared, the hoists need some travel to show it.
+      for edit watch in @watches { watch.forget_travel() }
+      return :stalled(index)
+    }
   }
 
   // A frame that sinks or runs away as a whole is still level, so the hazards wouldn't show it.
@@ -348,7 +357,7 @@ fn Group.continue_move(edit self, readings: [Reading], survey: Survey) {
     :proving => match readings.find_where(reading => not pulls(reading, proof_percent)) {
       some(hoist) => @stop_if_late(:torque_not_proved(hoist))
       none => {
-        for index, reading in readings { @watches[index] = Watch(reading) }
+        for index, reading in readings { @watches[index].begin_move(reading) }
         @enter(:releasing)
       }
     }

@@ -92,16 +92,22 @@ pub spec fn Group.powered_for_ms(self) -> Int {
   }
 }
 
-// Each hoist's headway is measured from the release on.
+// Travel that a counter hasn't shown is remembered from move to move, until a stall is reported.
 spec fn Group.tracks_headway(self, before: Group, readings: [Reading]) -> Bool {
   require readings.size == @watches.size == before.watches.size
 
-  not @is_released() or every i, watch in @watches {
-    if before.is_released() {
-      watch.follows_from(before.watches[i], @rig, readings[i].count)
-        and (@phase is :moving or watch.ordered == before.watches[i].ordered)
+  every i, watch in @watches {
+    earlier = before.watches[i]
+    is_followed = watch.follows_from(earlier, @rig, readings[i].count)
+      and (@phase is :moving or watch.ordered == 0)
+    if not before.is_released() {
+      if @is_released() { watch.begins_from(earlier, readings[i]) } else { watch == earlier }
+    } else if @is_released() {
+      is_followed
+    } else if @cause is some(:stalled(_)) {
+      watch.told_nm(@rig) == 0
     } else {
-      watch.count == readings[i].count and watch.unseen_nm == 0 and watch.ordered == 0
+      is_followed or watch == earlier
     }
   }
 }

@@ -1,4 +1,4 @@
-// What's remembered about one hoist during a move, for the faults that no single reading shows.
+// What's remembered about one hoist, for the faults that no single reading shows.
 
 import ./rig { Hoist, Rig }
 import ./signals { Reading }
@@ -7,7 +7,7 @@ import ./units { Force, Velocity, meter }
 pub type Watch {
   // The load that the motor proved itself against.
   pub readonly proved_load: Force = 0,
-  // What the hoist was told to do on the last tick.
+  // The hoist's latest order, until its travel has been added to unseen_nm.
   pub ordered: Velocity = 0,
   // The count when the hoist last made headway, and how far it has been told to go since.
   pub readonly count: u32 = 0,
@@ -16,8 +16,18 @@ pub type Watch {
 
 pub fn Watch.unused() -> Watch { Watch {} }
 
-pub fn Watch.new(reading: Reading) -> Watch {
-  Watch { proved_load: reading.load, count: reading.count }
+// Call this as the brakes are released. Travel that the counter still hasn't shown is carried over
+// from earlier moves, or a series of short ones could hide a dead counter.
+pub fn Watch.begin_move(edit self, reading: Reading) {
+  claim @begins_from(old self, reading)
+
+  if Int(i32.wrap(reading.count -% @count)).abs() > 1 { self = Watch { count: reading.count } }
+  @proved_load = reading.load
+}
+
+pub fn Watch.forget_travel(edit self) {
+  @ordered = 0
+  @unseen_nm = 0
 }
 
 pub fn Watch.has_load_shifted(self, hoist: Hoist, reading: Reading) -> Bool {
@@ -31,9 +41,9 @@ pub fn Watch.has_load_shifted(self, hoist: Hoist, reading: Reading) -> Bool {
 pub fn Watch.follow(edit self, rig: Rig, count: u32) -> Bool {
   claim result != (old self).shows_stall(rig, count)
   claim not result or @follows_from(old self, rig, count)
-  claim @proved_load == old @proved_load and @ordered == old @ordered
+  claim @proved_load == old @proved_load
 
-  unseen_nm = @unseen_nm + @ordered * rig.tick_ms
+  unseen_nm = @unseen_nm + replace(edit @ordered, 0) * rig.tick_ms
 
   // Only new ground in the ordered direction counts, since a jammed hoist can shake. A counter that
   // rests on an edge can flicker by one.
@@ -53,6 +63,15 @@ pub spec fn Watch.told_nm(self, rig: Rig) -> Int { @unseen_nm + @ordered * rig.t
 
 pub spec fn Watch.shows_stall(self, rig: Rig, count: u32) -> Bool {
   not @shows_headway(rig, count) and 2 * @told_nm(rig).abs() > rig.max_height_difference * 1000
+}
+
+pub spec fn Watch.begins_from(self, before: Watch, reading: Reading) -> Bool {
+  @proved_load == reading.load
+    and if before.is_still_at(reading.count) {
+      @count == before.count and @unseen_nm == before.unseen_nm and @ordered == before.ordered
+    } else {
+      @count == reading.count and @unseen_nm == 0 and @ordered == 0
+    }
 }
 
 pub spec fn Watch.follows_from(self, before: Watch, rig: Rig, count: u32) -> Bool {

@@ -115,9 +115,13 @@ test "the frame stays up when a brake sticks open" {
 
 test "a fresh command levels the frame and finishes the move, once a jam is cleared" {
   var stage = in_mid_move(1)
-  stage.machines[0].top_speed = 0
+  jammed = each(1, 3)
+  for hoist in 0..jammed { stage.machines[hoist].top_speed = 0 }
   stopped = stage.finish()
-  stage.machines[0].top_speed = 260 * mm
+  for hoist in 0..jammed {
+    stage.machines[hoist].top_speed = truss.hoists[hoist].top_speed
+  }
+
   for _ in 0..300 { expect stage.tick() == stopped }
 
   stage.go(2 * meter, 200 * mm)

@@ -131,3 +131,17 @@ test "a rig with other settings arrives level, on hoists that take all the time 
 
   expect stage.tick().cause == :arrived and is_at(stage, meter + target, rig.tolerance + 250)
 }
+
+test "many short moves on sound hoists aren't taken for a stall" {
+  var stage = hung_at_one_meter()
+  target = each(0, 2 * meter)
+  for _ in 0..100 {
+    stage.go(target, 2 * mm)
+    while stage.tick().phase is not :moving {}
+    for _ in 0..10 { _ = stage.tick() }
+    stage.group.stop()
+    expect stage.finish().cause == :requested
+  }
+
+  expect not is_at(stage, meter, 15 * mm)
+}
