@@ -89,14 +89,28 @@ test "a brake that lags leaves the frame where it was" {
   expect stage.finish().cause == :brake_not_open(2) and is_at(stage, meter, 0)
 }
 
-test "the brakes catch a hoist whose motor dies" {
+test "the brakes catch a hoist whose motor dies, before the frame tilts past its limit" {
   var stage = in_mid_move(each(1, -1))
-  stage.machines[0].max_pull = 0
-  report = stage.finish()
-  expect report.phase == :parked and report.hazard is some(:out_of_level(tilt)) and tilt.low == 0
+  stage.machines[each(0..3)].max_pull = 0
+  expect stage.tick().phase == :stopping
+  expect stage.finish().phase == :parked and stage.height_difference() <= 20 * mm
+}
 
-  // It goes on falling until its brake grips.
-  expect stage.height_difference() < 45 * mm
+test "a motor that dies as its brake opens takes back the release" {
+  var stage = hung_at_one_meter()
+  stage.go(2 * meter, 100 * mm)
+  while stage.machines[0].brake() is :closed { _ = stage.tick() }
+  stage.machines[0].max_pull = 0
+  expect stage.finish().phase == :parked and is_at(stage, meter, 5 * mm)
+}
+
+test "a frame that drops while its brakes close isn't said to have arrived" {
+  var stage = in_mid_move(1)
+  for edit machine in stage.machines { machine.brake_close_ms = 400 }
+  while stage.tick().cause is none {}
+  for edit machine in stage.machines { machine.max_pull = 0 }
+  report = stage.finish()
+  expect report.highest < 2 * meter - 20 * mm and report.cause != :arrived
 }
 
 test "the frame stays up when a brake sticks open" {
