@@ -7,8 +7,8 @@ import ./cause { Cause }
 import ./pacer { Pacer }
 import ./rig { Hoist, Rig }
 import ./rules {
-  are_all_closed, are_all_open, has_faded, height_of, is_safe, is_stop, proves_torque, shows_hazard,
-  shows_idle, spans,
+  are_all_closed, are_all_open, has_faded, has_let_go, height_of, is_safe, is_stop, proves_torque,
+  shows_hazard, shows_idle, spans,
 }
 import ./signals { Order, Reading }
 import ./survey { Survey }
@@ -191,6 +191,13 @@ pub fn Group.tick(edit self, readings: [Reading], edit orders: [Order]) -> Repor
   claim every i, order in orders {
     if order.release_brake and readings[i].brake is :closed {
       readings[i].torque >= readings[i].load > 0
+    }
+  }
+
+  // No brake is kept open, and no stop passes for an ordinary one, while a motor has let go.
+  claim every i, reading in readings {
+    if has_let_go(reading, @watches[i].proved_load) {
+      (every order in orders { is_stop(order) }) and result.cause is not some(:arrived | :requested)
     }
   }
 
