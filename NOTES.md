@@ -38,7 +38,9 @@
 - A hoist has stalled if it's told to travel over half the allowed height difference, and its counter
   doesn't gain two counts that way from where it last made headway. That travel adds up from one move
   to the next, and starts again from nothing once a stall has been reported.
+- A motor has let go if its brake isn't closed, and it shows under half of its load and under half of
+  the load that it proved.
 - A hoist is off course if it's further from the shared position than the allowed height difference.
-- The first fault stays the cause of a stop. A hazard or a late brake during an ordinary stop replaces
-  `arrived` or `requested`.
+- The first fault stays the cause of a stop. A hazard, a motor that lets go or a late brake during an
+  ordinary stop replaces `arrived` or `requested`.
 - A frame that hangs outside the range of targets may be moved back into it.

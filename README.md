@@ -88,7 +88,8 @@ are told, and not what the hoists then do. Time is counted in ticks of `rig.tick
 **Stopping**
 - On any tick with a slack chain, an overload or too great a height difference, every brake is told
   to close and no motor is told to run. The same goes for a requested stop and, once the brakes are
-  released, for a shifted load, a stall or a hoist that's off course, as [NOTES.md](NOTES.md) defines them.
+  released, for a shifted load, a motor that lets go, a stall or a hoist that's off course, as
+  [NOTES.md](NOTES.md) defines them.
 - A hoist whose counter is dead isn't told to run again without a stall being reported, once it has
   been told to travel over half the allowed height difference. Short moves add up toward that.
 - No motor is off unless every brake reads closed. After a release, none is off until the brakes have
@@ -103,8 +104,8 @@ are told, and not what the hoists then do. Time is counted in ticks of `rig.tick
 - The tick that ends a move reports a cause, and the readings bear it out. For example, `arrived`
   means that every hoist is within the tolerance of the target. A fault that has to stop the group at
   once isn't reported as `arrived` or `requested`.
-- The cause then stays until the next move. Only a real fault replaces it: a hazard or a late brake
-  during an ordinary stop, or a brake that opens while parked.
+- The cause then stays until the next move. Only a real fault replaces it: a hazard, a motor that lets
+  go or a late brake during an ordinary stop, or a brake that opens while parked.
 - The report's hazard, heights, velocity and `slowed_by` are true. Its percent is 100 exactly when the
   cause is `arrived`.
 - Given one reading and one order for each hoist, a tick always ends, never allocates, and never

@@ -10,6 +10,7 @@ pub type Cause =
   | off_course(Size)
   | torque_while_off(Size)
   | torque_not_proved(Size)
+  | torque_lost(Size)
   | brake_not_open(Size)
   | brake_not_closed(Size)
 
@@ -31,6 +32,7 @@ pub Cause is Shown {
       :off_course(hoist) => "hoist {hoist} is too far from the shared position"
       :torque_while_off(hoist) => "hoist {hoist} shows torque while its motor is off"
       :torque_not_proved(hoist) => "hoist {hoist}'s motor didn't prove that it can hold the load"
+      :torque_lost(hoist) => "hoist {hoist}'s motor has let go of the load"
       :brake_not_open(hoist) => "hoist {hoist}'s brake wasn't open when it should have been"
       :brake_not_closed(hoist) => "hoist {hoist}'s brake wasn't closed when it should have been"
     }

@@ -15,4 +15,5 @@ test words {
   :torque_not_proved(9)                   => "hoist 9's motor didn't prove that it can hold the load"
   :brake_not_open(10)                     => "hoist 10's brake wasn't open when it should have been"
   :brake_not_closed(11)                   => "hoist 11's brake wasn't closed when it should have been"
+  :torque_lost(12)                        => "hoist 12's motor has let go of the load"
 }

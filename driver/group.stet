@@ -342,6 +342,7 @@ fn Group.watch_hoists(edit self, readings: [Reading], survey: Survey) -> Cause? 
   if @phase is not :releasing | :moving { return none }
   for index, reading in readings {
     if @watches[index].has_load_shifted(@rig.hoists[index], reading) { return :load_shifted(index) }
+    if @watches[index].has_lost_torque(reading) { return :torque_lost(index) }
     if not @watches[index].follow(@rig, reading.count) {
       // Once a jam is cleared, the hoists need some travel to show it.
       for edit watch in @watches { watch.forget_travel() }
@@ -381,7 +382,9 @@ fn Group.continue_move(edit self, readings: [Reading], survey: Survey) {
 }
 
 fn Group.continue_stop(edit self, readings: [Reading], survey: Survey) {
-  if survey.hazard is some(hazard) { @note_fault(hazard) }
+  require readings.size == @rig.hoists.size
+
+  if (survey.hazard else @lost_torque(readings)) is some(fault) { @note_fault(fault) }
 
   // The brakes get all of their time even if they read closed, since one that was only just told to
   // release may yet open before it closes again.
@@ -392,6 +395,21 @@ fn Group.continue_stop(edit self, readings: [Reading], survey: Survey) {
   } else {
     @park()
   }
+}
+
+fn Group.lost_torque(self, readings: [Reading]) -> Cause? {
+  require readings.size == @rig.hoists.size
+
+  claim match result {
+    some(fault) => fault is :torque_lost(_) and @bears_out(fault, readings)
+    none => every i in 0..readings.size { not @shows_lost_torque(readings, i) }
+  }
+
+  for index, reading in readings {
+    if @watches[index].has_lost_torque(reading) { return :torque_lost(index) }
+  }
+
+  none
 }
 
 fn Group.park(edit self) {

@@ -148,6 +148,23 @@ test "a motor that fades before its brake opens cancels the release" {
   bench.expect_stop(:torque_not_proved(1))
 }
 
+test "a motor that shows under half of its load has let go, once its brake isn't closed" {
+  var bench = Bench(each(:releasing, :moving, :stopping))
+  bench.readings[1].brake = :open
+  bench.readings[1].torque = 500
+  expect bench.tick().cause is none | some(:requested)
+  bench.readings[1].torque = 499
+  bench.expect_stop(:torque_lost(1))
+}
+
+test "a motor isn't blamed for a load that has only just risen, or for one that has fallen" {
+  var bench = Bench(:moving)
+  (load, torque) = each((i32(1300), i32(500)), (i32(700), i32(350)))
+  bench.readings[1].load = load
+  bench.readings[1].torque = torque
+  expect bench.tick().cause is none
+}
+
 test "nothing moves while a brake lags, and after half a second the group stops" {
   var bench = Bench(:releasing)
   bench.set_brakes(:open)

@@ -171,7 +171,16 @@ pub spec fn Group.has_canceled(self, ticket: Ticket) -> Bool {
 spec fn Group.shows_fault_in_motion(self, readings: [Reading], i: Int) -> Bool {
   require 0 <= i < readings.size, readings.size == @rig.hoists.size
 
-  @shows_shift(readings, i) or @shows_stall(readings, i) or @is_off_course(readings, i)
+  @shows_shift(readings, i)
+    or (@is_released() and @shows_lost_torque(readings, i))
+    or @shows_stall(readings, i)
+    or @is_off_course(readings, i)
+}
+
+spec fn Group.shows_lost_torque(self, readings: [Reading], i: Int) -> Bool {
+  require 0 <= i < readings.size, readings.size == @rig.hoists.size
+
+  has_let_go(readings[i], @watches[i].proved_load)
 }
 
 spec fn Group.shows_stall(self, readings: [Reading], i: Int) -> Bool {

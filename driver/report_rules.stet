@@ -28,6 +28,10 @@ spec fn Group.keeps_the_cause(self, before: Group, readings: [Reading]) -> Bool 
       is_kept
     } else if not is_safe(before.rig, readings) {
       @cause is some(hazard) and shows_hazard(before.rig, readings, hazard)
+    } else if any i in 0..readings.size { before.shows_lost_torque(readings, i) } {
+      @cause is some(:torque_lost(i))
+        and i < readings.size
+        and before.shows_lost_torque(readings, i)
     } else if @phase is :holding(_) {
       blames_a_brake
     } else {
@@ -54,6 +58,7 @@ pub spec fn Group.bears_out(self, cause: Cause, readings: [Reading]) -> Bool {
     :torque_not_proved(i) if @phase is :releasing => i < size and has_faded(readings[i])
     :torque_not_proved(i) =>
       i < size and @phase is :proving and is_late and not proves_torque(readings[i])
+    :torque_lost(i) => i < size and @shows_lost_torque(readings, i)
     :brake_not_open(i) => i < size
       and readings[i].brake is not :open
       and @is_released()

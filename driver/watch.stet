@@ -34,6 +34,12 @@ pub fn Watch.has_load_shifted(self, hoist: Hoist, reading: Reading) -> Bool {
   (Int(reading.load) - Int(@proved_load)).abs() > hoist.max_load_shift
 }
 
+// Whether the motor shows under half of a load that only it can be carrying. A load that has risen
+// since the proof isn't counted, since the motor needs a moment to take that up.
+pub fn Watch.has_lost_torque(self, reading: Reading) -> Bool {
+  reading.brake is not :closed and Int(reading.torque) * 2 < min(reading.load, @proved_load)
+}
+
 // Takes in a tick's count, and returns false if the hoist has stalled.
 //
 // A jammed chain and a dead counter look alike, but with a dead counter the hoist runs on unseen.

@@ -91,8 +91,10 @@ test "a brake that lags leaves the frame where it was" {
 
 test "the brakes catch a hoist whose motor dies, before the frame tilts past its limit" {
   var stage = in_mid_move(each(1, -1))
-  stage.machines[each(0..3)].max_pull = 0
-  expect stage.tick().phase == :stopping
+  hoist = each(0..3)
+  stage.machines[hoist].max_pull = 0
+  _ = stage.tick()  // The motor dies after this tick's readings.
+  expect stage.tick().cause == :torque_lost(hoist)
   expect stage.finish().phase == :parked and stage.height_difference() <= 20 * mm
 }
 
