@@ -91,3 +91,21 @@ test "a rig that couldn't work can't be made" {
   mistake = each(Mistake.all)
   expect tasks.isolated(() => rig_with(mistake)) fails tasks.StopReport { .. }
 }
+
+test "a frame that a jam has tilted isn't driven past the end of its range" {
+  (start, target) = each((12 * meter - 30 * mm, 12 * meter), (30 * mm, 0))
+  var stage = Rehearsal(truss, [3000, 7000, 1500], start)
+  stage.go(target, 20 * mm)
+  while (stage.tick().lowest - target).abs() > 11 * mm {}
+  stage.machines[0].top_speed = 0
+  expect stage.finish().cause == :stalled(0)
+
+  stage.machines[0].top_speed = truss.hoists[0].top_speed
+  stage.go(target, each(5 * mm, 20 * mm))
+  while stage.group.phase is not :parked {
+    report = stage.tick()
+    expect report.lowest >= -truss.tolerance and report.highest <= 12 * meter + truss.tolerance
+  }
+
+  expect stage.tick().cause == :arrived
+}
