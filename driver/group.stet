@@ -226,6 +226,15 @@ pub fn Group.tick(edit self, readings: [Reading], edit orders: [Order]) -> Repor
     following_is_gentle(@rig, before.pacer, result.velocity, readings, i)
   }
 
+  // No order takes a hoist away from the target or past it, so none takes it out of the rig's
+  // range.
+  claim every i, order in orders {
+    if order.motor is :run(speed) {
+      to_go_nm = (@pacer.target - height_of(@rig, readings, i)) * 1000
+      min(to_go_nm, 0) <= speed * @rig.tick_ms <= max(to_go_nm, 0)
+    }
+  }
+
   // While a hoist trails by half the allowed height difference, none is sent on past the position.
   claim every i, order in orders {
     if order.motor is :run(speed) and speed != 0 and speed.sign() == before.pacer.direction() {
