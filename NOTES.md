@@ -21,8 +21,8 @@
 - A move runs at no more than the slowest hoist's top speed, even if more was asked for. A hoist that's
   catching up may add a quarter of the move's speed.
 - A frame that starts a little out of level is leveled as it moves. The shared position starts midway
-  between the lowest hoist and the highest, so on a short move a hoist that starts ahead of it can
-  pass the target before it's brought back.
+  between the lowest hoist and the highest. A hoist that's ahead of it slows or waits, and doesn't
+  turn back unless it's past the target.
 - A move's target can't be changed. Stop, and give a new command.
 - Every stop is immediate, with no ramp. The motors then hold for all of `brake_close_ms`, even if the
   brakes read closed sooner.

@@ -80,8 +80,9 @@ are told, and not what the hoists then do. Time is counted in ticks of `rig.tick
   target or faster than was asked, and never puts it more than half the allowed height difference
   ahead of any hoist. During a move it only stands still at the target, or for a hoist that trails
   by over a quarter of that difference.
-- A hoist is only sent in the move's direction or toward the shared position. It gets that position's
-  velocity, and up to a quarter of the move's speed to narrow its gap, within its own top speed.
+- A hoist is only sent toward the target, and never past it, so no order takes it out of the rig's
+  range. Within that and its own top speed, it gets the shared position's velocity, and up to a quarter
+  of the move's speed to narrow its gap.
 - While a hoist trails the shared position by half the allowed height difference, no hoist that has
   reached that position is sent further on.
 

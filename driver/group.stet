@@ -500,9 +500,13 @@ fn Group.give_orders(
   // Catching up is kept gentle, so that a slow move is slow for every hoist.
   max_correction = @pacer.cruise_speed.ceil_div(4)
   for index, hoist in @rig.hoists {
-    behind = position - hoist.height_at(readings[index].count)
-    correction = (behind * @rig.gain).clamp(-max_correction, max_correction)
-    ordered = (velocity + correction).clamp(-hoist.top_speed, hoist.top_speed)
+    height = hoist.height_at(readings[index].count)
+    correction = ((position - height) * @rig.gain).clamp(-max_correction, max_correction)
+    following = (velocity + correction).clamp(-hoist.top_speed, hoist.top_speed)
+
+    // A hoist that's ahead waits for the others, since it may have no room beyond the target.
+    landing = (@pacer.target - height) * 1000 / @rig.tick_ms
+    ordered = following.clamp(min(landing, 0), max(landing, 0))
     @watches[index].ordered = ordered
     orders[index] = Order { motor: :run(ordered), release_brake: true }
   }

@@ -357,6 +357,15 @@ test "the shared position starts midway, and a hoist adds a quarter of the speed
   expect bench.orders.map(order => order.motor) == [:run(15 * mm), :run(-10 * mm), :run(-15 * mm)]
 }
 
+test "a hoist isn't sent out of the range to meet a shared position that's outside it" {
+  var bench = Bench(:parked)
+  for edit reading in bench.readings { reading.count = u32(meter + 16 * mm) }
+  bench.readings[0].count = u32(meter)
+  bench.start(meter)
+  bench.go_on_to(:moving)
+  expect bench.orders[0].motor == :run(0)
+}
+
 test "a move is refused if the group is busy, or the target is out of range" {
   var busy = Bench(each(:starting, :moving, :stopping)), parked = Bench(:parked)
   expect busy.start(0) fails :not_parked

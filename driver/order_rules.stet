@@ -32,25 +32,34 @@ spec fn Group.paces(self, before: Pacer, readings: [Reading], velocity: Int) -> 
       or any i in 0..readings.size { not before.may_go_on(height_of(@rig, readings, i), @rig) })
 }
 
-// A hoist runs at the shared velocity, and may add a quarter of the move's speed to catch up.
+// A hoist runs at the shared velocity, and may add a quarter of the move's speed to catch up. It
+// only runs toward the target, and no faster than would land it there.
 spec fn following_speed(rig: Rig, pacer: Pacer, velocity: Int, readings: [Reading], i: Int) -> Int {
   require 0 <= i < readings.size, readings.size == rig.hoists.size
 
   behind = pacer.position() - height_of(rig, readings, i)
   quarter = (pacer.cruise_speed + 3) / 4
   top_speed = rig.hoists[i].top_speed
-  max(-top_speed, min(velocity + max(-quarter, min(behind * rig.gain, quarter)), top_speed))
+  speed = max(-top_speed, min(velocity + max(-quarter, min(behind * rig.gain, quarter)), top_speed))
+  landing = landing_speed(rig, pacer, height_of(rig, readings, i))
+  if landing >= 0 { max(0, min(speed, landing)) } else { min(0, max(speed, landing)) }
+}
+
+spec fn landing_speed(rig: Rig, pacer: Pacer, height: Int) -> Int {
+  (pacer.target - height) * 1000 / rig.tick_ms
 }
 
 // A hoist is only sent in the move's direction or toward the shared position, and never much faster
-// than was asked. What it adds to the shared velocity narrows its gap, by no more than half.
+// than was asked. Unless it's waiting or landing on the target, what it adds to the shared velocity
+// narrows its gap, by no more than half.
 spec fn is_gentle(speed: Int, velocity: Int, rig: Rig, pacer: Pacer, height: Int) -> Bool {
   behind = pacer.position() - height
   extra = speed - velocity
+  narrows_gently = (extra == 0 or extra.sign() == behind.sign())
+    and extra.abs() * rig.tick_ms <= behind.abs() * 500
   (speed == 0 or speed.sign() == pacer.direction() or speed.sign() == behind.sign())
     and 4 * speed.abs() <= 5 * pacer.cruise_speed + 3
-    and (extra == 0 or extra.sign() == behind.sign())
-    and extra.abs() * rig.tick_ms <= behind.abs() * 500
+    and (speed == 0 or speed == landing_speed(rig, pacer, height) or narrows_gently)
 }
 
 proof fn following_is_gentle(rig: Rig, pacer: Pacer, velocity: Int, readings: [Reading], i: Int) {
@@ -64,5 +73,7 @@ proof fn following_is_gentle(rig: Rig, pacer: Pacer, velocity: Int, readings: [R
   gap = (pacer.position() - height_of(rig, readings, i)).abs()
 
   // The rig keeps gain times tick_ms within 500, so a tick closes at most half of the gap.
-  prove (speed - velocity).abs() * rig.tick_ms <= gap * (rig.gain * rig.tick_ms)
+  prove speed == 0
+    or speed == landing_speed(rig, pacer, height_of(rig, readings, i))
+    or (speed - velocity).abs() * rig.tick_ms <= gap * (rig.gain * rig.tick_ms)
 }
