@@ -172,3 +172,12 @@ test "short moves can't hide a dead counter" {
     expect stage.height_difference() <= truss.max_height_difference
   }
 }
+
+test "a frame that never moved shows no progress" {
+  var stage = hung_at_one_meter()
+  for edit machine in stage.machines { machine.top_speed = 0 }
+  stage.go(meter + each(6 * mm, -6 * mm, 30 * mm), 20 * mm)
+  report = stage.finish()
+  expect report.cause is some(:stalled(_)) and is_at(stage, meter, 0)
+  expect report.percent == 0
+}
