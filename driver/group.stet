@@ -170,7 +170,9 @@ pub fn Group.tick(edit self, readings: [Reading], edit orders: [Order]) -> Repor
   claim if @phase is :moving {
     @paces(before.pacer, readings, result.velocity)
   } else if before.phase is :starting {
-    result.velocity == 0 and @pacer.position_nm == (result.lowest + result.highest) / 2 * 1000
+    result.velocity == 0
+      and @pacer.start == (result.lowest + result.highest) / 2
+      and @pacer.position_nm == @pacer.start * 1000
   } else {
     result.velocity == 0 and @pacer == before.pacer
   }

@@ -9,7 +9,7 @@ type Pace = Int where 0 <= it <= 10 * meter
 
 pub type Pacer {
   pub readonly target: Height,
-  start: MeasuredHeight,
+  pub readonly start: MeasuredHeight,
   pub readonly position_nm: Nanometers,
   pub readonly cruise_speed: Speed,
   speed: Pace = 0,
@@ -110,7 +110,8 @@ pub spec fn Pacer.lead_over(self, height: Int) -> Int {
 pub spec fn Pacer.steps_from(self, before: Pacer, velocity: Int, rig: Rig) -> Bool {
   target_nm = before.target * 1000
   step_nm = (@position_nm - before.position_nm).abs()
-  @target == before.target
+  @start == before.start
+    and @target == before.target
     and @cruise_speed == before.cruise_speed
     and min(before.position_nm, target_nm) <= @position_nm <= max(before.position_nm, target_nm)
     and step_nm <= @cruise_speed * rig.tick_ms
@@ -129,4 +130,14 @@ pub spec fn Pacer.waits_for(self, height: Int, before: Pacer, rig: Rig) -> Bool 
 // There's further to go, and this hoist is too close behind to be waited for.
 pub spec fn Pacer.may_go_on(self, height: Int, rig: Rig) -> Bool {
   @direction() != 0 and @lead_over(height) <= rig.max_height_difference / 4
+}
+
+// The percent is no more than the leading hoist has covered, and no less than the trailing one has,
+// rounded down and kept from 0 to 99.
+pub spec fn Pacer.is_progress(self, percent: Int, lowest: Int, highest: Int) -> Bool {
+  whole = (@target - @start).abs()
+  least = if @target > @start { lowest - @start } else { @start - highest }
+  most = least + highest - lowest
+  (percent == 0 or percent * whole <= 100 * most)
+    and (percent == 99 or whole == 0 or (percent + 1) * whole > 100 * least)
 }

@@ -75,6 +75,7 @@ spec fn Group.reports(self, report: Report, before: Pacer, readings: [Reading]) 
     and spans(@rig, readings, report.lowest, report.highest)
     and 0 <= report.percent <= 100
     and (report.percent == 100) == (@cause == :arrived)
+    and (report.percent == 100 or @pacer.is_progress(report.percent, report.lowest, report.highest))
     and (match report.hazard {
       some(hazard) => shows_hazard(@rig, readings, hazard)
       none => is_safe(@rig, readings)
