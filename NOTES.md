@@ -23,6 +23,7 @@
 - A frame that starts a little out of level is leveled as it moves. The shared position starts midway
   between the lowest hoist and the highest. A hoist that's ahead of it slows or waits, and doesn't
   turn back unless it's past the target.
+- Progress is measured midway between the lowest hoist and the highest.
 - A move's target can't be changed. Stop, and give a new command.
 - Every stop is immediate, with no ramp. The motors then hold for all of `brake_close_ms`, even if the
   brakes read closed sooner.

@@ -108,7 +108,7 @@ are told, and not what the hoists then do. Time is counted in ticks of `rig.tick
 - The cause then stays until the next move. Only a real fault replaces it: a hazard, a motor that lets
   go or a late brake during an ordinary stop, or a brake that opens while parked.
 - The report's hazard, heights, velocity and `slowed_by` are true. Its percent is 100 exactly when the
-  cause is `arrived`.
+  cause is `arrived`, and otherwise lies between the trailing hoist's progress and the leading one's.
 - Given one reading and one order for each hoist, a tick always ends, never allocates, and never
   panics, short of running out of 63-bit tickets.
 
@@ -119,7 +119,7 @@ series of calls are in [proved.stet](proved.stet).
 - On simulated hoists: that moves arrive, that the frame really stays level and doesn't drop, and
   that a jam or a counter that dies in mid-move is found before the frame tilts past its limit.
 - On hand-written and generated inputs: the speed ramps, how the shared position slows before it has
-  to wait, the percent on the way, and the words of each cause and refusal.
+  to wait, the exact percent, and the words of each cause and refusal.
 - The simulator itself, of which nothing is proved.
 
 ## What's checked at run time

@@ -63,7 +63,7 @@ pub data Report {
   cause: Cause?,
   // A slack chain, an overload or a tilt that this tick's readings show, in any phase.
   hazard: Cause?,
-  // How much of the latest move is done. It's 100 only once the frame has arrived.
+  // How much of the latest move the frame has covered. It's 100 only once the frame has arrived.
   percent: Int,
   // The heights of the lowest hoist and the highest.
   lowest: MeasuredHeight,
@@ -256,7 +256,7 @@ pub fn Group.tick(edit self, readings: [Reading], edit orders: [Order]) -> Repor
     phase: @phase,
     cause: @cause,
     hazard: survey.hazard,
-    percent: if @cause == :arrived { 100 } else { min(@pacer.percent(), 99) },
+    percent: if @cause == :arrived { 100 } else { min(@pacer.percent_at(survey.middle()), 99) },
     lowest: survey.lowest.height,
     highest: survey.highest.height,
     velocity,

@@ -463,8 +463,18 @@ test "progress is measured from where the move began, up or down" {
     _ = bench.tick()
   }
 
+  bench.keep_up()
   bench.group.stop()
   expect bench.park().percent == 25
+}
+
+test "progress is measured midway between the lowest hoist and the highest" {
+  var bench = Bench(:parked)
+  bench.start(10 * mm)
+  bench.go_on_to(:moving)
+  bench.readings[0].count = 8000
+  bench.readings[1].count = 7000
+  expect bench.tick().percent == 40
 }
 
 test "the report names the hoist that the others are waiting for" {

@@ -32,10 +32,11 @@ pub fn Pacer.has_arrived(self) -> Bool { @remaining_nm() == 0 }
 
 fn Pacer.remaining_nm(self) -> Int { (@target * 1000 - @position_nm).abs() }
 
-// How much of the way has been covered, rounded down.
-pub fn Pacer.percent(self) -> Int {
-  whole = (@target - @start).abs()
-  if whole == 0 { 0 } else { (@position() - @start).abs() * 100 / whole }
+// How much of the way a frame at this height has covered, rounded down.
+pub fn Pacer.percent_at(self, height: MeasuredHeight) -> Int {
+  claim 0 <= result and @is_progress(min(result, 99), height, height)
+
+  if @target == @start { 0 } else { ((height - @start) * 100 / (@target - @start)).clamp(0, 100) }
 }
 
 // Moves on by one tick, and returns the velocity over that tick. `trailing` is the height of the

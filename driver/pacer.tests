@@ -16,10 +16,10 @@ test "a meter at 100 mm/s takes ten seconds, and half a second more for the ramp
   while not pacer.has_arrived() {
     _ = pacer.advance(usual, pacer.position())
     ticks += 1
-    if ticks == 525 { expect pacer.percent() == 50 }
+    if ticks == 525 { expect pacer.percent_at(pacer.position()) == 50 }
   }
 
-  expect ticks == 1049 and pacer.percent() == 100
+  expect ticks == 1049 and pacer.percent_at(pacer.position()) == 100
 }
 
 type BriskSpeed = Int where 10 * mm <= it <= 10 * meter
