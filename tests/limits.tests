@@ -109,3 +109,22 @@ test "a frame that a jam has tilted isn't driven past the end of its range" {
 
   expect stage.tick().cause == :arrived
 }
+
+test "the hoists that a rehearsal starts with work on a rig with short waits" {
+  rig = each(
+    Rig { ..truss, torque_ms: 150 },
+    Rig { ..truss, brake_open_ms: 120 },
+    Rig { ..truss, brake_close_ms: 40 },
+  )
+
+  var stage = Rehearsal(rig, [3000, 7000, 1500])
+  stage.go(50 * mm, 100 * mm)
+  expect stage.finish().cause == :arrived
+}
+
+test "a brake that takes exactly the time that the rig allows isn't late" {
+  var stage = Rehearsal(Rig { ..truss, brake_open_ms: 300 }, [3000, 7000, 1500])
+  stage.machines[0].brake_open_ms = 300
+  stage.go(50 * mm, 100 * mm)
+  expect stage.finish().cause == :arrived
+}
