@@ -49,6 +49,16 @@ test "a brake takes its own time each way, and grips for the first half of its t
   }
 }
 
+test "a brake opens on the very millisecond, whatever its time" {
+  var machine = three_hoists().machines[0]
+  machine.brake_open_ms = each(1..=500)
+  release = Order { motor: :hold(1000), release_brake: true }
+  machine.run_for(machine.brake_open_ms - 1, release)
+  expect machine.brake() is not :open
+  machine.run_for(1, release)
+  expect machine.brake() is :open
+}
+
 test "a load falls if its brake is released before its motor can hold it" {
   var ready = three_hoists().machines[0], unready = copy ready
   ready.run_for(400, Order { motor: :hold(1200) })

@@ -101,8 +101,9 @@ data Settings {
   brake_close_ms: Int where 0 <= it <= 1000,
 }
 
-test "a rig with other settings arrives level, on hoists that take all the time it allows" (
+test "a rig with other settings arrives level, even on hoists that take all the time it allows" (
   settings: Settings,
+  takes_all_the_time: Bool,
   target: NearTarget,
 ) {
   rig = Rig {
@@ -118,10 +119,12 @@ test "a rig with other settings arrives level, on hoists that take all the time 
   }
 
   var stage = Rehearsal(rig, [3000, 7000, 1500], meter)
-  for edit machine in stage.machines {
-    machine.torque_ms = rig.torque_ms
-    machine.brake_open_ms = max(rig.brake_open_ms - 1, 0)
-    machine.brake_close_ms = rig.brake_close_ms
+  if takes_all_the_time {
+    for edit machine in stage.machines {
+      machine.torque_ms = rig.torque_ms
+      machine.brake_open_ms = rig.brake_open_ms
+      machine.brake_close_ms = rig.brake_close_ms
+    }
   }
 
   stage.go(meter + target, meter)
