@@ -20,9 +20,9 @@ pub type Machine {
   pub max_pull: Size,
   pub top_speed: Size,
   // The time to build max_pull from nothing.
-  pub torque_ms: Milliseconds = 400,
-  pub brake_open_ms: Milliseconds = 150,
-  pub brake_close_ms: Milliseconds = 100,
+  pub torque_ms: Milliseconds,
+  pub brake_open_ms: Milliseconds,
+  pub brake_close_ms: Milliseconds,
   pub is_brake_stuck: Bool = false,
   pub is_counter_stuck: Bool = false,
   // The true height, in micrometers.
@@ -54,6 +54,9 @@ pub fn Rehearsal.new(take rig: Rig, weights: [Size], height: Height = 0) -> Rehe
     weight: weights[index],
     max_pull: rig.hoists[index].max_load * 3 / 2,
     top_speed: rig.hoists[index].top_speed,
+    torque_ms: min(400, rig.torque_ms),
+    brake_open_ms: min(150, rig.brake_open_ms),
+    brake_close_ms: min(100, rig.brake_close_ms),
     height: F64(height),
     counted_height: F64(height),
   })
@@ -167,7 +170,10 @@ fn Machine.run_for_1ms(edit self, order: Order, load: F64) {
   if not @is_counter_stuck { @counted_height += @velocity / 1000.0 }
 }
 
-fn toward(value: F64, goal: F64, step: F64) -> F64 { goal.clamp(value - step, value + step) }
+// Steps that fall just short through rounding still reach the goal, and don't need one more.
+fn toward(value: F64, goal: F64, step: F64) -> F64 {
+  if (goal - value).abs() <= step * 1.001 { goal } else { goal.clamp(value - step, value + step) }
+}
 
 fn whole(value: F64) -> Int {
   value.floor().to_int() else panic("a simulated height is finite")
