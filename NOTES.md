@@ -1,6 +1,18 @@
 # Notes
 
 ## Open questions
+- **Should a stall lock the group until someone has looked at the hoist?** A jam and a dead counter
+  look alike, so a fresh command is accepted after either. With a dead counter, each try runs that
+  hoist another half of the allowed height difference, and the third passes the limit. A lock would
+  prevent that, and would need a way to clear it after each jam.
+- **Should the motors catch a frame that moves once it has been stopped?** They don't, and if it stays
+  level only the report's heights show it. So a frame can slip through closed brakes with no fault, or
+  coast past the tolerance and stay `arrived`. Catching it would turn motors on with no command.
+- **How little torque means that a moving motor is failing?** It's under half of its load. One that
+  weakens less than that slips until another fault stops the group, which may be the tilt. A higher
+  share would catch it sooner, but could stop sound hoists whose torque readings are rough.
+- **Should a hazard while parked cancel the ticket?** It doesn't, so a command that was given before
+  the hazard, and arrives after it has cleared, starts a move.
 - **How should a frame be brought back from a hazard that won't clear by itself?** The spec gives no
   exception to the stop, so nothing moves while a chain is slack, a hoist is overloaded or the frame
   is out of level, not even in the direction that would help. A rigger has to mend the cause, or
@@ -11,15 +23,19 @@
 ## Rules that must always hold
 1. No brake is released before its motor proves that it can hold the load.
 2. A slack chain, an overload or too great a height difference stops every hoist on the same tick.
-3. So does a load that shifts, or a brake that lags.
+3. So does a brake that lags and, once the brakes are released, a load that shifts or a motor that
+   lets go.
 4. After a stop, nothing moves until someone gives a fresh command.
-5. No motor lets go until every brake is closed.
-6. The frame stays level: the shared position waits for the weakest hoist, and never passes the target.
+5. No motor is told to let go until every brake is closed.
+6. The frame stays level: the shared position waits for the weakest hoist. No hoist is sent past the
+   target.
 7. The report tells the truth about why the group stopped.
 
 ## Other rules
 - A move runs at no more than the slowest hoist's top speed, even if more was asked for. A hoist that's
   catching up may add a quarter of the move's speed.
+- On a rig with long ticks, a move may run slower than was asked, with no hoist named in `slowed_by`.
+  The shared position never steps further ahead of a hoist than half the allowed height difference.
 - A frame that starts a little out of level is leveled as it moves. The shared position starts midway
   between the lowest hoist and the highest. A hoist that's ahead of it slows or waits, and doesn't
   turn back unless it's past the target.
@@ -38,7 +54,8 @@
   hold, and isn't tested for slipping.
 - A hoist has stalled if it's told to travel over half the allowed height difference, and its counter
   doesn't gain two counts that way from where it last made headway. That travel adds up from one move
-  to the next, and starts again from nothing once a stall has been reported.
+  to the next, and starts again from nothing once a stall has been reported. So a jam that
+  an operator stopped for can still be reported on the next move.
 - A motor has let go if its brake isn't closed, and it shows under half of its load and under half of
   the load that it proved.
 - A hoist is off course if it's further from the shared position than the allowed height difference.

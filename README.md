@@ -57,9 +57,12 @@ A move goes through `starting`, `proving`, `releasing`, `moving` and `stopping`,
 If a brake won't close, the phase is `holding`: the motors are carrying the frame, so don't cut their
 power.
 
+A new group's tickets start at 0. If an old command could still arrive, as after a restart, make it
+with `Group(rig, first_ticket: n)`, where n is above every ticket that the old group gave out.
+
 Call `tick` every `rig.tick_ms`, even while parked. The driver tells time by its ticks, so it can't
 see one that's late, and each hoist needs its own watchdog to close the brake if orders stop coming.
-A tick took about 0.1 µs for 4 hoists and 1 µs for 64 in the benchmark.
+A tick took about 0.2 µs for 4 hoists and 2 µs for 64 in the benchmark.
 
 ## What's proved
 These hold for any rig and any readings. They're about what the sensors show and what the hoists
@@ -92,7 +95,7 @@ are told, and not what the hoists then do. Time is counted in ticks of `rig.tick
   released, for a shifted load, a motor that lets go, a stall or a hoist that's off course, as
   [NOTES.md](NOTES.md) defines them.
 - A hoist whose counter is dead isn't told to run again without a stall being reported, once it has
-  been told to travel over half the allowed height difference. Short moves add up toward that.
+  been sent over half the allowed height difference from where it stood. Short moves add up to that.
 - No motor is off unless every brake reads closed. After a release, none is off until the brakes have
   been told to close for all of `brake_close_ms`.
 - A motor that holds is never asked for less than `min_load`, or than the load that its sensor shows.
@@ -117,7 +120,7 @@ series of calls are in [proved.stet](proved.stet).
 
 ## What's only tested
 - On simulated hoists: that moves arrive, that the frame really stays level and doesn't drop, and
-  that a jam or a counter that dies in mid-move is found before the frame tilts past its limit.
+  that a jam, a dead counter or a dead motor is stopped before the frame tilts past its limit.
 - On hand-written and generated inputs: the speed ramps, how the shared position slows before it has
   to wait, the exact percent, and the words of each cause and refusal.
 - The simulator itself, of which nothing is proved.
@@ -127,6 +130,13 @@ A rig's settings are checked when it's made, and ones that contradict each other
 So does a `tick` without one reading and one order for each hoist.
 
 ## What isn't caught
-The driver believes its sensors. A counter that loses only some of its counts looks like a slow hoist,
-so the frame can tilt unseen. A stop is ordered on the same tick, but a hoist whose motor dies
-goes on falling until its brake grips, and can pass the height limit.
+The driver believes its sensors, and a stop takes as long as the brakes do.
+- A counter that loses only some of its counts looks like a slow hoist, so the frame can tilt unseen.
+- Pressing Go again after a stall runs a hoist with a dead counter further each time. Look at the
+  hoist first.
+- A hoist whose motor dies falls until its brake grips, so a slow brake lets it pass the height limit.
+  So can a motor that weakens but still shows half of its load.
+- A frame that slips or coasts after its stop, and stays level, isn't reported as a fault. `arrived`
+  is judged on the tick that the brakes are told to close.
+- A `gain` or an `acceleration` that's too much for the drives can overshoot the target, or be
+  reported as a stall. Rehearse a rig's settings before you use them.
