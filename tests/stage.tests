@@ -1,4 +1,4 @@
-// The frame that the rehearsals in this folder share.
+// The frames that the rehearsals in this folder share.
 
 import hoists { Hoist, Rig, meter, mm }
 import hoists/rehearsal { Rehearsal }
@@ -39,6 +39,13 @@ pub fn hung_at_one_meter() -> Rehearsal {
   stage.machines[1].brake_open_ms = 320
   stage.machines[1].torque_ms = 900
   stage
+}
+
+// The two hoists of README.md's example.
+pub fn pair_at_one_meter() -> Rehearsal {
+  fast = truss.hoists[0]
+  strong = Hoist { ..fast, top_speed: 130 * mm, max_load: 10_000 }
+  Rehearsal(Rig { ..truss, hoists: [fast, strong] }, [2800, 6500], meter)
 }
 
 // Two seconds into a move of a meter, up or down.
