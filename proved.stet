@@ -126,3 +126,23 @@ pub fn catches_a_dead_counter(
 
   true
 }
+
+// Once a stall has been reported, no brake is released, whatever commands and readings follow.
+pub fn stays_locked(edit group: Group, events: [Event], edit orders: [Order]) -> Bool {
+  claim result
+
+  var has_stalled = false
+  for event in events {
+    match event {
+      :start(move) => group.start(move) catch _ {}
+      :stop => group.stop()
+      :tick(readings) => {
+        report = group.tick(readings, edit orders)
+        if report.cause is some(:stalled(_)) and report.phase is :stopping { has_stalled = true }
+        if has_stalled and orders.any(order => order.release_brake) { return false }
+      }
+    }
+  }
+
+  true
+}
