@@ -1,10 +1,6 @@
 # Notes
 
 ## Open questions
-- **Should a stall lock the group until someone has looked at the hoist?** A jam and a dead counter
-  look alike, so a fresh command is accepted after either. With a dead counter, each try runs that
-  hoist another half of the allowed height difference, and the third passes the limit. A lock would
-  prevent that, and would need a way to clear it after each jam.
 - **Should the motors catch a frame that moves once it has been stopped?** They don't, and if it stays
   level only the report's heights show it. So a frame can slip through closed brakes with no fault, or
   coast past the tolerance and stay `arrived`. Catching it would turn motors on with no command.
@@ -30,6 +26,8 @@
 6. The frame stays level: the shared position waits for the weakest hoist. No hoist is sent past the
    target.
 7. The report tells the truth about why the group stopped.
+8. After a stall, no brake is released until the lock is cleared and a command quotes a ticket given
+   after that.
 
 ## Other rules
 - A move runs at no more than the slowest hoist's top speed, even if more was asked for. A hoist that's
@@ -56,6 +54,8 @@
   doesn't gain two counts that way from where it last made headway. That travel adds up from one move
   to the next, and starts again from nothing once a stall has been reported. So a jam that
   an operator stopped for can still be reported on the next move.
+- A locked group that's parked still gives out tickets. It refuses a move as `locked`, whatever its
+  ticket or target, and as `not_parked` in any other phase.
 - A motor has let go if its brake isn't closed, and it shows under half of its load and under half of
   the load that it proved.
 - A hoist is off course if it's further from the shared position than the allowed height difference.

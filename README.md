@@ -48,14 +48,19 @@ The driver does no input or output. Make a `Group(rig)`, and call it from your o
 
 | Call | What it does |
 |-|-|
-| `tick(readings, edit orders)` | Takes a [Reading](driver/signals.stet) from each hoist and writes an Order for each. Its [Report](driver/group.stet) has the phase, the progress and the [cause](driver/cause.stet) of any stop. |
+| `tick(readings, edit orders)` | Takes a [Reading](driver/signals.stet) from each hoist and writes an Order for each. Its [Report](driver/group.stet) has the phase, the progress, the [cause](driver/cause.stet) of any stop and whether the group is locked. |
 | `ticket()` | Returns the ticket for the next move, if the group is parked. Take it when the operator presses Go, and never to retry. |
-| `start(Move { ticket, target, speed })` | Begins a move. It fails if the group isn't parked, the ticket is stale or the target is out of range. |
+| `start(Move { ticket, target, speed })` | Begins a move. It fails if the group isn't parked, it's locked, the ticket is stale or the target is out of range. |
 | `stop()` | Stops the group on the next tick. |
+| `clear_lock()` | Clears a lock on the next tick, if the group is parked or holding and every brake reads closed. The group is then parked, with a new ticket and the same cause. At any other time it does nothing, and isn't remembered. |
 
 A move goes through `starting`, `proving`, `releasing`, `moving` and `stopping`, and back to `parked`.
 If a brake won't close, the phase is `holding`: the motors are carrying the frame, so don't cut their
 power.
+
+A stall locks the group, which stops and parks as usual but then refuses every move. Only clear the
+lock once a rigger has looked at the hoist. **Clearing it without looking can still tilt the frame:** a
+dead counter looks like a jam, and each new try runs its hoist further unseen.
 
 A new group's tickets start at 0. If an old command could still arrive, as after a restart, make it
 with `Group(rig, first_ticket: n)`, where n is above every ticket that the old group gave out.
@@ -69,8 +74,9 @@ These hold for any rig and any readings. They're about what the sensors show and
 are told, and not what the hoists then do. Time is counted in ticks of `rig.tick_ms`.
 
 **Starting**
-- A command is accepted exactly when the group is parked, the ticket is current and the target is in
-  range. Unless it's stopped, a move takes each step as soon as the readings allow, and skips none.
+- A command is accepted exactly when the group is parked and unlocked, the ticket is current and the
+  target is in range. Unless it's stopped, a move takes each step as soon as the readings allow, and
+  skips none.
 - Torque is only built once every motor has shown under half of its load while off. Each is then
   asked for 120% of its load.
 - Brakes are first released only on a tick when every brake is closed and every motor shows 110% of
@@ -103,6 +109,8 @@ are told, and not what the hoists then do. Time is counted in ticks of `rig.tick
   counts as `max_load`.
 - Once a move has ended, or a parked group has been told to stop, no brake is released and no motor
   runs until a command quotes a later ticket.
+- After a stall, no brake is released until the lock is cleared and a command quotes a ticket given
+  after that. Nothing else locks the group, and a clear acts exactly when the table above says.
 
 **Reporting**
 - The tick that ends a move reports a cause, and the readings bear it out. For example, `arrived`
@@ -110,7 +118,7 @@ are told, and not what the hoists then do. Time is counted in ticks of `rig.tick
   once isn't reported as `arrived` or `requested`.
 - The cause then stays until the next move. Only a real fault replaces it: a hazard, a motor that lets
   go or a late brake during an ordinary stop, or a brake that opens while parked.
-- The report's hazard, heights, velocity and `slowed_by` are true. Its percent is 100 exactly when the
+- The report's hazard, lock, heights, velocity and `slowed_by` are true. Its percent is 100 exactly when the
   cause is `arrived`, and otherwise lies between the trailing hoist's progress and the leading one's.
 - Given one reading and one order for each hoist, a tick always ends, never allocates, and never
   panics, short of running out of 63-bit tickets.
@@ -132,8 +140,8 @@ So does a `tick` without one reading and one order for each hoist.
 ## What isn't caught
 The driver believes its sensors, and a stop takes as long as the brakes do.
 - A counter that loses only some of its counts looks like a slow hoist, so the frame can tilt unseen.
-- Pressing Go again after a stall runs a hoist with a dead counter further each time. Look at the
-  hoist first.
+- Each time that a lock is cleared and Go is pressed, a hoist with a dead counter runs another half of
+  the allowed height difference. A new group starts unlocked, so making one does the same.
 - A hoist whose motor dies falls until its brake grips, so a slow brake lets it pass the height limit.
   So can a motor that weakens but still shows half of its load.
 - A frame that slips or coasts after its stop, and stays level, isn't reported as a fault. `arrived`

@@ -2,7 +2,7 @@
 
 import ./hoists { Group, Move, Order, Reading }
 
-pub type Event = tick(List<Reading>) | start(Move) | stop
+pub type Event = tick(List<Reading>) | start(Move) | stop | clear_lock
 
 // Once a move has ended, no brake is released and no motor runs, whatever happens next, unless a
 // command quotes a later ticket than that move did.
@@ -24,6 +24,7 @@ pub fn stays_stopped(
       :start(move) if move.ticket > first.ticket => return true
       :start(move) => group.start(move) catch _ {}
       :stop => group.stop()
+      :clear_lock => group.clear_lock()
       :tick(readings) => {
         report = group.tick(readings, edit orders)
         if report.phase is :stopping | :holding(_) | :parked { has_ended = true }
@@ -51,6 +52,7 @@ pub fn a_stop_cancels_the_ticket(edit group: Group, events: [Event], edit orders
       :start(move) if move.ticket > ticket => return true
       :start(move) => group.start(move) catch _ {}
       :stop => group.stop()
+      :clear_lock => group.clear_lock()
       :tick(readings) => {
         _ = group.tick(readings, edit orders)
         if orders.any(order => order.release_brake or order.motor is :run(_)) { return false }
@@ -73,6 +75,7 @@ pub fn outlasts_the_brakes(edit group: Group, events: [Event], edit orders: [Ord
     match event {
       :start(move) => group.start(move) catch _ {}
       :stop => group.stop()
+      :clear_lock => group.clear_lock()
       :tick(readings) => {
         _ = group.tick(readings, edit orders)
 
@@ -113,6 +116,7 @@ pub fn catches_a_dead_counter(
     match event {
       :start(move) => group.start(move) catch _ {}
       :stop => group.stop()
+      :clear_lock => group.clear_lock()
       :tick(readings) => {
         if readings[hoist].count != count { return true }
         if group.tick(readings, edit orders).cause is some(:stalled(_)) { return true }
@@ -127,19 +131,42 @@ pub fn catches_a_dead_counter(
   true
 }
 
-// Once a stall has been reported, no brake is released, whatever commands and readings follow.
+// Once a stall has been reported, no brake is released until the lock has been cleared and a
+// command quotes a later ticket than any that was given before that.
 pub fn stays_locked(edit group: Group, events: [Event], edit orders: [Order]) -> Bool {
   claim result
 
-  var has_stalled = false
+  var old_ticket = group.ticket() else return true
+  var awaits_clear = false, is_clear_given = false, awaits_command = false
   for event in events {
+    invariant not awaits_clear or (group.is_locked and (is_clear_given or not group.is_clearing()))
+    invariant not (awaits_command and group.is_under_way())
+    invariant group.first_unspent() > old_ticket
+      or (group.ticket() == old_ticket and (awaits_clear or not awaits_command))
+
+    is_newly_cleared = awaits_command and not awaits_clear
+    if not is_newly_cleared and group.ticket() is some(ticket) { old_ticket = ticket }
     match event {
-      :start(move) => group.start(move) catch _ {}
+      :start(move) => {
+        if not awaits_clear and move.ticket > old_ticket { awaits_command = false }
+        group.start(move) catch _ {}
+      }
       :stop => group.stop()
+      :clear_lock => {
+        is_clear_given = true
+        group.clear_lock()
+      }
       :tick(readings) => {
+        was_moving = group.phase is :releasing | :moving
         report = group.tick(readings, edit orders)
-        if report.cause is some(:stalled(_)) and report.phase is :stopping { has_stalled = true }
-        if has_stalled and orders.any(order => order.release_brake) { return false }
+        if replace(edit is_clear_given, false) and not report.is_locked { awaits_clear = false }
+        has_stalled = was_moving and report.phase is :stopping and report.cause is some(:stalled(_))
+        if has_stalled or report.is_locked {
+          awaits_clear = true
+          awaits_command = true
+        }
+
+        if awaits_command and orders.any(order => order.release_brake) { return false }
       }
     }
   }

@@ -45,7 +45,7 @@ pub type Phase =
 pub type Ticket = Int
 
 pub data Move { ticket: Ticket, target: Height, speed: Speed }
-pub type Refusal = not_parked | stale_ticket | target_out_of_range
+pub type Refusal = not_parked | stale_ticket | target_out_of_range | locked
 
 pub Refusal is Shown {
   fn text(self) -> Text {
@@ -53,6 +53,7 @@ pub Refusal is Shown {
       :not_parked => "the group isn't parked"
       :stale_ticket => "the command wasn't made since the group last parked"
       :target_out_of_range => "the target is outside the rig's range"
+      :locked => "the group is locked until a rigger clears it"
     }
   }
 }
@@ -63,6 +64,8 @@ pub data Report {
   cause: Cause?,
   // A slack chain, an overload or a tilt that this tick's readings show, in any phase.
   hazard: Cause?,
+  // Every move is refused until the lock is cleared.
+  is_locked: Bool,
   // How much of the latest move the frame has covered. It's 100 only once the frame has arrived.
   percent: Int,
   // The heights of the lowest hoist and the highest.
@@ -81,15 +84,19 @@ pub type Group {
   pacer: Pacer = Pacer(0, 0, 1),
   time_left_ms: Milliseconds = 0,
   is_stop_requested: Bool = false,
+  pub readonly is_locked: Bool = false,
+  is_clear_requested: Bool = false,
   watches: List<Watch>,
 } where watches.size == rig.hoists.size
   claim @time_left_ms <= time_allowed(@rig, @phase)
   claim every hoist in @rig.hoists { @pacer.cruise_speed <= hoist.top_speed }
+  claim not (@is_locked and @is_under_way())
 
 // If commands can outlive a group, as when a controller restarts, give the new one a first ticket
 // that's higher than any of the old one's.
 pub fn Group.new(take rig: Rig, first_ticket: Size = 0) -> Group {
   claim result.ticket() == first_ticket and result.cause is none and not result.is_stop_requested
+  claim not result.is_locked
   claim every i in 0..result.rig.hoists.size {
     every count: u32 { result.awaits_headway(i, count, 0) }
   }
@@ -113,6 +120,7 @@ pub fn Group.ticket(self) -> Ticket? {
 pub fn Group.start(edit self, move: Move) fails Refusal {
   claim succeeds
     == ((old self).ticket() == move.ticket
+      and not old @is_locked
       and @rig.lowest_target <= move.target <= @rig.highest_target)
   claim if succeeds {
     @phase is :starting and @time_left_ms == @rig.torque_ms and @pacer.target == move.target
@@ -126,11 +134,14 @@ pub fn Group.start(edit self, move: Move) fails Refusal {
         and any hoist in @rig.hoists { @pacer.cruise_speed == hoist.top_speed })
   }
 
-  claim fails or @cause is none
+  claim fails :locked == (old @phase is :parked and old @is_locked)
+  claim fails or (@cause is none and not @is_locked)
+  claim @is_clear_requested == old @is_clear_requested
   claim @is_stop_requested == old @is_stop_requested and identical(@rig, old @rig)
   claim identical(@watches, old @watches)
 
   if @phase is not :parked { fail :not_parked }
+  if @is_locked { fail :locked }
   if move.ticket != @latest_ticket { fail :stale_ticket }
   if not (@rig.lowest_target <= move.target <= @rig.highest_target) { fail :target_out_of_range }
 
@@ -149,6 +160,15 @@ pub fn Group.stop(edit self) {
   claim identical(self, Group { ..old self, is_stop_requested: true })
 
   @is_stop_requested = true
+}
+
+// Clears the lock on the next tick, if the group is parked or holding and every brake then reads
+// closed. Otherwise it does nothing. It's for a rigger who has looked at the hoist, so never call
+// it to retry a move.
+pub fn Group.clear_lock(edit self) {
+  claim identical(self, Group { ..old self, is_clear_requested: true })
+
+  @is_clear_requested = true
 }
 
 // Call this every `rig.tick_ms`, with a new reading from each hoist, and send each its order.
@@ -256,6 +276,7 @@ pub fn Group.tick(edit self, readings: [Reading], edit orders: [Order]) -> Repor
     phase: @phase,
     cause: @cause,
     hazard: survey.hazard,
+    is_locked: @is_locked,
     percent: if @cause == :arrived { 100 } else { min(@pacer.percent_at(survey.middle()), 99) },
     lowest: survey.lowest.height,
     highest: survey.highest.height,
@@ -287,19 +308,22 @@ fn Group.decide(edit self, readings: [Reading], survey: Survey) {
   claim @stops_when_it_must(before, readings)
   claim @stops_for_a_reason(before, readings)
   claim @keeps_the_cause(before, readings)
+  claim @keeps_the_lock(before, readings)
   claim @stays_stopped(before)
 
   @time_left_ms = max(@time_left_ms - @rig.tick_ms, 0)
   is_stop_requested = replace(edit @is_stop_requested, false)
+  is_cleared = replace(edit @is_clear_requested, false) and @can_be_cleared(readings)
   if @phase is :starting {
     @pacer = Pacer(survey.middle(), @pacer.target, @pacer.cruise_speed)
   }
 
+  if is_cleared { @is_locked = false }
   match @phase {
     :parked => {
       if unclosed_brake(readings) is some(hoist) {
         @stop_for(:brake_not_closed(hoist))
-      } else if is_stop_requested {
+      } else if is_stop_requested or is_cleared {
         @park()
       }
     }
@@ -315,6 +339,10 @@ fn Group.decide(edit self, readings: [Reading], survey: Survey) {
     }
     :stopping | :holding(_) => @continue_stop(readings, survey)
   }
+}
+
+fn Group.can_be_cleared(self, readings: [Reading]) -> Bool {
+  @is_locked and @phase is :parked | :holding(_) and unclosed_brake(readings) is none
 }
 
 // Returns the first brake or motor that has undone a step that it had finished.
@@ -432,8 +460,11 @@ fn Group.park(edit self) {
 fn tickets_ran_out() -> never { panic("the group has run out of tickets") }
 
 fn Group.stop_for(edit self, cause: Cause) {
-  @cause = cause
   @enter(:stopping)
+  @cause = cause
+
+  // A dead counter looks like a jam, and each new try would run its hoist further unseen.
+  if cause is :stalled(_) { @is_locked = true }
 }
 
 fn Group.stop_if_late(edit self, cause: Cause) {
@@ -447,6 +478,8 @@ fn Group.note_fault(edit self, fault: Cause) {
 }
 
 fn Group.enter(edit self, phase: Phase) {
+  proved require not @is_locked or phase is :parked | :stopping | :holding(_)
+
   @phase = phase
   @time_left_ms = match phase {
     :starting | :proving => @rig.torque_ms

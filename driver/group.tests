@@ -378,6 +378,7 @@ test "each refusal says what's wrong" {
     "the group isn't parked",
     "the command wasn't made since the group last parked",
     "the target is outside the rig's range",
+    "the group is locked until a rigger clears it",
   ]
 }
 
@@ -499,4 +500,65 @@ test "a parked group reports a hazard for as long as it lasts" {
   expect bench.tick().hazard == :slack_chain(1)
   bench.readings[1].load = 1000
   expect bench.tick().hazard is none
+}
+
+// No counter moves, so this ends on the tick that reports hoist 0's stall.
+fn Bench.stalled() -> Bench {
+  var bench = Bench(:moving)
+  while bench.group.phase is :moving {
+    expect bench.tick().is_locked == (bench.group.phase is :stopping)
+  }
+
+  expect bench.group.cause == :stalled(0)
+  bench
+}
+
+test "a locked group refuses a move before it looks at the ticket or the target" {
+  var bench = Bench.stalled()
+  expect bench.start(meter) fails :not_parked
+  expect bench.park().is_locked
+  move = Move { ticket: each(0, 1), target: each(meter, meter + 1), speed: 100 * mm }
+  expect bench.group.start(move) fails :locked
+  bench.expect_orders(5, Order {})
+}
+
+test "a clear parks the group on the next tick, with a new ticket and the same cause" {
+  var bench = Bench.stalled()
+  if each(true, false) { _ = bench.park() } else { bench.go_on_to(:holding(0)) }
+  bench.set_brakes(:closed)
+  earlier = bench.move_to(meter)
+  bench.group.clear_lock()
+  expect bench.start(meter) fails :locked | :not_parked
+  report = bench.tick()
+  expect report.phase == :parked and not report.is_locked and report.cause == :stalled(0)
+  expect bench.group.start(earlier) fails :stale_ticket
+  expect bench.start(meter) succeeds
+}
+
+test "a clear that's given while the group is stopping is forgotten, even on its last tick" {
+  var bench = Bench.stalled()
+  bench.set_brakes(:closed)
+  while bench.group.phase is :stopping {
+    bench.group.clear_lock()
+    _ = bench.tick()
+  }
+
+  expect bench.tick().is_locked
+}
+
+test "a clear that meets a brake that isn't closed is forgotten" {
+  var bench = Bench.stalled()
+  _ = bench.park()
+  bench.group.clear_lock()
+  bench.readings[1].brake = each(:open, :between)
+  bench.expect_stop(:brake_not_closed(1))
+  expect bench.park().is_locked and bench.tick().is_locked
+}
+
+test "a clear with no lock doesn't cancel the ticket" {
+  var bench = Bench(:parked)
+  move = bench.move_to(meter)
+  bench.group.clear_lock()
+  bench.expect_orders(1, Order {})
+  expect bench.group.start(move) succeeds
 }

@@ -16,6 +16,7 @@ pub spec fn Group.follows_from(self, before: Group, readings: [Reading]) -> Bool
     and @stops_when_it_must(before, readings)
     and @stops_for_a_reason(before, readings)
     and @keeps_the_cause(before, readings)
+    and @keeps_the_lock(before, readings)
     and @stays_stopped(before)
 }
 
@@ -143,10 +144,19 @@ spec fn Group.shows_fault(self, readings: [Reading]) -> Bool {
     }
 }
 
+// A stall locks the group, and only a clear unlocks it. A clear that can't act isn't remembered.
+spec fn Group.keeps_the_lock(self, before: Group, readings: [Reading]) -> Bool {
+  is_cleared =
+    before.is_clear_requested and before.phase is :parked | :holding(_) and are_all_closed(readings)
+  has_stalled = before.is_under_way() and @phase is :stopping and @cause is some(:stalled(_))
+  not @is_clear_requested and @is_locked == (has_stalled or (before.is_locked and not is_cleared))
+}
+
 // A tick never starts a move, and never gives out a ticket that has been spent. A parked group's
-// ticket stays good until something stops it.
+// ticket stays good until something stops it or clears its lock.
 spec fn Group.stays_stopped(self, before: Group) -> Bool {
-  is_canceled = before.phase is :parked and (before.is_stop_requested or @phase is not :parked)
+  is_canceled = before.phase is :parked
+    and (before.is_stop_requested or @phase is not :parked or @is_locked != before.is_locked)
   (before.is_under_way() or not @is_under_way())
     and @first_unspent() == before.first_unspent() + if is_canceled { 1 } else { 0 }
 }
@@ -156,6 +166,8 @@ pub spec fn Group.is_under_way(self) -> Bool {
 }
 
 pub spec fn Group.is_released(self) -> Bool { @phase is :releasing | :moving }
+
+pub spec fn Group.is_clearing(self) -> Bool { @is_clear_requested }
 
 // No ticket below this one can start a move.
 pub spec fn Group.first_unspent(self) -> Int {

@@ -72,6 +72,7 @@ spec fn Group.reports(self, report: Report, before: Pacer, readings: [Reading]) 
 
   report.phase == @phase
     and report.cause == @cause
+    and report.is_locked == @is_locked
     and spans(@rig, readings, report.lowest, report.highest)
     and 0 <= report.percent <= 100
     and (report.percent == 100) == (@cause == :arrived)

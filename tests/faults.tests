@@ -140,6 +140,8 @@ test "a fresh command levels the frame and finishes the move, once a jam is clea
 
   for _ in 0..300 { expect stage.tick() == stopped }
 
+  stage.group.clear_lock()
+  _ = stage.tick()
   stage.go(2 * meter, 200 * mm)
   expect stage.finish().cause == :arrived and is_at(stage, 2 * meter, mm)
 }

@@ -101,6 +101,8 @@ test "a frame that a jam has tilted isn't driven past the end of its range" {
   expect stage.finish().cause == :stalled(0)
 
   stage.machines[0].top_speed = truss.hoists[0].top_speed
+  stage.group.clear_lock()
+  _ = stage.tick()
   stage.go(target, each(5 * mm, 20 * mm))
   while stage.group.phase is not :parked {
     report = stage.tick()

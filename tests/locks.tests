@@ -1,20 +1,39 @@
 // Faults that a rigger has to look at before the frame may move again.
 
-import hoists { meter, mm }
-import ./stage { pair_at_one_meter }
+import hoists { Move, meter, mm }
+import ./stage { is_at, pair_at_one_meter }
 
 test "pressing Go again after a stall doesn't tilt the frame any further" {
   var stage = pair_at_one_meter()
   stage.machines[0].is_counter_stuck = true
   stage.go(3 * meter, 100 * mm)
-  expect stage.finish().cause == :stalled(0)
+  while stage.tick().phase is not :stopping {}
+  if each(false, true) { stage.group.clear_lock() }  // This comes too soon to count.
+  report = stage.finish()
+  expect report.cause == :stalled(0) and report.phase == :parked and report.is_locked
 
   heights = stage.machines.map(machine => machine.height)
   for _ in 0..7 {
-    stage.go(3 * meter, 100 * mm) catch _ {}
+    expect stage.go(3 * meter, 100 * mm) fails :locked
     _ = stage.finish()
   }
 
   expect stage.height_difference() <= 20 * mm
   expect stage.machines.map(machine => machine.height) == heights
+}
+
+test "once a jam is freed and the lock is cleared, only a later ticket moves the frame" {
+  var stage = pair_at_one_meter()
+  stage.machines[0].top_speed = 0
+  stage.go(3 * meter, 100 * mm)
+  expect stage.finish().cause == :stalled(0)
+
+  stage.machines[0].top_speed = 260 * mm
+  ticket = stage.group.ticket() else panic("it's parked")
+  stage.group.clear_lock()
+  _ = stage.tick()
+  expect stage.group.start(Move { ticket, target: 3 * meter, speed: 100 * mm }) fails :stale_ticket
+
+  stage.go(3 * meter, 100 * mm)
+  expect stage.finish().cause == :arrived and is_at(stage, 3 * meter, mm)
 }
