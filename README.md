@@ -39,7 +39,8 @@ fn main() {
 ```
 
 Each of `stage.machines` has fields for its weight, strength, speed, brake and counter, which you can
-change at any tick ([rehearsal.stet](rehearsal.stet)). [driver/rig.stet](driver/rig.stet) has the
+change at any tick ([rehearsal.stet](rehearsal.stet)). For example, `brake_slip_speed` makes a closed
+brake slip unless its motor takes over half of the load. [driver/rig.stet](driver/rig.stet) has the
 rig's other settings. By default a tick is 10 ms, and the frame may be 20 mm out of level.
 
 ## Drive your own hoists

@@ -23,6 +23,9 @@ pub type Machine {
   pub torque_ms: Milliseconds,
   pub brake_open_ms: Milliseconds,
   pub brake_close_ms: Milliseconds,
+  // How fast the chain slips down through the closed brake, unless the motor takes most of the
+  // load.
+  pub brake_slip_speed: Size = 0,
   pub is_brake_stuck: Bool = false,
   pub is_counter_stuck: Bool = false,
   // The true height, in micrometers.
@@ -159,7 +162,7 @@ fn Machine.run_for_1ms(edit self, order: Order, load: F64) {
   max_pull = F64(@max_pull)
   @pull = min(toward(@pull, wanted_pull, max_pull / F64(max(@torque_ms, 1))), max_pull)
   @velocity = if @brake() is :closed {
-    0.0
+    if load > 0.0 and @pull <= load / 2.0 { -F64(@brake_slip_speed) } else { 0.0 }
   } else if @pull < load {
     @velocity - fall_acceleration * (load - @pull) / load
   } else {

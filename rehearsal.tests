@@ -1,7 +1,7 @@
 // The rehearsals in tests/ are judged by these simulated hoists, so a simulator that was too kind
 // would let them pass unearned.
 
-import ./hoists { meter }
+import ./hoists { Motor, meter }
 
 const hoist = Hoist {
   top_speed: 100 * mm,
@@ -57,6 +57,16 @@ test "a brake opens on the very millisecond, whatever its time" {
   expect machine.brake() is not :open
   machine.run_for(1, release)
   expect machine.brake() is :open
+}
+
+test "a worn brake slips at its set speed, unless its motor takes most of the load" {
+  var machine = three_hoists().machines[0]
+  machine.torque_ms = 0
+  machine.brake_slip_speed = 10 * mm
+  (motor, height) = each((Motor.off, -5000.0), (Motor.hold(500), -5000.0), (Motor.hold(501), 0.0))
+  machine.run_for(500, Order { motor })
+  expect machine.height == height and machine.counted_height == height
+  expect machine.brake() == :closed
 }
 
 test "a load falls if its brake is released before its motor can hold it" {
