@@ -37,3 +37,14 @@ test "once a jam is freed and the lock is cleared, only a later ticket moves the
   stage.go(3 * meter, 100 * mm)
   expect stage.finish().cause == :arrived and is_at(stage, 3 * meter, mm)
 }
+
+test "the motors catch a frame that slips through its closed brakes" {
+  var stage = pair_at_one_meter()
+  for edit machine in stage.machines { machine.brake_slip_speed = 10 * mm }
+  while stage.tick().phase is :parked and stage.elapsed < 2s {}
+  expect stage.group.phase is :holding(_) and stage.group.is_locked
+  expect 1s <= stage.elapsed <= 1100ms
+
+  while stage.elapsed < 62s { expect stage.tick().phase is :holding(_) }
+  expect stage.machines.all(machine => machine.height > F64(980 * mm))
+}
