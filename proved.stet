@@ -1,6 +1,6 @@
 // Laws about several calls. This file is only here for its proofs, and users can't import it.
 
-import ./hoists { Group, Move, Order, Reading }
+import ./hoists { Group, Move, Order, Reading, Rig }
 
 pub type Event = tick(List<Reading>) | start(Move) | stop | clear_lock
 
@@ -172,4 +172,53 @@ pub fn stays_locked(edit group: Group, events: [Event], edit orders: [Order]) ->
   }
 
   true
+}
+
+// From the tick that a hoist at rest is over half the allowed height difference from where it
+// rested, every motor holds and the group is locked, until the lock is cleared. A frame comes to
+// rest on its group's first tick, when it first parks after a release and when a lock is cleared.
+pub fn catches_a_slip(take rig: Rig, events: [Event], edit orders: [Order]) -> Bool {
+  claim result
+
+  var group = Group(rig), at_rest = List<Reading>()
+  var is_new = true, is_resting = false, has_slipped = false
+  for event in events {
+    match event {
+      :start(move) => group.start(move) catch _ {}
+      :stop => group.stop()
+      :clear_lock => group.clear_lock()
+      :tick(readings) => {
+        was_locked = group.is_locked
+        report = group.tick(readings, edit orders)
+        is_cleared = was_locked and not report.is_locked
+        has_slipped = if has_slipped {
+          not is_cleared
+        } else {
+          is_resting and has_strayed(group.rig, at_rest, readings)
+        }
+
+        are_holding = orders.all(order => order.motor is :hold(_) and not order.release_brake)
+        if has_slipped and not (are_holding and report.is_locked) { return false }
+        if orders.any(order => order.release_brake) {
+          is_resting = false
+        } else if is_new or is_cleared or (report.phase is :parked and not is_resting) {
+          at_rest = copy readings
+          is_resting = true
+        }
+
+        is_new = false
+      }
+    }
+  }
+
+  true
+}
+
+fn has_strayed(rig: Rig, at_rest: [Reading], readings: [Reading]) -> Bool {
+  for index, hoist in rig.hoists {
+    distance = hoist.height_at(readings[index].count) - hoist.height_at(at_rest[index].count)
+    if 2 * distance.abs() > rig.max_height_difference { return true }
+  }
+
+  false
 }
