@@ -1,9 +1,6 @@
 # Notes
 
 ## Open questions
-- **Should the motors catch a frame that moves once it has been stopped?** They don't, and if it stays
-  level only the report's heights show it. So a frame can slip through closed brakes with no fault, or
-  coast past the tolerance and stay `arrived`. Catching it would turn motors on with no command.
 - **How little torque means that a moving motor is failing?** It's under half of its load. One that
   weakens less than that slips until another fault stops the group, which may be the tilt. A higher
   share would catch it sooner, but could stop sound hoists whose torque readings are rough.
@@ -26,8 +23,10 @@
 6. The frame stays level: the shared position waits for the weakest hoist. No hoist is sent past the
    target.
 7. The report tells the truth about why the group stopped.
-8. After a stall, no brake is released until the lock is cleared and a command quotes a ticket given
-   after that.
+8. After a stall or a slip, no brake is released until the lock is cleared and a command quotes a
+   ticket given after that.
+9. A hoist at rest never passes the margin without every motor being told to hold on that tick. The
+   margin is half the allowed height difference, and exactly the margin is within it.
 
 ## Other rules
 - A move runs at no more than the slowest hoist's top speed, even if more was asked for. A hoist that's
@@ -40,7 +39,7 @@
 - Progress is measured midway between the lowest hoist and the highest.
 - A move's target can't be changed. Stop, and give a new command.
 - Every stop is immediate, with no ramp. The motors then hold for all of `brake_close_ms`, even if the
-  brakes read closed sooner.
+  brakes read closed sooner. After a slip they hold until the lock is cleared, however soon that is.
 - During a stop, a motor holds with the load that its sensor shows or the one that it last proved,
   whichever is more, since the sensor may have failed. That's kept between `min_load` and `max_load`.
 - Before it builds torque, a motor has to show less than half of its load while it's off. It's then
@@ -48,8 +47,14 @@
 - A command that meets a hazard is accepted, stopped on its first tick, and used up.
 - A stop beats a move that's given in the same tick. While parked, it cancels the current ticket.
 - If a brake opens while the group is parked, every motor holds the frame.
-- A hazard while parked is reported, and changes nothing else. A brake that reads closed is trusted to
-  hold, and isn't tested for slipping.
+- A hazard while parked is reported, and changes nothing else.
+- Each hoist's resting height is taken on a new group's first tick, when the group first parks after a
+  release, and when a lock is cleared. Until the next release, a hoist that's beyond the margin from
+  it, either way, has slipped.
+- A slip names the first such hoist and replaces any cause, even a hazard on the same tick. It also
+  beats a clear on that tick, which is forgotten, since the rigger can't have seen it.
+- Once the motors have caught a slip, the frame is no longer at rest. The cause stays the same until
+  the lock is cleared, whatever the counters show, and the clear takes the frame as it then hangs.
 - A hoist has stalled if it's told to travel over half the allowed height difference, and its counter
   doesn't gain two counts that way from where it last made headway. That travel adds up from one move
   to the next, and starts again from nothing once a stall has been reported. So a jam that

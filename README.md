@@ -53,15 +53,19 @@ The driver does no input or output. Make a `Group(rig)`, and call it from your o
 | `ticket()` | Returns the ticket for the next move, if the group is parked. Take it when the operator presses Go, and never to retry. |
 | `start(Move { ticket, target, speed })` | Begins a move. It fails if the group isn't parked, it's locked, the ticket is stale or the target is out of range. |
 | `stop()` | Stops the group on the next tick. |
-| `clear_lock()` | Clears a lock on the next tick, if the group is parked or holding and every brake reads closed. The group is then parked, with a new ticket and the same cause. At any other time it does nothing, and isn't remembered. |
+| `clear_lock()` | Clears a lock on the next tick, if the group is parked or holding and every brake reads closed. The group is then parked, with a new ticket and the same cause. At any other time, or if that tick shows a new slip, it does nothing and isn't remembered. |
 
 A move goes through `starting`, `proving`, `releasing`, `moving` and `stopping`, and back to `parked`.
-If a brake won't close, the phase is `holding`: the motors are carrying the frame, so don't cut their
-power.
+If a brake won't close or a hoist has slipped, the phase is `holding`: the motors are carrying the
+frame, so don't cut their power.
 
-A stall locks the group, which stops and parks as usual but then refuses every move. Only clear the
-lock once a rigger has looked at the hoist. **Clearing it without looking can still tilt the frame:** a
-dead counter looks like a jam, and each new try runs its hoist further unseen.
+Two faults lock the group, which then refuses every move. After a stall, it stops and parks as usual.
+A slip is a hoist at rest that moves by more than the *margin*, which is half the allowed height
+difference. Every motor then comes on, with no command, and holds until the lock is cleared.
+
+Only clear a lock once a rigger has looked at the hoist. **Clearing it without looking can still tilt
+the frame:** a dead counter looks like a jam, and each new try runs its hoist further unseen. A clear
+also turns the motors off, so a brake that still slips gets another margin to slip by.
 
 A new group's tickets start at 0. If an old command could still arrive, as after a restart, make it
 with `Group(rig, first_ticket: n)`, where n is above every ticket that the old group gave out.
@@ -110,15 +114,17 @@ are told, and not what the hoists then do. Time is counted in ticks of `rig.tick
   counts as `max_load`.
 - Once a move has ended, or a parked group has been told to stop, no brake is released and no motor
   runs until a command quotes a later ticket.
-- After a stall, no brake is released until the lock is cleared and a command quotes a ticket given
-  after that. Nothing else locks the group, and a clear acts exactly when the table above says.
+- From the tick that a hoist at rest is beyond the margin from its resting height, as NOTES.md defines
+  that, every motor is told to hold and every brake to close, until the lock is cleared.
+- After a stall or a slip, no brake is released until the lock is cleared and a command quotes a ticket
+  given after that. Nothing else locks the group, and a clear acts exactly when the table above says.
 
 **Reporting**
 - The tick that ends a move reports a cause, and the readings bear it out. For example, `arrived`
   means that every hoist is within the tolerance of the target. A fault that has to stop the group at
   once isn't reported as `arrived` or `requested`.
 - The cause then stays until the next move. Only a real fault replaces it: a hazard, a motor that lets
-  go or a late brake during an ordinary stop, or a brake that opens while parked.
+  go or a late brake during an ordinary stop, a brake that opens while parked, or a slip.
 - The report's hazard, lock, heights, velocity and `slowed_by` are true. Its percent is 100 exactly when the
   cause is `arrived`, and otherwise lies between the trailing hoist's progress and the leading one's.
 - Given one reading and one order for each hoist, a tick always ends, never allocates, and never
@@ -129,7 +135,8 @@ series of calls are in [proved.stet](proved.stet).
 
 ## What's only tested
 - On simulated hoists: that moves arrive, that the frame really stays level and doesn't drop, and
-  that a jam, a dead counter or a dead motor is stopped before the frame tilts past its limit.
+  that a jam, a dead counter, a dead motor or a brake that slips at up to 30 mm/s is stopped before the
+  frame tilts past its limit.
 - On hand-written and generated inputs: the speed ramps, how the shared position slows before it has
   to wait, the exact percent, and the words of each cause and refusal.
 - The simulator itself, of which nothing is proved.
@@ -145,7 +152,8 @@ The driver believes its sensors, and a stop takes as long as the brakes do.
   the allowed height difference. A new group starts unlocked, so making one does the same.
 - A hoist whose motor dies falls until its brake grips, so a slow brake lets it pass the height limit.
   So can a motor that weakens but still shows half of its load.
-- A frame that slips or coasts after its stop, and stays level, isn't reported as a fault. `arrived`
-  is judged on the tick that the brakes are told to close.
+- A slip goes on while the motors build torque, and one on a hoist with a dead counter isn't seen.
+- A frame that sinks or coasts between its stop and parking, and stays level, isn't reported as a fault.
+  `arrived` is judged on the tick that the brakes are told to close.
 - A `gain` or an `acceleration` that's too much for the drives can overshoot the target, or be
   reported as a stall. Rehearse a rig's settings before you use them.

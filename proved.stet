@@ -1,5 +1,6 @@
 // Laws about several calls. This file is only here for its proofs, and users can't import it.
 
+import ./driver/rules { height_of, is_beyond_margin }
 import ./hoists { Group, Move, Order, Reading, Rig }
 
 pub type Event = tick(List<Reading>) | start(Move) | stop | clear_lock
@@ -131,8 +132,8 @@ pub fn catches_a_dead_counter(
   true
 }
 
-// Once a stall has been reported, no brake is released until the lock has been cleared and a
-// command quotes a later ticket than any that was given before that.
+// Once a stall or a lock has been reported, no brake is released until the lock has been cleared
+// and a command quotes a later ticket than any that was given before that.
 pub fn stays_locked(edit group: Group, events: [Event], edit orders: [Order]) -> Bool {
   claim result
 
@@ -183,6 +184,12 @@ pub fn catches_a_slip(take rig: Rig, events: [Event], edit orders: [Order]) -> B
   var group = Group(rig), at_rest = List<Reading>()
   var is_new = true, is_resting = false, has_slipped = false
   for event in events {
+    invariant is_new == group.is_new() and is_resting == group.is_resting()
+    invariant not is_resting or group.rests_at(at_rest)
+    invariant has_slipped == group.is_locked_by_a_slip()
+    invariant not has_slipped or (is_resting and group.phase is :holding(_))
+    invariant not is_new or group.phase is :parked | :starting
+
     match event {
       :start(move) => group.start(move) catch _ {}
       :stop => group.stop()
@@ -215,6 +222,12 @@ pub fn catches_a_slip(take rig: Rig, events: [Event], edit orders: [Order]) -> B
 }
 
 fn has_strayed(rig: Rig, at_rest: [Reading], readings: [Reading]) -> Bool {
+  require readings.size == rig.hoists.size, at_rest.size == rig.hoists.size
+
+  claim result == any i in 0..readings.size {
+    is_beyond_margin(rig, height_of(rig, readings, i), height_of(rig, at_rest, i))
+  }
+
   for index, hoist in rig.hoists {
     distance = hoist.height_at(readings[index].count) - hoist.height_at(at_rest[index].count)
     if 2 * distance.abs() > rig.max_height_difference { return true }

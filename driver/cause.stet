@@ -13,6 +13,7 @@ pub type Cause =
   | torque_lost(Size)
   | brake_not_open(Size)
   | brake_not_closed(Size)
+  | slipped(Size)
 
 // The lowest hoist and the highest.
 pub data Tilt { low: Size, high: Size }
@@ -35,6 +36,7 @@ pub Cause is Shown {
       :torque_lost(hoist) => "hoist {hoist}'s motor has let go of the load"
       :brake_not_open(hoist) => "hoist {hoist}'s brake wasn't open when it should have been"
       :brake_not_closed(hoist) => "hoist {hoist}'s brake wasn't closed when it should have been"
+      :slipped(hoist) => "hoist {hoist} has slipped from its resting height"
     }
   }
 }

@@ -16,4 +16,5 @@ test words {
   :brake_not_open(10)                     => "hoist 10's brake wasn't open when it should have been"
   :brake_not_closed(11)                   => "hoist 11's brake wasn't closed when it should have been"
   :torque_lost(12)                        => "hoist 12's motor has let go of the load"
+  :slipped(13)                            => "hoist 13 has slipped from its resting height"
 }

@@ -7,12 +7,12 @@ import ./cause { Cause }
 import ./pacer { Pacer }
 import ./rig { Hoist, Rig }
 import ./rules {
-  are_all_closed, are_all_open, has_faded, has_let_go, height_of, is_safe, is_stop, proves_torque,
-  shows_hazard, shows_idle, spans,
+  are_all_closed, are_all_open, has_faded, has_let_go, height_of, is_beyond_margin, is_safe,
+  is_stop, proves_torque, shows_hazard, shows_idle, spans,
 }
 import ./signals { Order, Reading }
 import ./survey { Survey }
-import ./units { Height, MeasuredHeight, Milliseconds, Speed, Velocity }
+import ./units { Distance, Height, MeasuredHeight, Milliseconds, Speed, Velocity }
 import ./watch { Watch }
 
 // Shares of a hoist's load. A motor is asked for more than it has to show, and has to show more
@@ -37,8 +37,13 @@ pub type Phase =
   | moving
   // The motors hold the frame while the brakes close.
   | stopping
-  // This hoist's brake hasn't closed in time, and the motors hold the frame until it does.
+  // The motors hold the frame for this hoist: until its brake closes, if that's late, or until the
+  // lock is cleared, if it has slipped.
   | holding(Size)
+
+// Whether the resting heights apply. They don't until they've been measured, or from a release
+// until the group next parks.
+type Rest = unmeasured | resting | released
 
 // A move has to quote the ticket that the group gave out when it last parked. So a command that's
 // held down, sent twice or delayed past a stop can't restart anything.
@@ -87,22 +92,26 @@ pub type Group {
   pub readonly is_locked: Bool = false,
   is_clear_requested: Bool = false,
   watches: List<Watch>,
-} where watches.size == rig.hoists.size
+  rest: Rest = :unmeasured,
+  resting_heights: List<MeasuredHeight>,
+} where watches.size == rig.hoists.size, resting_heights.size == rig.hoists.size
   claim @time_left_ms <= time_allowed(@rig, @phase)
   claim every hoist in @rig.hoists { @pacer.cruise_speed <= hoist.top_speed }
   claim not (@is_locked and @is_under_way())
+  claim @rest is :released or not @is_released()
 
 // If commands can outlive a group, as when a controller restarts, give the new one a first ticket
 // that's higher than any of the old one's.
 pub fn Group.new(take rig: Rig, first_ticket: Size = 0) -> Group {
   claim result.ticket() == first_ticket and result.cause is none and not result.is_stop_requested
-  claim not result.is_locked
+  claim not result.is_locked and result.rest is :unmeasured
   claim every i in 0..result.rig.hoists.size {
     every count: u32 { result.awaits_headway(i, count, 0) }
   }
 
   watches = List.filled(rig.hoists.size, Watch.unused())
-  Group { rig, latest_ticket: first_ticket, watches }
+  resting_heights = List.filled(rig.hoists.size, MeasuredHeight(0))
+  Group { rig, latest_ticket: first_ticket, watches, resting_heights }
 }
 
 // Returns the ticket for the next move, if the group is parked. Take it when the operator asks for
@@ -139,6 +148,7 @@ pub fn Group.start(edit self, move: Move) fails Refusal {
   claim @is_clear_requested == old @is_clear_requested
   claim @is_stop_requested == old @is_stop_requested and identical(@rig, old @rig)
   claim identical(@watches, old @watches)
+  claim @rest == old @rest and identical(@resting_heights, old @resting_heights)
 
   if @phase is not :parked { fail :not_parked }
   if @is_locked { fail :locked }
@@ -309,6 +319,7 @@ fn Group.decide(edit self, readings: [Reading], survey: Survey) {
   claim @stops_for_a_reason(before, readings)
   claim @keeps_the_cause(before, readings)
   claim @keeps_the_lock(before, readings)
+  claim @keeps_its_rest(before, readings)
   claim @stays_stopped(before)
 
   @time_left_ms = max(@time_left_ms - @rig.tick_ms, 0)
@@ -316,6 +327,14 @@ fn Group.decide(edit self, readings: [Reading], survey: Survey) {
   is_cleared = replace(edit @is_clear_requested, false) and @can_be_cleared(readings)
   if @phase is :starting {
     @pacer = Pacer(survey.middle(), @pacer.target, @pacer.cruise_speed)
+  }
+
+  // A slip comes before a clear, since the rigger can't have seen it yet.
+  if @slipped_hoist(readings) is some(hoist) {
+    @enter(:holding(hoist))
+    @cause = :slipped(hoist)
+    @is_locked = true
+    return
   }
 
   if is_cleared { @is_locked = false }
@@ -337,8 +356,49 @@ fn Group.decide(edit self, readings: [Reading], survey: Survey) {
         @continue_move(readings, survey)
       }
     }
-    :stopping | :holding(_) => @continue_stop(readings, survey)
+    :stopping | :holding(_) => if not @is_holding_a_slip() { @continue_stop(readings, survey) }
   }
+
+  // A stop with no release before it keeps the old heights, or repeated stops could hide a slip.
+  if @rest is :unmeasured or is_cleared or (@rest is :released and @phase is :parked) {
+    @come_to_rest(readings)
+  }
+}
+
+fn Group.come_to_rest(edit self, readings: [Reading]) {
+  require readings.size == @rig.hoists.size
+  proved require not @is_released()
+
+  claim identical(self, Group { ..old self, rest: :resting, resting_heights: @resting_heights })
+  claim @rests_at(readings)
+
+  @rest = :resting
+  for index, hoist in @rig.hoists {
+    @resting_heights[index] = hoist.height_at(readings[index].count)
+  }
+}
+
+// Returns the first hoist that's beyond the margin from its resting height, unless the motors have
+// already caught the frame.
+fn Group.slipped_hoist(self, readings: [Reading]) -> Size? {
+  require readings.size == @rig.hoists.size
+
+  claim match result {
+    some(hoist) => @bears_out(:slipped(hoist), readings)
+    none => not @shows_any_slip(readings)
+  }
+
+  if @rest is not :resting or @is_holding_a_slip() { return none }
+  for index, hoist in @rig.hoists {
+    distance = hoist.height_at(readings[index].count) - @resting_heights[index]
+    if distance.abs() > margin(@rig) { return index }
+  }
+
+  none
+}
+
+fn Group.is_holding_a_slip(self) -> Bool {
+  @phase is :holding(_) and @cause is some(:slipped(_)) and @is_locked
 }
 
 fn Group.can_be_cleared(self, readings: [Reading]) -> Bool {
@@ -405,6 +465,7 @@ fn Group.continue_move(edit self, readings: [Reading], survey: Survey) {
       some(hoist) => @stop_if_late(:torque_not_proved(hoist))
       none => {
         for index, reading in readings { @watches[index].begin_move(reading) }
+        @rest = :released
         @enter(:releasing)
       }
     }
@@ -479,6 +540,7 @@ fn Group.note_fault(edit self, fault: Cause) {
 
 fn Group.enter(edit self, phase: Phase) {
   proved require not @is_locked or phase is :parked | :stopping | :holding(_)
+  proved require @rest is :released or phase is not :releasing | :moving
 
   @phase = phase
   @time_left_ms = match phase {
@@ -567,6 +629,9 @@ fn standing_order(phase: Phase, hoist: Hoist, reading: Reading, watch: Watch) ->
     :moving => never
   }
 }
+
+// How far a hoist that has stopped may be from where it belongs.
+fn margin(rig: Rig) -> Distance { rig.max_height_difference / 2 }
 
 fn pulls(reading: Reading, percent_of_load: u8) -> Bool {
   Int(reading.torque) * 100 >= Int(reading.load) * percent_of_load

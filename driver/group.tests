@@ -63,6 +63,10 @@ fn Bench.set_brakes(edit self, brake: BrakePosition) {
   for edit reading in @readings { reading.brake = brake }
 }
 
+fn Bench.set_heights(edit self, height: Height) {
+  for edit reading in @readings { reading.count = u32.wrap(height) }
+}
+
 fn Bench.keep_up(edit self) {
   for edit reading in @readings { reading.count = u32(@group.pacer.position()) }
 }
@@ -200,7 +204,10 @@ test "a slack chain or an overload stops every hoist on the same tick" {
 }
 
 test "a tilt stops every hoist on the same tick" {
-  var bench = Bench(each(under_way))
+  var bench = Bench(:parked)
+  bench.readings[1].count = 12_000  // From a level rest, so great a tilt would be a slip.
+  bench.start(meter)
+  bench.go_on_to(each(under_way))
   bench.readings[1].count = 20_001
   bench.expect_stop(:out_of_level(Tilt { low: 0, high: 1 }))
 }
@@ -561,4 +568,141 @@ test "a clear with no lock doesn't cancel the ticket" {
   bench.group.clear_lock()
   bench.expect_orders(1, Order {})
   expect bench.group.start(move) succeeds
+}
+
+// Takes a group from 500 mm to the tick on which it arrives at 1000 mm.
+fn Bench.arrived() -> Bench {
+  var bench = Bench(:parked)
+  bench.set_heights(500 * mm)
+  bench.start(meter)
+  bench.go_on_to(:moving)
+  while bench.group.phase is :moving {
+    bench.keep_up()
+    _ = bench.tick()
+  }
+
+  expect bench.group.cause == :arrived
+  bench
+}
+
+fn Bench.parked_at_one_meter() -> Bench {
+  var bench = Bench.arrived()
+  _ = bench.park()
+  bench
+}
+
+fn Bench.expect_slip(edit self, hoist: Size) {
+  report = @tick()
+  expect report.phase == :holding(hoist) and report.cause == :slipped(hoist) and report.is_locked
+  expect @orders == [Order { motor: :hold(1000) }; 3]
+}
+
+fn Bench.expect_parked(edit self, cause: Cause) {
+  report = @tick()
+  expect report.phase == :parked and report.cause == cause and not report.is_locked
+  expect @orders == [Order {}; 3]
+}
+
+test "a parked frame that sinks past the margin is held, even if its counters come back" {
+  var bench = Bench.parked_at_one_meter()
+  bench.set_heights(990 * mm)
+  bench.expect_parked(:arrived)
+  bench.set_heights(989_999)
+  bench.expect_slip(0)
+  bench.set_heights(each(989_999, meter))
+  for _ in 0..1000 { bench.expect_slip(0) }
+  expect bench.start(meter) fails :not_parked
+}
+
+test "a hoist that rises has slipped too, and stays the cause when another follows" {
+  var bench = Bench.parked_at_one_meter()
+  bench.readings[2].count = 1_010_000
+  bench.expect_parked(:arrived)
+  bench.readings[2].count = 1_010_001
+  bench.expect_slip(2)
+  bench.set_heights(900 * mm)
+  bench.expect_slip(2)
+}
+
+test "each hoist rests where a new group first finds it, within half the rig's own limit" {
+  var bench = Bench(:parked, Rig { ..three_hoists, max_height_difference: 4001 })
+  bench.readings[1].count = 3000
+  if each(false, true) { bench.start(meter) }
+  _ = bench.tick()
+  bench.readings[1].count = 1000
+  expect bench.tick().cause is none
+  bench.readings[1].count = 999
+  bench.expect_slip(1)
+}
+
+test "a slip names the first hoist, and comes before any other fault, old or new" {
+  var bench = Bench(:parked)
+  _ = bench.tick()
+  phase: Phase = each(:parked, :starting, :proving, :stopping, :holding(0))
+  if phase is :starting | :proving { bench.start(meter) } else { bench.set_brakes(:open) }
+  bench.go_on_to(phase)
+  bench.readings[1].count = 10_001
+  bench.readings[2].count = 30_000
+  bench.expect_slip(1)
+  expect bench.tick().hazard == :out_of_level(Tilt { low: 0, high: 2 })
+}
+
+test "a slip on the tick that the motors prove their torque releases no brake" {
+  var bench = Bench(:proving)
+  bench.set_torques(1100)
+  bench.set_heights(-10_001)
+  bench.expect_slip(0)
+}
+
+test "neither Stop nor Go gives a sinking frame a new resting height" {
+  var bench = Bench.parked_at_one_meter()
+  (presses_stop, presses_go) = each((true, false), (false, true), (true, true))
+  for height in reverse 990..1000 {
+    if presses_stop { bench.group.stop() }
+    if presses_go and height == 994 { bench.start(meter) }
+    bench.set_heights(height * mm)
+    expect not bench.tick().is_locked
+  }
+
+  if presses_stop {
+    _ = bench.park()
+    bench.group.stop()
+  }
+
+  bench.set_heights(989 * mm)
+  bench.expect_slip(0)
+}
+
+test "a slip is still held after a clear that met an open brake" {
+  var bench = Bench.parked_at_one_meter()
+  bench.set_heights(989_999)
+  bench.expect_slip(0)
+  bench.group.clear_lock()
+  bench.readings[1].brake = :open
+  bench.expect_slip(0)
+  bench.set_brakes(:closed)
+  for _ in 0..100 { bench.expect_slip(0) }
+}
+
+test "clearing a slip parks the group, which then rests at its new height" {
+  var bench = Bench.parked_at_one_meter()
+  earlier = bench.move_to(meter)
+  bench.set_heights(989_999)
+  bench.expect_slip(0)
+  bench.group.clear_lock()
+  bench.expect_parked(:slipped(0))
+  expect bench.group.start(earlier) fails :stale_ticket
+  bench.set_heights(979_999)
+  bench.expect_parked(:slipped(0))
+  bench.set_heights(979_998)
+  bench.expect_slip(0)
+}
+
+test "a clear doesn't cover a slip that first shows on its tick" {
+  var bench = if each(true, false) { Bench.stalled() } else { Bench.arrived() }
+  height = bench.park().lowest
+  bench.group.clear_lock()
+  bench.set_heights(height - 10_001)
+  bench.expect_slip(0)
+  bench.expect_slip(0)
 }

@@ -17,6 +17,7 @@ pub spec fn Group.follows_from(self, before: Group, readings: [Reading]) -> Bool
     and @stops_for_a_reason(before, readings)
     and @keeps_the_cause(before, readings)
     and @keeps_the_lock(before, readings)
+    and @keeps_its_rest(before, readings)
     and @stays_stopped(before)
 }
 
@@ -37,16 +38,18 @@ spec fn Group.minds_the_brakes(self, readings: [Reading]) -> Bool {
   match @phase {
     :parked | :starting | :proving => are_all_closed(readings)
     :moving => are_all_open(readings)
-    :holding(i) => i < readings.size and readings[i].brake is not :closed
+    :holding(i) => @has_caught_a_slip() or (i < readings.size and readings[i].brake is not :closed)
     :releasing | :stopping => true
   }
 }
 
 // No step is skipped, and each is taken on the first tick whose readings allow it. A move's only
-// other way out is a stop, which needs a reason.
+// other ways out are a slip and a stop, which needs a reason.
 spec fn Group.takes_each_step(self, before: Group, readings: [Reading]) -> Bool {
   require readings.size == before.rig.hoists.size
 
+  if before.shows_any_slip(readings) { return @phase is :holding(i) and @cause == :slipped(i) }
+  if before.has_caught_a_slip() and @is_locked { return @phase == before.phase }
   if before.is_under_way() and @phase is :stopping { return true }
   are_idle = every reading in readings { shows_idle(reading) }
   are_proved = every reading in readings { proves_torque(reading) }
@@ -84,11 +87,11 @@ spec fn time_allowed(rig: Rig, phase: Phase) -> Int {
 // Whether the phase's time runs out on the next tick.
 spec fn Group.is_late(self) -> Bool { @time_left_ms <= @rig.tick_ms }
 
-// How long after the latest tick the motors are sure to stay on.
+// How long after the latest tick the motors are sure to stay on, following a release.
 pub spec fn Group.powered_for_ms(self) -> Int {
   match @phase {
     :releasing | :moving => @rig.tick_ms + @rig.brake_close_ms
-    :stopping => @time_left_ms
+    :stopping => if @rest is :released { @time_left_ms } else { 0 }
     :parked | :starting | :proving | :holding(_) => 0
   }
 }
@@ -144,12 +147,58 @@ spec fn Group.shows_fault(self, readings: [Reading]) -> Bool {
     }
 }
 
-// A stall locks the group, and only a clear unlocks it. A clear that can't act isn't remembered.
+// A stall or a slip locks the group, and only a clear unlocks it. A clear that can't act isn't
+// remembered.
 spec fn Group.keeps_the_lock(self, before: Group, readings: [Reading]) -> Bool {
+  require readings.size == before.rig.hoists.size
+
   is_cleared =
     before.is_clear_requested and before.phase is :parked | :holding(_) and are_all_closed(readings)
   has_stalled = before.is_under_way() and @phase is :stopping and @cause is some(:stalled(_))
-  not @is_clear_requested and @is_locked == (has_stalled or (before.is_locked and not is_cleared))
+  not @is_clear_requested
+    and @is_locked
+      == (has_stalled or before.shows_any_slip(readings) or (before.is_locked and not is_cleared))
+}
+
+// The resting heights are taken on a new group's first tick, when it first parks after a release
+// and when a lock is cleared. They apply until the next release.
+spec fn Group.keeps_its_rest(self, before: Group, readings: [Reading]) -> Bool {
+  require readings.size == @rig.hoists.size
+
+  if @is_released() { return true }
+  if before.rest is :unmeasured
+      or (before.rest is :released and @phase is :parked)
+      or (before.is_locked and not @is_locked) {
+    @rests_at(readings)
+  } else {
+    @rest == before.rest and identical(@resting_heights, before.resting_heights)
+  }
+}
+
+pub spec fn Group.rests_at(self, readings: [Reading]) -> Bool {
+  @rest is :resting
+    and readings.size == @rig.hoists.size
+    and every i in 0..readings.size { @resting_heights[i] == height_of(@rig, readings, i) }
+}
+
+pub spec fn Group.is_new(self) -> Bool { @rest is :unmeasured }
+pub spec fn Group.is_resting(self) -> Bool { @rest is :resting }
+
+pub spec fn Group.is_locked_by_a_slip(self) -> Bool { @is_locked and @cause is some(:slipped(_)) }
+spec fn Group.has_caught_a_slip(self) -> Bool { @is_locked_by_a_slip() and @phase is :holding(_) }
+
+spec fn Group.shows_any_slip(self, readings: [Reading]) -> Bool {
+  require readings.size == @rig.hoists.size
+
+  any i in 0..readings.size { @shows_slip(readings, i) }
+}
+
+spec fn Group.shows_slip(self, readings: [Reading], i: Int) -> Bool {
+  require 0 <= i < readings.size, readings.size == @rig.hoists.size
+
+  @rest is :resting
+    and not @has_caught_a_slip()
+    and is_beyond_margin(@rig, height_of(@rig, readings, i), @resting_heights[i])
 }
 
 // A tick never starts a move, and never gives out a ticket that has been spent. A parked group's

@@ -9,13 +9,20 @@ spec fn Group.stops_for_a_reason(self, before: Group, readings: [Reading]) -> Bo
   if @is_under_way() or not before.is_under_way() { return true }
   cause = @cause else return false
   before.bears_out(cause, readings)
-    and (is_safe(before.rig, readings) or shows_hazard(before.rig, readings, cause))
+    and (is_safe(before.rig, readings)
+      or shows_hazard(before.rig, readings, cause)
+      or cause is :slipped(_))
     and (cause is not :arrived | :requested or not before.shows_fault(readings))
 }
 
 // On every other tick the cause stays, unless there's a new fault and no earlier one to explain it.
+// A slip replaces any cause.
 spec fn Group.keeps_the_cause(self, before: Group, readings: [Reading]) -> Bool {
   require readings.size == before.rig.hoists.size
+
+  if before.shows_any_slip(readings) {
+    return @cause is some(:slipped(i)) and before.bears_out(:slipped(i), readings)
+  }
 
   is_kept = @cause == before.cause
   blames_a_brake =
@@ -64,6 +71,9 @@ pub spec fn Group.bears_out(self, cause: Cause, readings: [Reading]) -> Bool {
       and @is_released()
       and (is_late or @phase is :moving)
     :brake_not_closed(i) => i < size and readings[i].brake is not :closed and not @is_released()
+    :slipped(i) => i < size
+      and @shows_slip(readings, i)
+      and every j in 0..i { not @shows_slip(readings, j) }
   }
 }
 

@@ -46,6 +46,11 @@ pub spec fn shows_hazard(rig: Rig, readings: [Reading], hazard: Cause) -> Bool {
   }
 }
 
+// The margin is half the allowed height difference, and exactly the margin is within it.
+pub spec fn is_beyond_margin(rig: Rig, height: Int, from: Int) -> Bool {
+  2 * (height - from).abs() > rig.max_height_difference
+}
+
 pub spec fn is_stop(order: Order) -> Bool { not order.release_brake and order.motor is not :run(_) }
 
 pub spec fn shows_idle(reading: Reading) -> Bool { 2 * Int(reading.torque) < reading.load }

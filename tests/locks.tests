@@ -1,7 +1,7 @@
 // Faults that a rigger has to look at before the frame may move again.
 
 import hoists { Move, meter, mm }
-import ./stage { is_at, pair_at_one_meter }
+import ./stage { hung_at_one_meter, is_at, pair_at_one_meter }
 
 test "pressing Go again after a stall doesn't tilt the frame any further" {
   var stage = pair_at_one_meter()
@@ -47,4 +47,22 @@ test "the motors catch a frame that slips through its closed brakes" {
 
   while stage.elapsed < 62s { expect stage.tick().phase is :holding(_) }
   expect stage.machines.all(machine => machine.height > F64(980 * mm))
+}
+
+type SlipSpeed = Int where mm <= it <= 30 * mm
+
+test "any one brake that starts to slip after a move is caught within the height limit" (
+  speed: SlipSpeed,
+  is_lifting: Bool,
+) {
+  var stage = hung_at_one_meter()
+  target = meter + if is_lifting { 30 * mm } else { -30 * mm }
+  stage.go(target, 100 * mm)
+  expect stage.finish().cause == :arrived
+
+  hoist = each(0..3)
+  stage.machines[hoist].brake_slip_speed = speed
+  while stage.tick().phase is :parked { expect is_at(stage, target, 12 * mm) }
+  for _ in 0..100 { expect stage.tick().cause == :slipped(hoist) }
+  expect is_at(stage, target, 20 * mm) and stage.height_difference() <= 20 * mm
 }
