@@ -706,3 +706,12 @@ test "a clear doesn't cover a slip that first shows on its tick" {
   bench.expect_slip(0)
   bench.expect_slip(0)
 }
+
+test "a frame that passes the margin while its brakes close is off course, and isn't locked" {
+  var bench = Bench.arrived()
+  bench.set_brakes(:closed)
+  bench.set_heights(989_999)
+  bench.expect_stop(:off_course(0))
+  report = bench.park()
+  expect report.cause == :off_course(0) and report.percent == 97 and not report.is_locked
+}
