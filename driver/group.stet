@@ -233,6 +233,14 @@ pub fn Group.tick(edit self, readings: [Reading], edit orders: [Order]) -> Repor
     }
   }
 
+  // From an arrival until the group has parked, the frame is only said to have arrived while it's
+  // there.
+  claim if result.cause == :arrived and before.phase is not :parked and not @is_under_way() {
+    every i in 0..readings.size {
+      not is_beyond_margin(@rig, height_of(@rig, readings, i), @pacer.target)
+    }
+  }
+
   claim is_safe(@rig, readings) or every order in orders { is_stop(order) }
 
   claim every order in orders {
