@@ -27,6 +27,7 @@
    ticket given after that.
 9. A hoist at rest never passes the margin without every motor being told to hold on that tick. The
    margin is half the allowed height difference, and exactly the margin is within it.
+10. A group never parks as `arrived` with a hoist beyond the margin from the target.
 
 ## Other rules
 - A move runs at no more than the slowest hoist's top speed, even if more was asked for. A hoist that's
@@ -64,6 +65,8 @@
 - A motor has let go if its brake isn't closed, and it shows under half of its load and under half of
   the load that it proved.
 - A hoist is off course if it's further from the shared position than the allowed height difference.
+  From an arrival until the group parks, it's off course if it's beyond the margin from the target.
+  That replaces `arrived`, unless the tick shows another fault. The furthest hoist is named.
 - The first fault stays the cause of a stop. A hazard, a motor that lets go or a late brake during an
   ordinary stop replaces `arrived` or `requested`.
 - A frame that hangs outside the range of targets may be moved back into it.

@@ -124,7 +124,9 @@ are told, and not what the hoists then do. Time is counted in ticks of `rig.tick
   means that every hoist is within the tolerance of the target. A fault that has to stop the group at
   once isn't reported as `arrived` or `requested`.
 - The cause then stays until the next move. Only a real fault replaces it: a hazard, a motor that lets
-  go or a late brake during an ordinary stop, a brake that opens while parked, or a slip.
+  go or a late brake during an ordinary stop, a hoist that's off course after an arrival, a brake that
+  opens while parked, or a slip.
+- A group never parks as `arrived` with a hoist beyond the margin from the target.
 - The report's hazard, lock, heights, velocity and `slowed_by` are true. Its percent is 100 exactly when the
   cause is `arrived`, and otherwise lies between the trailing hoist's progress and the leading one's.
 - Given one reading and one order for each hoist, a tick always ends, never allocates, and never
@@ -153,7 +155,8 @@ The driver believes its sensors, and a stop takes as long as the brakes do.
 - A hoist whose motor dies falls until its brake grips, so a slow brake lets it pass the height limit.
   So can a motor that weakens but still shows half of its load.
 - A slip goes on while the motors build torque, and one on a hoist with a dead counter isn't seen.
-- A frame that sinks or coasts between its stop and parking, and stays level, isn't reported as a fault.
-  `arrived` is judged on the tick that the brakes are told to close.
+- After a stop that wasn't an arrival, a level frame can sink unreported until the group parks.
+- `arrived` allows a coast of up to the margin, and the frame then rests where it parked. So it can be
+  two margins from the target before a slip is reported.
 - A `gain` or an `acceleration` that's too much for the drives can overshoot the target, or be
   reported as a stall. Rehearse a rig's settings before you use them.

@@ -496,12 +496,18 @@ fn Group.continue_stop(edit self, readings: [Reading], survey: Survey) {
 
   // The brakes get all of their time even if they read closed, since one that was only just told to
   // release may yet open before it closes again.
-  if @time_left_ms > 0 { return }
-  if unclosed_brake(readings) is some(hoist) {
-    @note_fault(:brake_not_closed(hoist))
-    @enter(:holding(hoist))
-  } else {
-    @park()
+  if @time_left_ms == 0 {
+    if unclosed_brake(readings) is some(hoist) {
+      @note_fault(:brake_not_closed(hoist))
+      @enter(:holding(hoist))
+    } else {
+      @park()
+    }
+  }
+
+  // This comes last, since any other fault on this tick may be the reason for it.
+  if @cause == :arrived and survey.hoist_beyond(margin(@rig), @pacer.target) is some(hoist) {
+    @cause = :off_course(hoist)
   }
 }
 

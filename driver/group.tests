@@ -715,3 +715,27 @@ test "a frame that passes the margin while its brakes close is off course, and i
   report = bench.park()
   expect report.cause == :off_course(0) and report.percent == 97 and not report.is_locked
 }
+
+test "a frame that coasts no further than the margin has still arrived" {
+  var bench = Bench.arrived()
+  bench.set_heights(each(990 * mm, 1010 * mm))
+  report = bench.park()
+  expect report.cause == :arrived and report.percent == 100
+}
+
+test "a hoist is off course even on the tick that parks, unless that tick shows another fault" {
+  var bench = Bench.arrived()
+  bench.set_brakes(:closed)
+  bench.expect_orders(49, Order { motor: :hold(1000) })
+  bench.readings[1].count = 1_010_001
+  cause: Cause = each(:off_course(1), :overload(2), :torque_lost(2), :brake_not_closed(2))
+  if cause is :overload(_) { bench.readings[2].load = 2001 }
+  if cause is :torque_lost(_) | :brake_not_closed(_) { bench.readings[2].brake = :open }
+  if cause is :torque_lost(_) { bench.readings[2].torque = 0 }
+  expect bench.tick().cause == cause
+}
+
+test "a requested stop isn't off course for being far from the target" {
+  var bench = Bench(:stopping)
+  expect bench.park().cause == :requested
+}

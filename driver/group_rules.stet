@@ -257,6 +257,12 @@ spec fn Group.is_off_course(self, readings: [Reading], i: Int) -> Bool {
     and (height_of(@rig, readings, i) - @pacer.position()).abs() > @rig.max_height_difference
 }
 
+spec fn Group.misses_target(self, readings: [Reading], i: Int) -> Bool {
+  require 0 <= i < readings.size, readings.size == @rig.hoists.size
+
+  is_beyond_margin(@rig, height_of(@rig, readings, i), @pacer.target)
+}
+
 pub spec fn Group.shows_shift(self, readings: [Reading], i: Int) -> Bool {
   require 0 <= i < readings.size, readings.size == @rig.hoists.size
 

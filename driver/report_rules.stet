@@ -41,6 +41,9 @@ spec fn Group.keeps_the_cause(self, before: Group, readings: [Reading]) -> Bool 
         and before.shows_lost_torque(readings, i)
     } else if @phase is :holding(_) {
       blames_a_brake
+    } else if before.cause == :arrived
+        and any i in 0..readings.size { before.misses_target(readings, i) } {
+      @cause is some(:off_course(i)) and i < readings.size and before.misses_target(readings, i)
     } else {
       is_kept
     }
