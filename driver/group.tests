@@ -739,3 +739,13 @@ test "a requested stop isn't off course for being far from the target" {
   var bench = Bench(:stopping)
   expect bench.park().cause == :requested
 }
+
+test "a command doesn't outlive a hazard that came and went" {
+  var bench = Bench.parked_at_one_meter()
+  move = bench.move_to(0)
+  bench.readings[1].load = 2001
+  _ = bench.tick()
+  bench.readings[1].load = 1000
+  _ = bench.tick()
+  expect bench.group.start(move) fails :stale_ticket
+}
