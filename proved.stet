@@ -1,7 +1,7 @@
 // Laws about several calls. This file is only here for its proofs, and users can't import it.
 
 import ./driver/rules { height_of, is_beyond_margin }
-import ./hoists { Group, Move, Order, Reading, Rig }
+import ./hoists { Group, Move, Order, Reading, Rig, Ticket }
 
 pub type Event = tick(List<Reading>) | start(Move) | stop | clear_lock
 
@@ -46,6 +46,30 @@ pub fn a_stop_cancels_the_ticket(edit group: Group, events: [Event], edit orders
 
   ticket = group.ticket() else return true
   group.stop()
+  moves_nothing(edit group, ticket, events, edit orders)
+}
+
+// Nor can a command whose ticket was taken before a hazard came or went.
+pub fn a_hazard_cancels_the_ticket(
+  edit group: Group,
+  earlier: [Reading],
+  later: [Reading],
+  events: [Event],
+  edit orders: [Order],
+) -> Bool {
+  claim result
+
+  was_safe = group.tick(earlier, edit orders).hazard is none
+  ticket = group.ticket() else return true
+  is_safe = group.tick(later, edit orders).hazard is none
+  is_safe == was_safe or moves_nothing(edit group, ticket, events, edit orders)
+}
+
+fn moves_nothing(edit group: Group, ticket: Ticket, events: [Event], edit orders: [Order]) -> Bool {
+  proved require group.has_canceled(ticket)
+
+  claim result
+
   for event in events {
     invariant group.has_canceled(ticket)
 
