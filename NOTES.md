@@ -4,8 +4,6 @@
 - **How little torque means that a moving motor is failing?** It's under half of its load. One that
   weakens less than that slips until another fault stops the group, which may be the tilt. A higher
   share would catch it sooner, but could stop sound hoists whose torque readings are rough.
-- **Should a hazard while parked cancel the ticket?** It doesn't, so a command that was given before
-  the hazard, and arrives after it has cleared, starts a move.
 - **How should a frame be brought back from a hazard that won't clear by itself?** The spec gives no
   exception to the stop, so nothing moves while a chain is slack, a hoist is overloaded or the frame
   is out of level, not even in the direction that would help. A rigger has to mend the cause, or
@@ -48,7 +46,8 @@
 - A command that meets a hazard is accepted, stopped on its first tick, and used up.
 - A stop beats a move that's given in the same tick. While parked, it cancels the current ticket.
 - If a brake opens while the group is parked, every motor holds the frame.
-- A hazard while parked is reported, and changes nothing else.
+- A hazard while parked is reported. A parked tick cancels the ticket if it shows a hazard and the tick
+  before showed none, or the other way round. A new group counts as having shown none.
 - Each hoist's resting height is taken on a new group's first tick, when the group first parks after a
   release, and when a lock is cleared. Until the next release, a hoist that's beyond the margin from
   it, either way, has slipped.

@@ -50,7 +50,7 @@ The driver does no input or output. Make a `Group(rig)`, and call it from your o
 | Call | What it does |
 |-|-|
 | `tick(readings, edit orders)` | Takes a [Reading](driver/signals.stet) from each hoist and writes an Order for each. Its [Report](driver/group.stet) has the phase, the progress, the [cause](driver/cause.stet) of any stop and whether the group is locked. |
-| `ticket()` | Returns the ticket for the next move, if the group is parked. Take it when the operator presses Go, and never to retry. |
+| `ticket()` | Returns the ticket for the next move, if the group is parked. Take it when the operator presses Go, and never to retry. It goes stale if the group is stopped, a lock is cleared or a hazard comes or goes. |
 | `start(Move { ticket, target, speed })` | Begins a move. It fails if the group isn't parked, it's locked, the ticket is stale or the target is out of range. |
 | `stop()` | Stops the group on the next tick. |
 | `clear_lock()` | Clears a lock on the next tick, if the group is parked or holding and every brake reads closed. The group is then parked, with a new ticket and the same cause. At any other time, or if that tick shows a new slip, it does nothing and isn't remembered. |
@@ -112,8 +112,8 @@ are told, and not what the hoists then do. Time is counted in ticks of `rig.tick
 - A motor that holds is never asked for less than `min_load`, or than the load that its sensor shows.
   During a stop it's never asked for less than the load that it last proved. A load above `max_load`
   counts as `max_load`.
-- Once a move has ended, or a parked group has been told to stop, no brake is released and no motor
-  runs until a command quotes a later ticket.
+- Once a move has ended, or a parked group has been told to stop or has seen a hazard come or go, no
+  brake is released and no motor runs until a command quotes a later ticket.
 - From the tick that a hoist at rest is beyond the margin from its resting height, as NOTES.md defines
   that, every motor is told to hold and every brake to close, until the lock is cleared.
 - After a stall or a slip, no brake is released until the lock is cleared and a command quotes a ticket

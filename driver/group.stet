@@ -45,8 +45,8 @@ pub type Phase =
 // until the group next parks.
 type Rest = unmeasured | resting | released
 
-// A move has to quote the ticket that the group gave out when it last parked. So a command that's
-// held down, sent twice or delayed past a stop can't restart anything.
+// A move has to quote the parked group's latest ticket. So a command that's
+// held down, sent twice or delayed past a stop or a hazard can't restart anything.
 pub type Ticket = Int
 
 pub data Move { ticket: Ticket, target: Height, speed: Speed }
@@ -91,6 +91,8 @@ pub type Group {
   is_stop_requested: Bool = false,
   pub readonly is_locked: Bool = false,
   is_clear_requested: Bool = false,
+  // Whether the latest tick showed a hazard.
+  had_hazard: Bool = false,
   watches: List<Watch>,
   rest: Rest = :unmeasured,
   resting_heights: List<MeasuredHeight>,
@@ -104,7 +106,7 @@ pub type Group {
 // that's higher than any of the old one's.
 pub fn Group.new(take rig: Rig, first_ticket: Size = 0) -> Group {
   claim result.ticket() == first_ticket and result.cause is none and not result.is_stop_requested
-  claim not result.is_locked and result.rest is :unmeasured
+  claim not result.is_locked and result.rest is :unmeasured and not result.had_hazard
   claim every i in 0..result.rig.hoists.size {
     every count: u32 { result.awaits_headway(i, count, 0) }
   }
@@ -145,7 +147,7 @@ pub fn Group.start(edit self, move: Move) fails Refusal {
 
   claim fails :locked == (old @phase is :parked and old @is_locked)
   claim fails or (@cause is none and not @is_locked)
-  claim @is_clear_requested == old @is_clear_requested
+  claim @is_clear_requested == old @is_clear_requested and @had_hazard == old @had_hazard
   claim @is_stop_requested == old @is_stop_requested and identical(@rig, old @rig)
   claim identical(@watches, old @watches)
   claim @rest == old @rest and identical(@resting_heights, old @resting_heights)
@@ -328,11 +330,13 @@ fn Group.decide(edit self, readings: [Reading], survey: Survey) {
   claim @keeps_the_cause(before, readings)
   claim @keeps_the_lock(before, readings)
   claim @keeps_its_rest(before, readings)
-  claim @stays_stopped(before)
+  claim @stays_stopped(before, readings)
 
   @time_left_ms = max(@time_left_ms - @rig.tick_ms, 0)
   is_stop_requested = replace(edit @is_stop_requested, false)
   is_cleared = replace(edit @is_clear_requested, false) and @can_be_cleared(readings)
+  has_hazard = survey.hazard is not none
+  has_hazard_changed = replace(edit @had_hazard, has_hazard) != has_hazard
   if @phase is :starting {
     @pacer = Pacer(survey.middle(), @pacer.target, @pacer.cruise_speed)
   }
@@ -350,7 +354,7 @@ fn Group.decide(edit self, readings: [Reading], survey: Survey) {
     :parked => {
       if unclosed_brake(readings) is some(hoist) {
         @stop_for(:brake_not_closed(hoist))
-      } else if is_stop_requested or is_cleared {
+      } else if is_stop_requested or is_cleared or has_hazard_changed {
         @park()
       }
     }

@@ -749,3 +749,38 @@ test "a command doesn't outlive a hazard that came and went" {
   _ = bench.tick()
   expect bench.group.start(move) fails :stale_ticket
 }
+
+test "a ticket that's taken during a hazard is good for as long as any hazard stands" {
+  var bench = Bench.parked_at_one_meter()
+  bench.readings[1].load = 2001
+  _ = bench.tick()
+  move = bench.move_to(0)
+  bench.readings[1].load = each(2001, 99)
+  bench.expect_orders(9, Order {})
+  if each(true, false) {
+    bench.group.start(move)
+    bench.readings[1].load = 2001
+    bench.expect_stop(:overload(1))
+  } else {
+    bench.readings[1].load = 1000
+    _ = bench.tick()
+    expect bench.group.start(move) fails :stale_ticket
+  }
+}
+
+test "a hazard on a new group's first tick cancels its first ticket" {
+  var bench = Bench(:parked)
+  move = bench.move_to(meter)
+  bench.readings[1].count = 20_001
+  bench.expect_orders(1, Order {})
+  expect bench.group.start(move) fails :stale_ticket
+}
+
+test "a hazard that began before the group parked isn't new once it has" {
+  var bench = Bench(:moving)
+  bench.readings[1].load = 2001
+  _ = bench.park()
+  move = bench.move_to(meter)
+  bench.expect_orders(1, Order {})
+  expect bench.group.start(move) succeeds
+}

@@ -18,7 +18,7 @@ pub spec fn Group.follows_from(self, before: Group, readings: [Reading]) -> Bool
     and @keeps_the_cause(before, readings)
     and @keeps_the_lock(before, readings)
     and @keeps_its_rest(before, readings)
-    and @stays_stopped(before)
+    and @stays_stopped(before, readings)
 }
 
 spec fn Group.releases_on_proof(self, before: Group, readings: [Reading]) -> Bool {
@@ -202,11 +202,17 @@ spec fn Group.shows_slip(self, readings: [Reading], i: Int) -> Bool {
 }
 
 // A tick never starts a move, and never gives out a ticket that has been spent. A parked group's
-// ticket stays good until something stops it or clears its lock.
-spec fn Group.stays_stopped(self, before: Group) -> Bool {
+// ticket stays good until something stops it, its lock is cleared or a hazard comes or goes.
+spec fn Group.stays_stopped(self, before: Group, readings: [Reading]) -> Bool {
+  require readings.size == @rig.hoists.size
+
   is_canceled = before.phase is :parked
-    and (before.is_stop_requested or @phase is not :parked or @is_locked != before.is_locked)
-  (before.is_under_way() or not @is_under_way())
+    and (before.is_stop_requested
+      or @phase is not :parked
+      or @is_locked != before.is_locked
+      or @had_hazard != before.had_hazard)
+  @had_hazard != is_safe(@rig, readings)
+    and (before.is_under_way() or not @is_under_way())
     and @first_unspent() == before.first_unspent() + if is_canceled { 1 } else { 0 }
 }
 
