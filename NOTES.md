@@ -1,15 +1,9 @@
 # Notes
 
 ## Open questions
-- **How little torque means that a moving motor is failing?** It's under half of its load. One that
-  weakens less than that slips until another fault stops the group, which may be the tilt. A higher
-  share would catch it sooner, but could stop sound hoists whose torque readings are rough.
-- **How should a frame be brought back from a hazard that won't clear by itself?** The spec gives no
-  exception to the stop, so nothing moves while a chain is slack, a hoist is overloaded or the frame
-  is out of level, not even in the direction that would help. A rigger has to mend the cause, or
-  make a new group with wider limits or with one hoist.
-- **How much torque proves that a motor can hold its load?** The spec gives no margin. It's 110% of
-  the load that the hoist's sensor shows on that tick.
+- **Should a frame that sinks during any other stop be reported, as it is after an arrival?** It isn't.
+  After Stop or a fault, a level frame whose motors show torque can sink until the group parks, and
+  then rests where it ended up. Catching that would need a height to measure it from.
 
 ## Rules that must always hold
 1. No brake is released before its motor proves that it can hold the load.
@@ -42,8 +36,10 @@
 - During a stop, a motor holds with the load that its sensor shows or the one that it last proved,
   whichever is more, since the sensor may have failed. That's kept between `min_load` and `max_load`.
 - Before it builds torque, a motor has to show less than half of its load while it's off. It's then
-  asked for 120% of its load until the move begins.
-- A command that meets a hazard is accepted, stopped on its first tick, and used up.
+  asked for 120% of its load until the move begins. Showing 110% of that tick's load proves it.
+- A command that meets a hazard is accepted if its ticket is good, stopped on its first tick, and used
+  up. That goes even for a move that would help, so a rigger has to mend the cause, or make a new group
+  with wider limits or with one hoist.
 - A stop beats a move that's given in the same tick. While parked, it cancels the current ticket.
 - If a brake opens while the group is parked, every motor holds the frame.
 - A hazard while parked is reported. A parked tick cancels the ticket if it shows a hazard and the tick
