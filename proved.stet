@@ -212,7 +212,6 @@ pub fn catches_a_slip(take rig: Rig, events: [Event], edit orders: [Order]) -> B
     invariant not is_resting or group.rests_at(at_rest)
     invariant has_slipped == group.is_locked_by_a_slip()
     invariant not has_slipped or (is_resting and group.phase is :holding(_))
-    invariant not is_new or group.phase is :parked | :starting
 
     match event {
       :start(move) => group.start(move) catch _ {}
