@@ -127,8 +127,9 @@ are told, and not what the hoists then do. Time is counted in ticks of `rig.tick
   go or a late brake during an ordinary stop, a hoist that's off course after an arrival, a brake that
   opens while parked, or a slip.
 - A group never parks as `arrived` with a hoist beyond the margin from the target.
-- The report's hazard, lock, heights, velocity and `slowed_by` are true. Its percent is 100 exactly when the
-  cause is `arrived`, and otherwise lies between the trailing hoist's progress and the leading one's.
+- The report's hazard, lock, heights, velocity and `slowed_by` are true. Its percent is 100 exactly
+  when the cause is `arrived`, and otherwise lies between the trailing hoist's progress and the leading
+  one's.
 - Given one reading and one order for each hoist, a tick always ends, never allocates, and never
   panics, short of running out of 63-bit tickets.
 

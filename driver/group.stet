@@ -324,7 +324,7 @@ fn Group.decide(edit self, readings: [Reading], survey: Survey) {
   claim @minds_the_brakes(readings)
   claim @takes_each_step(before, readings)
   claim @keeps_time(before)
-  claim @tracks_headway(before, readings)
+  claim @tracks_headway(before, readings) by { cases before.is_released() }  // This is quicker.
   claim @stops_when_it_must(before, readings)
   claim @stops_for_a_reason(before, readings)
   claim @keeps_the_cause(before, readings)
