@@ -1,15 +1,20 @@
 # Notes
 
 ## Open questions
-- **Should a frame that sinks during any other stop be reported, as it is after an arrival?** It isn't.
-  After Stop or a fault, a level frame whose motors show torque can sink until the group parks, and
-  then rests where it ended up. Catching that would need a height to measure it from.
+- **Should repeated presses in relief be limited?** They aren't. Relief is measured from each release,
+  so if a descent makes a heavy hoist heavier, each Go may add another shift limit, up to an overload.
+- **Is a heavy hoist a fault in a set-down?** It is, unless it's in relief. The ticket excepts set-downs
+  from load shifts, but then only excuses a light hoist, and a set-down's target may be above the frame.
+- **Should a release be taken back if a motor fades below its known load?** It isn't. Once a motor has
+  proved both loads, it only has to keep up the one that its sensor shows.
 
 ## Rules that must always hold
-1. No brake is released before its motor proves that it can hold the load.
-2. A slack chain, an overload or too great a height difference stops every hoist on the same tick.
-3. So does a brake that lags and, once the brakes are released, a load that shifts or a motor that
-   lets go.
+1. No brake is released before its motor proves that it can hold both its shown load and any known
+   load.
+2. A slack chain, an overload or too great a height difference stops every hoist on the same tick,
+   also in relief and in a set-down.
+3. So does a brake that lags, a load that shifts and, once the brakes are released, a motor that lets
+   go.
 4. After a stop, nothing moves until someone gives a fresh command.
 5. No motor is told to let go until every brake is closed.
 6. The frame stays level: the shared position waits for the weakest hoist. No hoist is sent past the
@@ -20,6 +25,8 @@
 9. A hoist at rest never passes the margin without every motor being told to hold on that tick. The
    margin is half the allowed height difference, and exactly the margin is within it.
 10. A group never parks as `arrived` with a hoist beyond the margin from the target.
+11. However often Go is pressed, the shared position never rises while a hoist is heavy. Only in a
+    set-down does it fall while one is light.
 
 ## Other rules
 - A move runs at no more than the slowest hoist's top speed, even if more was asked for. A hoist that's
@@ -35,8 +42,9 @@
   brakes read closed sooner. After a slip they hold until the lock is cleared, however soon that is.
 - During a stop, a motor holds with the load that its sensor shows or the one that it last proved,
   whichever is more, since the sensor may have failed. That's kept between `min_load` and `max_load`.
-- Before it builds torque, a motor has to show less than half of its load while it's off. It's then
-  asked for 120% of its load until the move begins. Showing 110% of that tick's load proves it.
+- Before it builds torque, a motor has to show less than half of its load while it's off. Until the
+  move begins, it's then asked for 120% of the greater of that tick's load and any known load. Showing
+  110% of that proves it, and that's the load that it has proved.
 - A command that meets a hazard is accepted if its ticket is good, stopped on its first tick, and used
   up. That goes even for a move that would help, so a rigger has to mend the cause, or make a new group
   with wider limits or with one hoist.
@@ -62,6 +70,22 @@
 - A hoist is off course if it's further from the shared position than the allowed height difference.
   From an arrival until the group parks, it's off course if it's beyond the margin from the target.
   That replaces `arrived`, unless the tick shows another fault. The furthest hoist is named.
+- Sinking is only judged after an arrival, since a stop from speed coasts.
 - The first fault stays the cause of a stop. A hazard, a motor that lets go or a late brake during an
-  ordinary stop replaces `arrived` or `requested`.
+  ordinary stop replaces `arrived`, `requested` or `set_down`.
 - A frame that hangs outside the range of targets may be moved back into it.
+- Without known loads, a load has shifted if it's more than its shift limit from what it showed at the
+  release.
+- A hoist is heavy if it shows more than its shift limit above its known load, and light if more than
+  that below. Either is a load shift on any tick of a move, even before a release, but for the relief
+  and set-down rules below. Neither is a hazard, so neither cancels a ticket.
+- A move is a lift or a descent if its target is above or below where the shared position starts. A
+  hoist is in relief while every tick of the move has shown it more than half its shift limit above its
+  known load in a descent, or below it in a lift. Its load has then shifted only if it's more than the
+  shift limit further out than it showed at the release, so never before the release.
+- A move creeps while any hoist is heavy or light, and a set-down always does. The move's speed is then
+  at most the rig's `creep_speed`, at once and with no ramp, so a hoist that's catching up adds at most
+  a quarter of that. Afterwards it gains speed as usual.
+- A light hoist is no fault in a set-down. On any of its ticks, the first light hoist that shows at most
+  twice its `min_load` ends it as `set_down`. Stop or a fault on that tick comes first, even a wait that
+  runs out then. An arrival on that tick doesn't.
