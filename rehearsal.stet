@@ -13,6 +13,9 @@ import ./hoists {
 const drive_acceleration = 3000.0
 const fall_acceleration = 2000.0
 
+// Something that the frame presses on past a height, with `stiffness` newtons for each millimeter.
+pub data Obstacle { height: Height, stiffness: Size }
+
 // The hoist itself, which may not be what the driver was told. Change a field to rehearse a fault.
 pub type Machine {
   // This hoist's share of a level frame, and the most that its motor can pull, in newtons.
@@ -28,6 +31,9 @@ pub type Machine {
   pub brake_slip_speed: Size = 0,
   pub is_brake_stuck: Bool = false,
   pub is_counter_stuck: Bool = false,
+  // The load falls below the floor, and rises above the snag.
+  pub floor: Obstacle? = none,
+  pub snag: Obstacle? = none,
   // The true height, in micrometers.
   pub readonly height: F64,
   counted_height: F64,
@@ -107,9 +113,22 @@ pub fn Rehearsal.height_difference(self) -> Int {
 fn Rehearsal.loads(self) -> List<F64> {
   mean = @machines.sum(machine => machine.height) / F64(@machines.size)
   @machines.map(machine => {
+    share = F64(machine.weight) + F64(@frame_stiffness) * (machine.height - mean) / F64(mm)
+
     // A chain can't push.
-    max(F64(machine.weight) + F64(@frame_stiffness) * (machine.height - mean) / F64(mm), 0.0)
+    max(share + machine.load_from_obstacles(), 0.0)
   })
+}
+
+fn Machine.load_from_obstacles(self) -> F64 {
+  var load = 0.0
+  if @floor is some(floor) { load += min(floor.load_at(@height), 0.0) }
+  if @snag is some(snag) { load += max(snag.load_at(@height), 0.0) }
+  load
+}
+
+fn Obstacle.load_at(self, height: F64) -> F64 {
+  F64(@stiffness) * (height - F64(@height)) / F64(mm)
 }
 
 fn Rehearsal.read_sensors(edit self) -> List<Reading> {

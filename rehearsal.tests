@@ -85,6 +85,24 @@ test "a tilt is measured truly, and moves load to the higher hoists" {
   expect stage.loads() == [990.0, 1050.0, 960.0]
 }
 
+test "a floor takes the load at its own rate, down to nothing, and a snag adds to it" {
+  var stage = three_hoists()
+  stage.machines[1].floor = Obstacle { height: 100 * mm, stiffness: 200 }
+  stage.machines[1].snag = Obstacle { height: 300 * mm, stiffness: 20 }
+  loads = [
+    (0, 0.0),
+    (95_000, 0.0),
+    (98_500, 700.0),
+    (100_000, 1000.0),
+    (300_000, 1000.0),
+    (310_500, 1210.0),
+  ]
+  for (height, load) in loads {
+    for edit machine in stage.machines { machine.height = F64(height) }
+    expect stage.loads() == [1000.0, load, 1000.0]
+  }
+}
+
 test "sensor noise covers its whole range, and no more" {
   var stage = three_hoists()
   loads = List.filled_by(200, _ => Int(stage.read_sensors()[0].load))
