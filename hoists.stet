@@ -4,6 +4,7 @@ pub module
 
 import ./driver/cause
 import ./driver/group
+import ./driver/loads
 import ./driver/rig
 import ./driver/signals
 import ./driver/units
@@ -12,6 +13,7 @@ pub type Group = group.Group
 pub type Move = group.Move
 pub type Ticket = group.Ticket
 pub type Refusal = group.Refusal
+pub type LoadRefusal = loads.LoadRefusal
 
 pub type Rig = rig.Rig
 pub type Hoist = rig.Hoist
@@ -26,6 +28,7 @@ pub type Report = group.Report
 pub type Phase = group.Phase
 pub type Cause = cause.Cause
 pub type Tilt = cause.Tilt
+pub type UnusualLoad = loads.UnusualLoad
 
 pub const mm = units.mm
 pub const meter = units.meter

@@ -4,8 +4,9 @@
 part group_rules, order_rules, report_rules
 
 import ./cause { Cause }
+import ./loads { LoadRefusal, UnusualLoad, first_unusual_load }
 import ./pacer { Pacer }
-import ./rig { Hoist, Rig }
+import ./rig { Hoist, LoadLimit, Rig }
 import ./rules {
   are_all_closed, are_all_open, has_faded, has_let_go, height_of, is_beyond_margin, is_safe,
   is_stop, proves_torque, shows_hazard, shows_idle, spans,
@@ -69,6 +70,8 @@ pub data Report {
   cause: Cause?,
   // A slack chain, an overload or a tilt that this tick's readings show, in any phase.
   hazard: Cause?,
+  // The first hoist that this tick's readings show to be heavy or light, in any phase.
+  unusual_load: UnusualLoad?,
   // Every move is refused until the lock is cleared.
   is_locked: Bool,
   // How much of the latest move the frame has covered. It's 100 only once the frame has arrived.
@@ -96,7 +99,12 @@ pub type Group {
   watches: List<Watch>,
   rest: Rest = :unmeasured,
   resting_heights: List<MeasuredHeight>,
-} where watches.size == rig.hoists.size, resting_heights.size == rig.hoists.size
+  // This is empty until they're given.
+  pub readonly known_loads: List<LoadLimit> = [],
+}
+  where watches.size == rig.hoists.size,
+    resting_heights.size == rig.hoists.size,
+    known_loads.size == 0 or known_loads.size == rig.hoists.size
   claim @time_left_ms <= time_allowed(@rig, @phase)
   claim every hoist in @rig.hoists { @pacer.cruise_speed <= hoist.top_speed }
   claim not (@is_locked and @is_under_way())
@@ -125,6 +133,21 @@ pub fn Group.ticket(self) -> Ticket? {
   }
 
   if @phase is :parked { @latest_ticket } else { none }
+}
+
+// Gives each hoist the load that the rigging plot shows for it, in newtons, in place of any earlier
+// one. This cancels the ticket. Never pass what the sensors show, since that may include a snag.
+pub fn Group.set_known_loads(edit self, loads: [Int]) fails LoadRefusal {
+  if @phase is not :parked { fail :not_parked }
+  if loads.size != @rig.hoists.size { fail :wrong_count }
+  var known_loads = List<LoadLimit>()
+  for index, hoist in @rig.hoists {
+    if not (hoist.min_load <= loads[index] <= hoist.max_load) { fail :outside_limits(index) }
+    known_loads.push(loads[index])
+  }
+
+  @known_loads = known_loads
+  @park()
 }
 
 // Begins a move on the next tick, at no more than the slowest hoist's top speed.
@@ -287,6 +310,7 @@ pub fn Group.tick(edit self, readings: [Reading], edit orders: [Order]) -> Repor
   }
 
   survey = Survey(@rig, readings)
+  unusual_load = first_unusual_load(@rig, @known_loads, readings)
   @decide(readings, survey)
 
   trailing = survey.trailing(@pacer.is_lifting())
@@ -296,6 +320,7 @@ pub fn Group.tick(edit self, readings: [Reading], edit orders: [Order]) -> Repor
     phase: @phase,
     cause: @cause,
     hazard: survey.hazard,
+    unusual_load,
     is_locked: @is_locked,
     percent: if @cause == :arrived { 100 } else { min(@pacer.percent_at(survey.middle()), 99) },
     lowest: survey.lowest.height,

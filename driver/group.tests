@@ -784,3 +784,86 @@ test "a hazard that began before the group parked isn't new once it has" {
   bench.expect_orders(1, Order {})
   expect bench.group.start(move) succeeds
 }
+
+fn Bench.set_loads(edit self, load: i32) {
+  for edit reading in @readings { reading.load = load }
+}
+
+// Parks a group at 1000 mm, where each hoist shows its known load of 1000 N.
+fn Bench.weighed(rig: Rig = three_hoists) -> Bench {
+  var bench = Bench(:parked, Rig { ..rig, highest_target: 2 * meter })
+  bench.set_heights(meter)
+  bench.group.set_known_loads([1000, 1000, 1000])
+  _ = bench.tick()
+  bench
+}
+
+test "known loads that don't fit the rig are refused, and change nothing" {
+  var bench = if each(true, false) { Bench.weighed() } else { Bench.parked_at_one_meter() }
+  before = bench.group
+  move = bench.move_to(0)
+  expect bench.group.set_known_loads([]) fails :wrong_count
+  expect bench.group.set_known_loads([500, 500]) fails :wrong_count
+  expect bench.group.set_known_loads([500, 500, 500, 500]) fails :wrong_count
+  expect bench.group.set_known_loads([500, 99, 500]) fails :outside_limits(1)
+  expect bench.group.set_known_loads([500, 500, 2001]) fails :outside_limits(2)
+  expect bench.group.set_known_loads([Int.min_value(), 500, 0]) fails :outside_limits(0)
+  expect bench.group == before
+  expect bench.group.start(move) succeeds
+}
+
+test "known loads are refused unless the group is parked" {
+  var bench = Bench(each(:starting, :proving, :releasing, :moving, :stopping, :holding(0)))
+  before = bench.group
+  expect bench.group.set_known_loads([1000, 1000, 1000]) fails :not_parked
+  expect bench.group == before
+}
+
+test "known loads replace any earlier ones, and cancel the ticket" {
+  var bench = if each(true, false) { Bench.weighed() } else { Bench.parked_at_one_meter() }
+  expect bench.tick().unusual_load is none
+  move = bench.move_to(0)
+  bench.group.set_known_loads([100, 1000, 2000])
+  expect bench.group.start(move) fails :stale_ticket
+  report = bench.tick()
+  expect report.unusual_load == :heavy(0) and report.hazard is none
+}
+
+test "known loads leave a lock and its cause" {
+  var bench = Bench.stalled()
+  _ = bench.park()
+  bench.group.set_known_loads([1000, 1000, 1000])
+  expect bench.start(meter) fails :locked
+  report = bench.tick()
+  expect report.is_locked and report.cause == :stalled(0)
+}
+
+test "known loads don't give a sinking frame a new resting height" {
+  var bench = Bench.weighed()
+  bench.set_heights(990 * mm)
+  bench.group.set_known_loads([1000, 1000, 1000])
+  _ = bench.tick()
+  bench.set_heights(989_999)
+  bench.expect_slip(0)
+}
+
+test "the report names the first heavy or light hoist, in every phase" {
+  var bench = Bench.weighed()
+  phase: Phase = each(:parked, :starting, :proving, :releasing, :moving, :stopping, :holding(0))
+  if phase is not :parked { bench.start(0) }
+  bench.go_on_to(phase)
+  (second, third, named): (i32, i32, UnusualLoad?) =
+    each((1300, 700, none), (1301, 699, :heavy(1)), (699, 1301, :light(1)), (1300, 0, :light(2)))
+
+  bench.readings[1].load = second
+  bench.readings[2].load = third
+  expect bench.tick().unusual_load == named
+}
+
+test "a hoist that turns heavy doesn't cancel the ticket" {
+  var bench = Bench.weighed()
+  move = bench.move_to(0)
+  bench.readings[1].load = 1500
+  bench.expect_orders(5, Order {})
+  expect bench.group.start(move) succeeds
+}

@@ -1,0 +1,41 @@
+// How the loads that the sensors show compare with the known ones, from the rigging plot.
+
+import ./rig { LoadLimit, Rig }
+import ./signals { Reading }
+
+// A hoist that shows more than its shift limit above its known load, or below it.
+pub type UnusualLoad = heavy(Size) | light(Size)
+
+pub UnusualLoad is Shown {
+  fn text(self) -> Text {
+    match self {
+      :heavy(hoist) => "hoist {hoist} is heavy"
+      :light(hoist) => "hoist {hoist} is light"
+    }
+  }
+}
+
+// Why a group refused a list of known loads.
+pub type LoadRefusal = not_parked | wrong_count | outside_limits(Size)
+
+pub LoadRefusal is Shown {
+  fn text(self) -> Text {
+    match self {
+      :not_parked => "the group isn't parked"
+      :wrong_count => "there isn't one load for each hoist"
+      :outside_limits(hoist) => "hoist {hoist}'s known load is outside its limits"
+    }
+  }
+}
+
+pub fn first_unusual_load(rig: Rig, known_loads: [LoadLimit], readings: [Reading]) -> UnusualLoad? {
+  require known_loads.size <= readings.size, readings.size == rig.hoists.size
+
+  for index, known in known_loads {
+    excess = Int(readings[index].load) - known
+    if excess > rig.hoists[index].max_load_shift { return :heavy(index) }
+    if -excess > rig.hoists[index].max_load_shift { return :light(index) }
+  }
+
+  none
+}
