@@ -13,7 +13,7 @@ import ./rules {
 }
 import ./signals { Order, Reading }
 import ./survey { Survey }
-import ./units { Distance, Height, MeasuredHeight, Milliseconds, Speed, Velocity }
+import ./units { Distance, Force, Height, MeasuredHeight, Milliseconds, Speed, Velocity }
 import ./watch { Watch }
 
 // Shares of a hoist's load. A motor is asked for more than it has to show, and has to show more
@@ -447,7 +447,7 @@ fn Group.sequence_fault(self, readings: [Reading]) -> Cause? {
   match @phase {
     :starting | :proving => :brake_not_closed(try unclosed_brake(readings))
     :releasing => :torque_not_proved(try readings.find_where(reading => {
-      reading.brake is :closed and not pulls(reading, kept_percent)
+      reading.brake is :closed and not pulls(reading, kept_percent, reading.load)
     }))
     :moving => :brake_not_open(try unopened_brake(readings))
     :parked | :stopping | :holding(_) => none
@@ -494,14 +494,17 @@ fn Group.continue_move(edit self, readings: [Reading], survey: Survey) {
   require readings.size == @rig.hoists.size
 
   match @phase {
-    :starting => match readings.find_where(reading => pulls(reading, off_percent)) {
+    :starting => match readings.find_where(reading => pulls(reading, off_percent, reading.load)) {
       some(hoist) => @stop_if_late(:torque_while_off(hoist))
       none => @enter(:proving)
     }
-    :proving => match readings.find_where(reading => not pulls(reading, proof_percent)) {
+    :proving => match @unproved_motor(readings) {
       some(hoist) => @stop_if_late(:torque_not_proved(hoist))
       none => {
-        for index, reading in readings { @watches[index].begin_move(reading) }
+        for index, reading in readings {
+          @watches[index].begin_move(reading, @load_to_prove(index, reading))
+        }
+
         @rest = :released
         @enter(:releasing)
       }
@@ -516,6 +519,19 @@ fn Group.continue_move(edit self, readings: [Reading], survey: Survey) {
     }
     :parked | :stopping | :holding(_) => {}
   }
+}
+
+fn Group.unproved_motor(self, readings: [Reading]) -> Size? {
+  for index, reading in readings {
+    if not pulls(reading, proof_percent, @load_to_prove(index, reading)) { return index }
+  }
+
+  none
+}
+
+// A frame that stands on the floor shows less than its motors are about to carry.
+fn Group.load_to_prove(self, index: Size, reading: Reading) -> Force {
+  if @known_loads.get(index) is some(known) { max(reading.load, i32(known)) } else { reading.load }
 }
 
 fn Group.continue_stop(edit self, readings: [Reading], survey: Survey) {
@@ -627,9 +643,7 @@ fn Group.give_orders(
   }
 
   if @phase is not :moving {
-    for index, hoist in @rig.hoists {
-      orders[index] = standing_order(@phase, hoist, readings[index], @watches[index])
-    }
+    for index, reading in readings { orders[index] = @standing_order(index, reading) }
 
     return 0
   }
@@ -654,20 +668,23 @@ fn Group.give_orders(
   velocity
 }
 
-fn standing_order(phase: Phase, hoist: Hoist, reading: Reading, watch: Watch) -> Order {
-  require phase is not :moving
+fn Group.standing_order(self, index: Size, reading: Reading) -> Order {
+  require @phase is not :moving, index < @rig.hoists.size
+
+  hoist = @rig.hoists[index]
 
   // A faulty sensor mustn't make a motor pull far harder than its hoist is meant to, or let go.
   load = Int(reading.load).clamp(hoist.min_load, hoist.max_load)
-  asked = (load * asked_percent).ceil_div(100)
-  match phase {
+  to_prove = Int(@load_to_prove(index, reading)).clamp(load, hoist.max_load)
+  asked = (to_prove * asked_percent).ceil_div(100)
+  match @phase {
     :parked | :starting => Order {}
     :proving => Order { motor: :hold(asked) }
     :releasing => Order { motor: :hold(asked), release_brake: true }
     // The stop may be for a load sensor that has failed, so a reading that has fallen isn't
     // trusted.
     :stopping | :holding(_) => Order {
-      motor: :hold(Int(watch.proved_load).clamp(load, hoist.max_load)),
+      motor: :hold(Int(@watches[index].proved_load).clamp(load, hoist.max_load)),
     }
     :moving => never
   }
@@ -676,8 +693,8 @@ fn standing_order(phase: Phase, hoist: Hoist, reading: Reading, watch: Watch) ->
 // How far a hoist that has stopped may be from where it belongs.
 fn margin(rig: Rig) -> Distance { rig.max_height_difference / 2 }
 
-fn pulls(reading: Reading, percent_of_load: u8) -> Bool {
-  Int(reading.torque) * 100 >= Int(reading.load) * percent_of_load
+fn pulls(reading: Reading, percent: u8, load: Force) -> Bool {
+  Int(reading.torque) * 100 >= Int(load) * percent
 }
 
 fn unclosed_brake(readings: [Reading]) -> Size? {

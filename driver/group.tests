@@ -867,3 +867,31 @@ test "a hoist that turns heavy doesn't cancel the ticket" {
   bench.expect_orders(5, Order {})
   expect bench.group.start(move) succeeds
 }
+
+test "a motor proves its known load if it shows less, and holds with that after a stop" {
+  var bench = Bench.weighed()
+  bench.set_loads(800)
+  bench.start(2 * meter)
+  bench.go_on_to(:proving)
+  bench.set_torques(1100)
+  bench.readings[each(0..3)].torque = 1099
+  bench.expect_orders(5, Order { motor: :hold(1200) })
+  bench.set_torques(1100)
+  bench.expect_orders(5, Order { motor: :hold(1200), release_brake: true })
+  bench.group.stop()
+  bench.expect_orders(5, Order { motor: :hold(1000) })
+}
+
+test "each motor proves the greater of its own two loads" {
+  var bench = Bench.weighed()
+  bench.group.set_known_loads([800, 1000, 1200])
+  bench.start(2 * meter)
+  bench.go_on_to(:proving)
+  expect bench.orders.map(order => order.motor) == [:hold(1200), :hold(1200), :hold(1440)]
+  bench.set_torques(1100)
+  bench.readings[2].torque = 1320
+  weak = each(0..3)
+  bench.readings[weak].torque -= 1
+  for _ in 0..99 { expect bench.tick().phase == :proving }
+  bench.expect_stop(:torque_not_proved(weak))
+}

@@ -7,6 +7,8 @@ import ./units { Force, Velocity, meter }
 pub type Watch {
   // The load that the motor proved itself against.
   pub readonly proved_load: Force = 0,
+  // What its sensor showed on that tick, which is less if the hoist was under its known load.
+  pub readonly load_at_release: Force = 0,
   // The hoist's latest order, until its travel has been added to unseen_nm.
   pub ordered: Velocity = 0,
   // The count when the hoist last made headway, and how far it has been told to go since.
@@ -18,11 +20,12 @@ pub fn Watch.unused() -> Watch { Watch {} }
 
 // Call this as the brakes are released. Travel that the counter still hasn't shown is carried over
 // from earlier moves, or a series of short ones could hide a dead counter.
-pub fn Watch.begin_move(edit self, reading: Reading) {
+pub fn Watch.begin_move(edit self, reading: Reading, proved_load: Force) {
   claim @begins_from(old self, reading)
 
   if Int(i32.wrap(reading.count -% @count)).abs() > 1 { self = Watch { count: reading.count } }
-  @proved_load = reading.load
+  @proved_load = proved_load
+  @load_at_release = reading.load
 }
 
 pub fn Watch.forget_travel(edit self) {
@@ -31,7 +34,7 @@ pub fn Watch.forget_travel(edit self) {
 }
 
 pub fn Watch.has_load_shifted(self, hoist: Hoist, reading: Reading) -> Bool {
-  (Int(reading.load) - Int(@proved_load)).abs() > hoist.max_load_shift
+  (Int(reading.load) - Int(@load_at_release)).abs() > hoist.max_load_shift
 }
 
 // Whether the motor shows under half of a load that only it can be carrying. A load that has risen
