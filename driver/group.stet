@@ -454,7 +454,7 @@ fn Group.sequence_fault(self, readings: [Reading]) -> Cause? {
   }
 }
 
-// Looks for the faults that can only happen while the motors carry the frame.
+// Looks for a load shift, and for the faults that can only happen while the motors carry the frame.
 fn Group.watch_hoists(edit self, readings: [Reading], survey: Survey) -> Cause? {
   require readings.size == @rig.hoists.size
   proved require survey.describes(@rig, readings)
@@ -475,9 +475,9 @@ fn Group.watch_hoists(edit self, readings: [Reading], survey: Survey) -> Cause? 
     }
   }
 
-  if @phase is not :releasing | :moving { return none }
+  if @phase is not :releasing | :moving { return :load_shifted(try @shifted_hoist(readings)) }
   for index, reading in readings {
-    if @watches[index].has_load_shifted(@rig.hoists[index], reading) { return :load_shifted(index) }
+    if @has_load_shifted(index, reading) { return :load_shifted(index) }
     if @watches[index].has_lost_torque(reading) { return :torque_lost(index) }
     if not @watches[index].follow(@rig, reading.count) {
       // Once a jam is cleared, the hoists need some travel to show it.
@@ -488,6 +488,25 @@ fn Group.watch_hoists(edit self, readings: [Reading], survey: Survey) -> Cause? 
 
   // A frame that sinks or runs away as a whole is still level, so the hazards wouldn't show it.
   :off_course(try survey.hoist_beyond(@rig.max_height_difference, @pacer.position()))
+}
+
+fn Group.shifted_hoist(self, readings: [Reading]) -> Size? {
+  require readings.size == @rig.hoists.size
+
+  for index, reading in readings {
+    if @has_load_shifted(index, reading) { return index }
+  }
+
+  none
+}
+
+fn Group.has_load_shifted(self, index: Size, reading: Reading) -> Bool {
+  require index < @rig.hoists.size
+
+  limit = @rig.hoists[index].max_load_shift
+  change = if @phase is :releasing | :moving { @watches[index].load_change(reading) } else { 0 }
+  known = @known_loads.get(index) else return change.abs() > limit
+  (Int(reading.load) - known).abs() > limit
 }
 
 fn Group.continue_move(edit self, readings: [Reading], survey: Survey) {

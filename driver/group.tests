@@ -41,7 +41,10 @@ fn Bench.new(phase: Phase, rig: Rig = three_hoists) -> Bench {
 
 fn Bench.go_on_to(edit self, phase: Phase) {
   while @group.phase != phase {
-    if @group.phase is :proving { @set_torques(1100) }
+    if @group.phase is :proving {
+      for edit reading in @readings { reading.torque = max(reading.load, 1000) * 11 / 10 }
+    }
+
     if @group.phase is :releasing { @set_brakes(:open) }
     if @group.phase is :moving { @group.stop() }
     _ = @tick()
@@ -894,4 +897,56 @@ test "each motor proves the greater of its own two loads" {
   bench.readings[weak].torque -= 1
   for _ in 0..99 { expect bench.tick().phase == :proving }
   bench.expect_stop(:torque_not_proved(weak))
+}
+
+// Follows the shared position for a tick, on which the move has to go on.
+fn Bench.run_on(edit self) -> Report {
+  @keep_up()
+  report = @tick()
+  expect report.phase == :moving
+  report
+}
+
+test "a load shift is measured from the known load, and not from the release" {
+  var bench = Bench.weighed()
+  bench.readings[1].load = 1200
+  bench.start(2 * meter)
+  bench.go_on_to(:moving)
+  for load in [i32(1300), 700] {
+    bench.readings[1].load = load
+    _ = bench.run_on()
+  }
+
+  bench.readings[1].load = each(1301, 699)
+  bench.expect_stop(:load_shifted(1))
+}
+
+test "a heavy hoist stops every lift on its first tick, and a move to where the frame hangs" {
+  var bench = Bench.weighed()
+  bench.readings[1].load = 1301
+  for target in [2 * meter, 2 * meter, meter + 1, meter] {
+    bench.start(target)
+    bench.expect_stop(:load_shifted(1))
+    expect not bench.park().is_locked
+  }
+}
+
+test "a hoist that turns heavy or light stops a move at once, unless a hazard comes first" {
+  var bench = Bench.weighed()
+  bench.start(each(0, 2 * meter))
+  bench.go_on_to(each(:proving, :releasing, :moving))
+  if each(false, true) { bench.group.stop() }
+  bench.set_torques(2200)  // A motor that showed less than its new load would have faded.
+  bench.readings[1].load = each(1301, 699)
+  (load, cause): (i32, Cause) =
+    each((1301, :load_shifted(1)), (99, :slack_chain(2)), (2001, :overload(2)))
+  bench.readings[2].load = load
+  bench.expect_stop(cause)
+}
+
+test "without known loads, a load may change as it likes before the release" {
+  var bench = Bench(:proving)
+  bench.readings[1].load = each(200, 1800)
+  bench.go_on_to(:moving)
+  _ = bench.run_on()
 }

@@ -13,7 +13,8 @@ pub data Hoist {
   // The chain is slack below min_load, and the hoist is overloaded above max_load.
   min_load: LoadLimit,
   max_load: LoadLimit,
-  // The most that the load may change, either way, once the brakes have been released.
+  // The most that the load may differ from its known load during a move, either way. If there's
+  // none, it's measured from the load at the release.
   max_load_shift: LoadLimit,
 } where min_load <= max_load, "min_load can't be above max_load"
 

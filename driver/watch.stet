@@ -1,6 +1,6 @@
 // What's remembered about one hoist, for the faults that no single reading shows.
 
-import ./rig { Hoist, Rig }
+import ./rig { Rig }
 import ./signals { Reading }
 import ./units { Force, Velocity, meter }
 
@@ -33,8 +33,9 @@ pub fn Watch.forget_travel(edit self) {
   @unseen_nm = 0
 }
 
-pub fn Watch.has_load_shifted(self, hoist: Hoist, reading: Reading) -> Bool {
-  (Int(reading.load) - Int(@load_at_release)).abs() > hoist.max_load_shift
+// How much the load has risen since the release.
+pub fn Watch.load_change(self, reading: Reading) -> Int {
+  Int(reading.load) - Int(@load_at_release)
 }
 
 // Whether the motor shows under half of a load that only it can be carrying. A load that has risen
