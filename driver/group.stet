@@ -4,7 +4,7 @@
 part group_rules, order_rules, report_rules
 
 import ./cause { Cause }
-import ./loads { LoadRefusal, UnusualLoad, first_unusual_load }
+import ./loads { LoadRefusal, Streak, UnusualLoad, first_unusual_load }
 import ./pacer { Pacer }
 import ./rig { Hoist, LoadLimit, Rig }
 import ./rules {
@@ -101,10 +101,12 @@ pub type Group {
   resting_heights: List<MeasuredHeight>,
   // This is empty until they're given.
   pub readonly known_loads: List<LoadLimit> = [],
+  streaks: List<Streak>,
 }
   where watches.size == rig.hoists.size,
     resting_heights.size == rig.hoists.size,
-    known_loads.size == 0 or known_loads.size == rig.hoists.size
+    known_loads.size == 0 or known_loads.size == rig.hoists.size,
+    streaks.size == rig.hoists.size
   claim @time_left_ms <= time_allowed(@rig, @phase)
   claim every hoist in @rig.hoists { @pacer.cruise_speed <= hoist.top_speed }
   claim not (@is_locked and @is_under_way())
@@ -121,7 +123,8 @@ pub fn Group.new(take rig: Rig, first_ticket: Size = 0) -> Group {
 
   watches = List.filled(rig.hoists.size, Watch.unused())
   resting_heights = List.filled(rig.hoists.size, MeasuredHeight(0))
-  Group { rig, latest_ticket: first_ticket, watches, resting_heights }
+  streaks = List.filled(rig.hoists.size, Streak {})
+  Group { rig, latest_ticket: first_ticket, watches, resting_heights, streaks }
 }
 
 // Returns the ticket for the next move, if the group is parked. Take it when the operator asks for
@@ -185,6 +188,7 @@ pub fn Group.start(edit self, move: Move) fails Refusal {
 
   // The next tick's readings will say where the move starts from.
   @pacer = Pacer(move.target, move.target, speed)
+  for edit streak in @streaks { streak = Streak {} }
   @cause = none
   @enter(:starting)
 }
@@ -309,6 +313,7 @@ pub fn Group.tick(edit self, readings: [Reading], edit orders: [Order]) -> Repor
     }
   }
 
+  @note_loads(readings)
   survey = Survey(@rig, readings)
   unusual_load = first_unusual_load(@rig, @known_loads, readings)
   @decide(readings, survey)
@@ -327,6 +332,14 @@ pub fn Group.tick(edit self, readings: [Reading], edit orders: [Order]) -> Repor
     highest: survey.highest.height,
     velocity,
     slowed_by: if is_slowed { trailing.hoist } else { none },
+  }
+}
+
+fn Group.note_loads(edit self, readings: [Reading]) {
+  require readings.size == @rig.hoists.size
+
+  for index, known in @known_loads {
+    @streaks[index].note(@rig.hoists[index], known, readings[index])
   }
 }
 
@@ -506,6 +519,10 @@ fn Group.has_load_shifted(self, index: Size, reading: Reading) -> Bool {
   limit = @rig.hoists[index].max_load_shift
   change = if @phase is :releasing | :moving { @watches[index].load_change(reading) } else { 0 }
   known = @known_loads.get(index) else return change.abs() > limit
+
+  // A hoist that's in relief may stay heavy or light, as long as it doesn't get much worse.
+  if @pacer.target < @pacer.start and @streaks[index].is_above { return change > limit }
+  if @pacer.target > @pacer.start and @streaks[index].is_below { return -change > limit }
   (Int(reading.load) - known).abs() > limit
 }
 

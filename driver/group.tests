@@ -42,7 +42,7 @@ fn Bench.new(phase: Phase, rig: Rig = three_hoists) -> Bench {
 fn Bench.go_on_to(edit self, phase: Phase) {
   while @group.phase != phase {
     if @group.phase is :proving {
-      for edit reading in @readings { reading.torque = max(reading.load, 1000) * 11 / 10 }
+      for edit reading in @readings { reading.torque = (max(reading.load, 1000) * 11).ceil_div(10) }
     }
 
     if @group.phase is :releasing { @set_brakes(:open) }
@@ -949,4 +949,106 @@ test "without known loads, a load may change as it likes before the release" {
   bench.readings[1].load = each(200, 1800)
   bench.go_on_to(:moving)
   _ = bench.run_on()
+}
+
+test "a hoist that's out the wrong way stops a move on its first tick, beside one in relief" {
+  var bench = Bench.weighed()
+  bench.readings[0].load = 699
+  bench.readings[1].load = 1301
+  (target, hoist) = each((2 * meter, 1), (0, 0), (meter, 0))
+  bench.start(target)
+  bench.expect_stop(:load_shifted(hoist))
+}
+
+// Begins a descent with hoist 1 at 1500 N, or a lift with every hoist at 500 N.
+fn Bench.in_relief(phase: Phase, is_lifting: Bool) -> Bench {
+  var bench = Bench.weighed()
+  if is_lifting { bench.set_loads(500) } else { bench.readings[1].load = 1500 }
+  bench.start(if is_lifting { 1100 * mm } else { 900 * mm })
+  bench.go_on_to(phase)
+  bench
+}
+
+test "a heavy hoist proves its shown load before a descent" {
+  var bench = Bench.in_relief(:proving, is_lifting: false)
+  expect bench.orders.map(order => order.motor) == [:hold(1200), :hold(1800), :hold(1200)]
+  bench.set_torques(1649)
+  expect bench.tick().phase == :proving
+  bench.set_torques(1650)
+  expect bench.tick().phase == :releasing
+}
+
+test "a heavy hoist may descend until it gains more than its shift limit on the release" {
+  var bench = Bench.in_relief(:moving, is_lifting: false)
+  bench.readings[1].load = 1800
+  _ = bench.run_on()
+  bench.readings[1].load = 1801
+  bench.expect_stop(:load_shifted(1))
+}
+
+test "relief ends for good once a load is within half its shift limit of the known one" {
+  is_lifting = each(false, true)
+  var bench = Bench.in_relief(:moving, is_lifting)
+  outward: i32 = if is_lifting { -1 } else { 1 }
+  for excess in [i32(151), 400, 150, 300] {
+    bench.readings[1].load = 1000 + outward * excess
+    _ = bench.run_on()
+  }
+
+  bench.readings[1].load = 1000 + outward * 301
+  bench.expect_stop(:load_shifted(1))
+
+  // The next move begins afresh.
+  _ = bench.park()
+  bench.start(if is_lifting { 2 * meter } else { 0 })
+  bench.go_on_to(:moving)
+}
+
+test "light hoists prove their known loads before a lift, and hold with them after Stop" {
+  var bench = Bench.in_relief(:proving, is_lifting: true)
+  bench.set_torques(1099)
+  bench.expect_orders(5, Order { motor: :hold(1200) })
+  bench.set_torques(1100)
+  bench.expect_orders(1, Order { motor: :hold(1200), release_brake: true })
+  bench.go_on_to(:moving)
+  bench.group.stop()
+  bench.expect_orders(5, Order { motor: :hold(1000) })
+}
+
+test "a light hoist may lift until it loses more than its shift limit on the release" {
+  var bench = Bench.in_relief(:moving, is_lifting: true)
+  bench.readings[2].load = 200
+  _ = bench.run_on()
+  (load, cause): (i32, Cause) =
+    each((199, :load_shifted(2)), (99, :slack_chain(2)), (1301, :load_shifted(2)))
+  bench.readings[2].load = load
+  bench.expect_stop(cause)
+}
+
+test "relief is measured from the release, whatever the load showed before it" {
+  var bench = Bench.in_relief(:proving, is_lifting: false)
+  bench.readings[1].load = 1900
+  bench.go_on_to(:moving)
+  bench.readings[1].load = 2000
+  _ = bench.run_on()
+  bench.readings[1].load = 2001
+  bench.expect_stop(:overload(1))
+}
+
+test "a tilt stops a move that's in relief" {
+  var bench = Bench.in_relief(:moving, each(false, true))
+  bench.readings[2].count = 1_020_001
+  bench.expect_stop(:out_of_level(Tilt { low: 0, high: 2 }))
+}
+
+test "a move that changes direction as it starts is judged by its new one, on all of its ticks" {
+  var bench = Bench.weighed()
+  (first_load, cause): (i32, Cause?) = each((849, none), (1400, :load_shifted(1)))
+  bench.set_torques(1000)  // The motors aren't idle yet.
+  bench.readings[1].load = first_load
+  bench.start(meter - 1)
+  expect bench.tick().phase == :starting
+  bench.set_heights(meter - 2)
+  bench.readings[1].load = 600
+  expect bench.tick().cause == cause
 }

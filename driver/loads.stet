@@ -1,6 +1,6 @@
 // How the loads that the sensors show compare with the known ones, from the rigging plot.
 
-import ./rig { LoadLimit, Rig }
+import ./rig { Hoist, LoadLimit, Rig }
 import ./signals { Reading }
 
 // A hoist that shows more than its shift limit above its known load, or below it.
@@ -26,6 +26,16 @@ pub LoadRefusal is Shown {
       :outside_limits(hoist) => "hoist {hoist}'s known load is outside its limits"
     }
   }
+}
+
+// Whether every tick of a move has shown a hoist more than half its shift limit above its known
+// load, or below it. Both are kept, since the move's direction can change while it's starting.
+pub data Streak { is_above: Bool = true, is_below: Bool = true }
+
+pub fn Streak.note(edit self, hoist: Hoist, known: LoadLimit, reading: Reading) {
+  excess = Int(reading.load) - known
+  if 2 * excess <= hoist.max_load_shift { @is_above = false }
+  if -2 * excess <= hoist.max_load_shift { @is_below = false }
 }
 
 pub fn first_unusual_load(rig: Rig, known_loads: [LoadLimit], readings: [Reading]) -> UnusualLoad? {

@@ -1,6 +1,6 @@
 // The frames that the rehearsals in this folder share.
 
-import hoists { Hoist, Rig, meter, mm }
+import hoists { Height, Hoist, Rig, meter, mm }
 import hoists/rehearsal { Rehearsal }
 
 // The second hoist's counter rolls over just above 1.2 m.
@@ -41,11 +41,13 @@ pub fn hung_at_one_meter() -> Rehearsal {
   stage
 }
 
+pub fn pair_at_one_meter() -> Rehearsal { pair_at(meter) }
+
 // The two hoists of README.md's example.
-pub fn pair_at_one_meter() -> Rehearsal {
+pub fn pair_at(height: Height) -> Rehearsal {
   fast = truss.hoists[0]
   strong = Hoist { ..fast, top_speed: 130 * mm, max_load: 10_000 }
-  Rehearsal(Rig { ..truss, hoists: [fast, strong] }, [2800, 6500], meter)
+  Rehearsal(Rig { ..truss, hoists: [fast, strong] }, [2800, 6500], height)
 }
 
 // Two seconds into a move of a meter, up or down.
