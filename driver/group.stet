@@ -320,7 +320,8 @@ pub fn Group.tick(edit self, readings: [Reading], edit orders: [Order]) -> Repor
 
   trailing = survey.trailing(@pacer.is_lifting())
   is_slowed = @phase is :moving and @pacer.is_held_back(@rig, trailing.height)
-  velocity = @give_orders(readings, trailing.height, edit orders)
+  is_creeping = unusual_load is not none
+  velocity = @give_orders(readings, trailing.height, is_creeping, edit orders)
   Report {
     phase: @phase,
     cause: @cause,
@@ -651,6 +652,7 @@ fn Group.give_orders(
   edit self,
   readings: [Reading],
   trailing: MeasuredHeight,
+  is_creeping: Bool,
   edit orders: [Order],
 ) -> Velocity {
   require readings.size == @rig.hoists.size, orders.size == @rig.hoists.size
@@ -685,10 +687,10 @@ fn Group.give_orders(
   }
 
   position = @pacer.position()
-  velocity = @pacer.advance(@rig, trailing)
+  velocity = @pacer.advance(@rig, trailing, is_creeping)
 
   // Catching up is kept gentle, so that a slow move is slow for every hoist.
-  max_correction = @pacer.cruise_speed.ceil_div(4)
+  max_correction = @pacer.full_speed(@rig, is_creeping).ceil_div(4)
   for index, hoist in @rig.hoists {
     height = hoist.height_at(readings[index].count)
     correction = ((position - height) * @rig.gain).clamp(-max_correction, max_correction)

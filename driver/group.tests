@@ -1052,3 +1052,49 @@ test "a move that changes direction as it starts is judged by its new one, on al
   bench.readings[1].load = 600
   expect bench.tick().cause == cause
 }
+
+// Follows the shared position until the move ends, and returns its highest speed on the way.
+fn Bench.run_to_the_end(edit self) -> Int {
+  var fastest = 0
+  while @group.phase is :moving {
+    @keep_up()
+    fastest = max(fastest, @tick().velocity.abs())
+  }
+
+  fastest
+}
+
+test "a move creeps all the way if a hoist stays heavy or light, and arrives" {
+  var bench = Bench.in_relief(:moving, each(false, true))
+  expect bench.run_to_the_end() == 10 * mm and bench.park().cause == :arrived
+}
+
+test "a move creeps at the rig's own creep speed, or at its own if that's less" {
+  (creep_speed, expected) = each((30 * mm, 30 * mm), (meter, 100 * mm))
+  var bench = Bench.weighed(Rig { ..three_hoists, creep_speed })
+  bench.readings[1].load = 1500
+  bench.start(900 * mm)
+  bench.go_on_to(:moving)
+  expect bench.run_to_the_end() == expected
+}
+
+test "a move gains speed as usual once no hoist is light, and creeps at once if one is again" {
+  var bench = Bench.in_relief(:moving, is_lifting: true)
+  bench.set_loads(700)
+  bench.readings[2].load = 699
+  for _ in 0..20 { _ = bench.run_on() }
+  expect bench.run_on().velocity == 10 * mm
+  bench.set_loads(700)
+  for step in 1..=45 { expect bench.run_on().velocity == 10 * mm + step * 2 * mm }
+  bench.readings[0].load = 699
+  expect bench.run_on().velocity == 10 * mm
+}
+
+test "a hoist that's catching up with a creeping move adds a quarter of the creep speed" {
+  var bench = Bench.in_relief(:moving, is_lifting: false)
+  for _ in 0..20 { _ = bench.run_on() }
+  bench.keep_up()
+  bench.readings[0].count += 4000
+  _ = bench.tick()
+  expect bench.orders.map(order => order.motor) == [:run(-12_500), :run(-10_000), :run(-10_000)]
+}

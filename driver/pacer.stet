@@ -39,14 +39,24 @@ pub fn Pacer.percent_at(self, height: MeasuredHeight) -> Int {
   if @target == @start { 0 } else { ((height - @start) * 100 / (@target - @start)).clamp(0, 100) }
 }
 
+// The move's speed on this tick, once it has ramped up.
+pub fn Pacer.full_speed(self, rig: Rig, is_creeping: Bool) -> Speed {
+  if is_creeping { min(@cruise_speed, rig.creep_speed) } else { @cruise_speed }
+}
+
 // Moves on by one tick, and returns the velocity over that tick. `trailing` is the height of the
 // hoist that has furthest to go.
-pub fn Pacer.advance(edit self, rig: Rig, trailing: MeasuredHeight) -> Velocity {
+pub fn Pacer.advance(
+  edit self,
+  rig: Rig,
+  trailing: MeasuredHeight,
+  is_creeping: Bool = false,
+) -> Velocity {
   claim @steps_from(old self, result, rig)
   claim @waits_for(trailing, old self, rig)
   claim @position_nm != old @position_nm or not (old self).may_go_on(trailing, rig)
 
-  @speed = min(@ramped_speed(rig), @speed_limit(rig, trailing))
+  @speed = min(@ramped_speed(rig), @speed_limit(rig, trailing, @full_speed(rig, is_creeping)))
   step_nm = min(@speed * rig.tick_ms, @remaining_nm())
   pace = min(@speed, @remaining_nm() / rig.tick_ms)
   if @is_lifting() {
@@ -73,11 +83,11 @@ fn slowing_zone(rig: Rig) -> Int { rig.max_height_difference / 4 }
 
 // The speed falls evenly to zero as the last of the room is used up. This ignores the rig's
 // acceleration, since a level frame matters more than a smooth ride.
-fn Pacer.speed_limit(self, rig: Rig, trailing: MeasuredHeight) -> Pace {
+fn Pacer.speed_limit(self, rig: Rig, trailing: MeasuredHeight, full_speed: Speed) -> Pace {
   room = @room(rig, trailing)
   if room <= 0 { return 0 }
   zone = slowing_zone(rig)
-  slowed = if room < zone { @cruise_speed * room / zone } else { @cruise_speed }
+  slowed = if room < zone { full_speed * room / zone } else { full_speed }
 
   // A long tick could otherwise step over the whole zone.
   min(slowed, room * 1000 / rig.tick_ms)

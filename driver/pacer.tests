@@ -64,6 +64,15 @@ test "it settles at the speed of a slow hoist" {
   expect pacer.advance(usual, height) == 40 * mm
 }
 
+test "it slows evenly from the creep speed too" {
+  var pacer = Pacer(0, meter, 100 * mm)
+  for _ in 0..100 {
+    _ = pacer.advance(usual, pacer.position(), is_creeping: true)
+  }
+
+  expect pacer.advance(usual, pacer.position() - 6 * mm, is_creeping: true) == 8 * mm
+}
+
 test "it slows evenly as its lead grows from 5 mm to 10 mm" {
   direction = each(1, -1)
   (lead, speed) = each((5 * mm, 100 * mm), (6 * mm, 80 * mm), (9 * mm, 20 * mm), (10 * mm, 0))
