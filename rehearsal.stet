@@ -74,9 +74,10 @@ pub fn Rehearsal.new(take rig: Rig, weights: [Size], height: Height = 0) -> Rehe
 }
 
 // Gives a fresh command, as an operator does by pressing Go.
-pub fn Rehearsal.go(edit self, target: Height, speed: Speed) fails Refusal {
+pub fn Rehearsal.go(edit self, target: Height, speed: Speed, is_set_down: Bool = false)
+    fails Refusal {
   ticket = @group.ticket() else fail :not_parked
-  @group.start(Move { ticket, target, speed })
+  @group.start(Move { ticket, target, speed, is_set_down })
 }
 
 // Runs one control tick, and then the hoists until the next is due.

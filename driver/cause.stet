@@ -14,11 +14,12 @@ pub type Cause =
   | brake_not_open(Size)
   | brake_not_closed(Size)
   | slipped(Size)
+  | set_down(Size)
 
 // The lowest hoist and the highest.
 pub data Tilt { low: Size, high: Size }
 
-pub fn Cause.is_fault(self) -> Bool { self is not :arrived | :requested }
+pub fn Cause.is_fault(self) -> Bool { self is not :arrived | :requested | :set_down(_) }
 
 pub Cause is Shown {
   fn text(self) -> Text {
@@ -37,6 +38,7 @@ pub Cause is Shown {
       :brake_not_open(hoist) => "hoist {hoist}'s brake wasn't open when it should have been"
       :brake_not_closed(hoist) => "hoist {hoist}'s brake wasn't closed when it should have been"
       :slipped(hoist) => "hoist {hoist} has slipped from its resting height"
+      :set_down(hoist) => "hoist {hoist} has set its load down"
     }
   }
 }

@@ -17,4 +17,5 @@ test words {
   :brake_not_closed(11)                   => "hoist 11's brake wasn't closed when it should have been"
   :torque_lost(12)                        => "hoist 12's motor has let go of the load"
   :slipped(13)                            => "hoist 13 has slipped from its resting height"
+  :set_down(14)                           => "hoist 14 has set its load down"
 }

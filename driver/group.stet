@@ -50,8 +50,10 @@ type Rest = unmeasured | resting | released
 // held down, sent twice or delayed past a stop or a hazard can't restart anything.
 pub type Ticket = Int
 
-pub data Move { ticket: Ticket, target: Height, speed: Speed }
-pub type Refusal = not_parked | stale_ticket | target_out_of_range | locked
+// A set-down creeps, and ends early once the floor has taken nearly all of one hoist's load.
+pub data Move { ticket: Ticket, target: Height, speed: Speed, is_set_down: Bool = false }
+
+pub type Refusal = not_parked | stale_ticket | target_out_of_range | locked | no_known_loads
 
 pub Refusal is Shown {
   fn text(self) -> Text {
@@ -60,6 +62,7 @@ pub Refusal is Shown {
       :stale_ticket => "the command wasn't made since the group last parked"
       :target_out_of_range => "the target is outside the rig's range"
       :locked => "the group is locked until a rigger clears it"
+      :no_known_loads => "a set-down needs known loads"
     }
   }
 }
@@ -90,6 +93,8 @@ pub type Group {
   latest_ticket: Ticket,
   cause: Cause? = none,
   pacer: Pacer = Pacer(0, 0, 1),
+  // Whether the latest move is a set-down.
+  is_set_down: Bool = false,
   time_left_ms: Milliseconds = 0,
   is_stop_requested: Bool = false,
   pub readonly is_locked: Bool = false,
@@ -182,12 +187,14 @@ pub fn Group.start(edit self, move: Move) fails Refusal {
   if @is_locked { fail :locked }
   if move.ticket != @latest_ticket { fail :stale_ticket }
   if not (@rig.lowest_target <= move.target <= @rig.highest_target) { fail :target_out_of_range }
+  if move.is_set_down and @known_loads.is_empty() { fail :no_known_loads }
 
   var speed = move.speed
   for hoist in @rig.hoists { speed = min(speed, hoist.top_speed) }
 
   // The next tick's readings will say where the move starts from.
   @pacer = Pacer(move.target, move.target, speed)
+  @is_set_down = move.is_set_down
   for edit streak in @streaks { streak = Streak {} }
   @cause = none
   @enter(:starting)
@@ -320,7 +327,7 @@ pub fn Group.tick(edit self, readings: [Reading], edit orders: [Order]) -> Repor
 
   trailing = survey.trailing(@pacer.is_lifting())
   is_slowed = @phase is :moving and @pacer.is_held_back(@rig, trailing.height)
-  is_creeping = unusual_load is not none
+  is_creeping = @is_set_down or unusual_load is not none
   velocity = @give_orders(readings, trailing.height, is_creeping, edit orders)
   Report {
     phase: @phase,
@@ -520,36 +527,69 @@ fn Group.has_load_shifted(self, index: Size, reading: Reading) -> Bool {
   limit = @rig.hoists[index].max_load_shift
   change = if @phase is :releasing | :moving { @watches[index].load_change(reading) } else { 0 }
   known = @known_loads.get(index) else return change.abs() > limit
+  excess = Int(reading.load) - known
+  if @is_set_down and -excess > limit { return false }
 
   // A hoist that's in relief may stay heavy or light, as long as it doesn't get much worse.
   if @pacer.target < @pacer.start and @streaks[index].is_above { return change > limit }
   if @pacer.target > @pacer.start and @streaks[index].is_below { return -change > limit }
-  (Int(reading.load) - known).abs() > limit
+  excess.abs() > limit
 }
 
 fn Group.continue_move(edit self, readings: [Reading], survey: Survey) {
   require readings.size == @rig.hoists.size
 
-  match @phase {
-    :starting => match readings.find_where(reading => pulls(reading, off_percent, reading.load)) {
-      some(hoist) => @stop_if_late(:torque_while_off(hoist))
-      none => @enter(:proving)
-    }
-    :proving => match @unproved_motor(readings) {
-      some(hoist) => @stop_if_late(:torque_not_proved(hoist))
-      none => {
-        for index, reading in readings {
-          @watches[index].begin_move(reading, @load_to_prove(index, reading))
-        }
+  unfinished = @unfinished_step(readings)
+  if unfinished is some(fault) and @time_left_ms == 0 {
+    @stop_for(fault)
+  } else if @landed_hoist(readings) is some(hoist) {
+    @stop_for(:set_down(hoist))
+  } else if unfinished is none {
+    @take_next_step(readings, survey)
+  }
+}
 
-        @rest = :released
-        @enter(:releasing)
+// Returns the motor or brake that this phase is waiting for, as the fault that it is if it's late.
+fn Group.unfinished_step(self, readings: [Reading]) -> Cause? {
+  match @phase {
+    :starting => :torque_while_off(try readings.find_where(reading => {
+      pulls(reading, off_percent, reading.load)
+    }))
+    :proving => :torque_not_proved(try @unproved_motor(readings))
+    :releasing => :brake_not_open(try unopened_brake(readings))
+    :parked | :moving | :stopping | :holding(_) => none
+  }
+}
+
+// Returns the first hoist that ends a set-down. Its chain is still taut, so the frame can lift
+// again.
+fn Group.landed_hoist(self, readings: [Reading]) -> Size? {
+  require readings.size == @rig.hoists.size
+
+  if not @is_set_down { return none }
+  for index, known in @known_loads {
+    hoist = @rig.hoists[index]
+    load = Int(readings[index].load)
+    if known - load > hoist.max_load_shift and load <= 2 * hoist.min_load { return index }
+  }
+
+  none
+}
+
+fn Group.take_next_step(edit self, readings: [Reading], survey: Survey) {
+  require readings.size == @rig.hoists.size
+
+  match @phase {
+    :starting => @enter(:proving)
+    :proving => {
+      for index, reading in readings {
+        @watches[index].begin_move(reading, @load_to_prove(index, reading))
       }
+
+      @rest = :released
+      @enter(:releasing)
     }
-    :releasing => match unopened_brake(readings) {
-      some(hoist) => @stop_if_late(:brake_not_open(hoist))
-      none => @enter(:moving)
-    }
+    :releasing => @enter(:moving)
     :moving => if @pacer.has_arrived()
         and survey.hoist_beyond(@rig.tolerance, @pacer.target) is none {
       @stop_for(:arrived)
@@ -622,10 +662,6 @@ fn Group.stop_for(edit self, cause: Cause) {
 
   // A dead counter looks like a jam, and each new try would run its hoist further unseen.
   if cause is :stalled(_) { @is_locked = true }
-}
-
-fn Group.stop_if_late(edit self, cause: Cause) {
-  if @time_left_ms == 0 { @stop_for(cause) }
 }
 
 // A fault during an ordinary stop becomes its cause. After another fault, it's likely an effect.

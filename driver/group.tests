@@ -389,6 +389,7 @@ test "each refusal says what's wrong" {
     "the command wasn't made since the group last parked",
     "the target is outside the rig's range",
     "the group is locked until a rigger clears it",
+    "a set-down needs known loads",
   ]
 }
 
@@ -1097,4 +1098,127 @@ test "a hoist that's catching up with a creeping move adds a quarter of the cree
   bench.readings[0].count += 4000
   _ = bench.tick()
   expect bench.orders.map(order => order.motor) == [:run(-12_500), :run(-10_000), :run(-10_000)]
+}
+
+fn Bench.set_down(edit self, target: Height) {
+  @group.start(Move { ..@move_to(target), is_set_down: true })
+}
+
+// Takes a set-down from 1000 mm to 900 mm as far as the first tick of a phase.
+fn Bench.setting_down(phase: Phase) -> Bench {
+  var bench = Bench.weighed()
+  bench.set_down(900 * mm)
+  bench.go_on_to(phase)
+  bench
+}
+
+test "a set-down is refused without known loads, if nothing else is wrong with it" {
+  var bench = Bench.parked_at_one_meter(), locked = Bench.stalled()
+  move = Move { ..bench.move_to(0), is_set_down: true }
+  expect bench.group.start(move) fails :no_known_loads
+  expect bench.group.start(Move { ..move, ticket: move.ticket - 1 }) fails :stale_ticket
+  expect bench.set_down(-1) fails :target_out_of_range
+  expect locked.set_down(0) fails :not_parked
+  _ = locked.park()
+  expect locked.set_down(0) fails :locked
+  expect bench.group.start(Move { ..move, is_set_down: false }) succeeds
+}
+
+test "a set-down ends when a light hoist shows twice its slack limit, and can't go on from there" {
+  var bench = Bench.setting_down(:moving)
+  for load in reverse 201..=1000 {
+    bench.set_loads(i32(load))
+    expect -10 * mm <= bench.run_on().velocity < 0
+  }
+
+  bench.readings[1].load = 200
+  bench.readings[2].load = 200
+  bench.expect_stop(:set_down(1))
+  report = bench.park()
+  expect report.cause == :set_down(1) and not report.is_locked and report.percent == 79
+
+  bench.set_down(900 * mm)
+  bench.expect_stop(:set_down(1))
+  _ = bench.park()
+  bench.start(900 * mm)
+  bench.expect_stop(:load_shifted(0))
+}
+
+test "a set-down ends in any phase, unless there's a fault or Stop was pressed" {
+  var bench = Bench.setting_down(each(under_way))
+  if bench.group.phase is :proving { bench.set_torques(1100) }
+  bench.readings[1].load = 200
+  cause: Cause = each(:set_down(1), :requested, :slack_chain(2), :overload(2))
+  if cause is :requested { bench.group.stop() }
+  if cause is :slack_chain(_) { bench.readings[2].load = 99 }
+  if cause is :overload(_) { bench.readings[2].load = 2001 }
+  bench.expect_stop(cause)
+}
+
+test "a heavy hoist, a tilt or a motor that lets go is still a fault in a set-down" {
+  var bench = Bench.setting_down(:moving)
+  bench.readings[1].load = each(1000, 200)
+  cause: Cause = each(:load_shifted(2), :out_of_level(Tilt { low: 0, high: 2 }), :torque_lost(2))
+  if cause is :load_shifted(_) { bench.readings[2].load = 1301 }
+  if cause is :out_of_level(_) { bench.readings[2].count = 1_020_001 }
+  if cause is :torque_lost(_) { bench.readings[2].torque = 0 }
+  bench.expect_stop(cause)
+}
+
+test "a brake that's late on the tick that would end a set-down is the cause" {
+  var bench = Bench.setting_down(:releasing)
+  bench.expect_orders(49, Order { motor: :hold(1200), release_brake: true })
+  bench.readings[1].load = 200
+  bench.expect_stop(:brake_not_open(0))
+}
+
+test "a fault while the brakes close replaces a set-down" {
+  var bench = Bench.setting_down(:moving)
+  bench.readings[1].load = 200
+  bench.expect_stop(:set_down(1))
+  cause: Cause = each(:slack_chain(2), :torque_lost(2), :brake_not_closed(0))
+  if cause is :slack_chain(_) { bench.readings[2].load = 99 }
+  if cause is :torque_lost(_) { bench.readings[2].torque = 0 }
+  bench.go_on_to(:holding(0))
+  expect bench.park().cause == cause
+}
+
+test "a set-down that meets no floor creeps to its target, and the next move runs as usual" {
+  var bench = Bench.setting_down(:moving)
+  expect bench.run_to_the_end() == 10 * mm
+  report = bench.park()
+  expect report.cause == :arrived and report.percent == 100 and report.lowest == 900 * mm
+  bench.start(0)
+  bench.go_on_to(:moving)
+  expect bench.run_to_the_end() == 100 * mm
+}
+
+test "a set-down that lands on the tick that it would arrive has set down" {
+  var bench = Bench.weighed()
+  bench.set_down(meter)
+  bench.go_on_to(:moving)
+  bench.readings[0].load = 200
+  bench.expect_stop(:set_down(0))
+}
+
+test "a hoist that carries little doesn't end a set-down unless it's light" {
+  var bench = Bench.weighed()
+  bench.group.set_known_loads([450, 1000, 1000])
+  bench.readings[0].load = 150
+  bench.set_down(900 * mm)
+  bench.go_on_to(:moving)
+  _ = bench.run_on()
+  bench.readings[0].load = 149
+  bench.expect_stop(:set_down(0))
+}
+
+test "a set-down takes a heavy hoist down in relief, but never up" {
+  var down = Bench.weighed()
+  down.readings[1].load = 1500
+  var up = copy down
+  down.set_down(900 * mm)
+  down.go_on_to(:moving)
+  _ = down.run_on()
+  up.set_down(1100 * mm)
+  up.expect_stop(:load_shifted(1))
 }

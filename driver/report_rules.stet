@@ -77,7 +77,22 @@ pub spec fn Group.bears_out(self, cause: Cause, readings: [Reading]) -> Bool {
     :slipped(i) => i < size
       and @shows_slip(readings, i)
       and every j in 0..i { not @shows_slip(readings, j) }
+    :set_down(i) => i < size
+      and @shows_landing(readings, i)
+      and every j in 0..i { not @shows_landing(readings, j) }
   }
+}
+
+spec fn Group.shows_landing(self, readings: [Reading], i: Int) -> Bool {
+  require 0 <= i < readings.size, readings.size == @rig.hoists.size
+
+  @is_set_down and @is_light(readings, i) and readings[i].load <= 2 * @rig.hoists[i].min_load
+}
+
+pub spec fn Group.is_light(self, readings: [Reading], i: Int) -> Bool {
+  require 0 <= i < readings.size, readings.size == @rig.hoists.size
+
+  i < @known_loads.size and readings[i].load < @known_loads[i] - @rig.hoists[i].max_load_shift
 }
 
 spec fn Group.reports(self, report: Report, before: Pacer, readings: [Reading]) -> Bool {
