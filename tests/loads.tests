@@ -2,7 +2,7 @@
 
 import hoists { meter, mm }
 import hoists/rehearsal { Obstacle }
-import ./stage { is_at, pair_at }
+import ./stage { hung_at_one_meter, is_at, pair_at }
 
 test "pressing Go against a snag doesn't pull any harder, and one descent backs off it" {
   var stage = pair_at(3 * meter)
@@ -31,4 +31,54 @@ test "one set-down lands a truss with its chains taut, and one Go lifts it again
   stage.go(1200 * mm, 100 * mm)
   expect stage.finish().cause == :arrived and is_at(stage, 1200 * mm, mm)
   expect stage.elapsed - began < 20s
+}
+
+data Press { is_lifting: Bool, is_set_down: Bool, speed: Int where 20 * mm <= it <= 130 * mm }
+
+type Presses = List<Press> where it.size <= 6
+type OneOfThree = Int where 0 <= it < 3
+type SnagStiffness = Int where 15 <= it <= 100
+
+test "whatever is pressed under a snag, the frame never rises while heavy, and can back off" (
+  presses: Presses,
+  snagged: OneOfThree,
+  stiffness: SnagStiffness,
+) {
+  var stage = hung_at_one_meter()
+  stage.group.set_known_loads([3000, 7000, 1500])
+  stage.machines[snagged].snag = Obstacle { height: 1005 * mm, stiffness }
+  for press in presses {
+    stage.go(if press.is_lifting { 2 * meter } else { meter }, press.speed, press.is_set_down)
+    while stage.group.phase is not :parked {
+      report = stage.tick()
+      expect report.hazard is none and (report.velocity <= 0 or report.unusual_load is none)
+    }
+
+    expect stage.tick().cause == if press.is_lifting { :load_shifted(snagged) } else { :arrived }
+  }
+
+  stage.go(meter, 100 * mm)
+  expect stage.finish().cause == :arrived and is_at(stage, meter, 1250)
+}
+
+data Floor { depth: Int where mm <= it <= 15 * mm, stiffness: Int where 100 <= it <= 500 }
+
+test "a frame lands on an uneven floor with no chain slack, and lifts off it" (floors: [Floor; 3]) {
+  var stage = hung_at_one_meter()
+  stage.group.set_known_loads([3000, 7000, 1500])
+  for index, floor in floors {
+    stage.machines[index].floor = Obstacle {
+      height: meter - floor.depth,
+      stiffness: floor.stiffness,
+    }
+  }
+
+  for _ in 0..3 {
+    stage.go(0, 100 * mm, is_set_down: true)
+    report = stage.finish()
+    expect report.cause is some(:set_down(_)) and report.hazard is none
+  }
+
+  stage.go(meter, 100 * mm)
+  expect stage.finish().cause == :arrived and is_at(stage, meter, 1250)
 }
