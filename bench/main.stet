@@ -11,15 +11,19 @@ const hoist = Hoist {
 }
 
 fn main() {
-  for size in [4, 16, 64] { time_move(size, 1000 * meter) }
-  time_move(100_000, meter)
+  for are_loads_known in [false, true] {
+    Console.print(if are_loads_known { "With known loads" } else { "Without known loads" })
+    for size in [4, 16, 64] { time_move(size, 1000 * meter, are_loads_known) }
+    time_move(100_000, meter, are_loads_known)
+  }
 }
 
-fn time_move(size: Size, target: hoists.Height) {
+fn time_move(size: Size, target: hoists.Height, are_loads_known: Bool) {
   var group =
     Group(Rig { hoists: List.filled(size, hoist), lowest_target: 0, highest_target: target })
   var readings = List.filled(size, Reading { count: 0, load: 3000, torque: 0, brake: :closed })
   var orders = List.filled(size, Order {}), ticks = 0
+  if are_loads_known { group.set_known_loads(List.filled(size, 3000)) }
   group.start(Move {
     ticket: group.ticket() else panic("a new group is parked"),
     target,
