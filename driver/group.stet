@@ -496,9 +496,13 @@ fn Group.watch_hoists(edit self, readings: [Reading], survey: Survey) -> Cause? 
     }
   }
 
-  if @phase is not :releasing | :moving { return :load_shifted(try @shifted_hoist(readings)) }
+  if @phase is not :releasing | :moving {
+    return :load_shifted(try @shift_before_release(readings))
+  }
+
   for index, reading in readings {
-    if @has_load_shifted(index, reading) { return :load_shifted(index) }
+    change = @watches[index].load_change(reading)
+    if @has_load_shifted(index, reading, change) { return :load_shifted(index) }
     if @watches[index].has_lost_torque(reading) { return :torque_lost(index) }
     if not @watches[index].follow(@rig, reading.count) {
       // Once a jam is cleared, the hoists need some travel to show it.
@@ -511,21 +515,21 @@ fn Group.watch_hoists(edit self, readings: [Reading], survey: Survey) -> Cause? 
   :off_course(try survey.hoist_beyond(@rig.max_height_difference, @pacer.position()))
 }
 
-fn Group.shifted_hoist(self, readings: [Reading]) -> Size? {
+fn Group.shift_before_release(self, readings: [Reading]) -> Size? {
   require readings.size == @rig.hoists.size
 
   for index, reading in readings {
-    if @has_load_shifted(index, reading) { return index }
+    if @has_load_shifted(index, reading, change: 0) { return index }
   }
 
   none
 }
 
-fn Group.has_load_shifted(self, index: Size, reading: Reading) -> Bool {
+// `change` is how much the load has risen since the release.
+fn Group.has_load_shifted(self, index: Size, reading: Reading, change: Int) -> Bool {
   require index < @rig.hoists.size
 
   limit = @rig.hoists[index].max_load_shift
-  change = if @phase is :releasing | :moving { @watches[index].load_change(reading) } else { 0 }
   known = @known_loads.get(index) else return change.abs() > limit
   excess = Int(reading.load) - known
   if @is_set_down and -excess > limit { return false }
