@@ -3,7 +3,7 @@
 import ./driver/rules { height_of, is_beyond_margin }
 import ./hoists { Group, Move, Order, Reading, Rig, Ticket }
 
-pub type Event = tick(List<Reading>) | start(Move) | stop | clear_lock
+pub type Event = tick(List<Reading>) | start(Move) | stop | set_known_loads(List<Int>) | clear_lock
 
 // Once a move has ended, no brake is released and no motor runs, whatever happens next, unless a
 // command quotes a later ticket than that move did.
@@ -25,6 +25,7 @@ pub fn stays_stopped(
       :start(move) if move.ticket > first.ticket => return true
       :start(move) => group.start(move) catch _ {}
       :stop => group.stop()
+      :set_known_loads(loads) => group.set_known_loads(loads) catch _ {}
       :clear_lock => group.clear_lock()
       :tick(readings) => {
         report = group.tick(readings, edit orders)
@@ -65,6 +66,20 @@ pub fn a_hazard_cancels_the_ticket(
   is_safe == was_safe or moves_nothing(edit group, ticket, events, edit orders)
 }
 
+// Nor can a command whose ticket was taken before the group was given known loads.
+pub fn known_loads_cancel_the_ticket(
+  edit group: Group,
+  loads: [Int],
+  events: [Event],
+  edit orders: [Order],
+) -> Bool {
+  claim result
+
+  ticket = group.ticket() else return true
+  group.set_known_loads(loads) catch _ { return true }
+  moves_nothing(edit group, ticket, events, edit orders)
+}
+
 fn moves_nothing(edit group: Group, ticket: Ticket, events: [Event], edit orders: [Order]) -> Bool {
   proved require group.has_canceled(ticket)
 
@@ -77,6 +92,7 @@ fn moves_nothing(edit group: Group, ticket: Ticket, events: [Event], edit orders
       :start(move) if move.ticket > ticket => return true
       :start(move) => group.start(move) catch _ {}
       :stop => group.stop()
+      :set_known_loads(loads) => group.set_known_loads(loads) catch _ {}
       :clear_lock => group.clear_lock()
       :tick(readings) => {
         _ = group.tick(readings, edit orders)
@@ -100,6 +116,7 @@ pub fn outlasts_the_brakes(edit group: Group, events: [Event], edit orders: [Ord
     match event {
       :start(move) => group.start(move) catch _ {}
       :stop => group.stop()
+      :set_known_loads(loads) => group.set_known_loads(loads) catch _ {}
       :clear_lock => group.clear_lock()
       :tick(readings) => {
         _ = group.tick(readings, edit orders)
@@ -141,6 +158,7 @@ pub fn catches_a_dead_counter(
     match event {
       :start(move) => group.start(move) catch _ {}
       :stop => group.stop()
+      :set_known_loads(loads) => group.set_known_loads(loads) catch _ {}
       :clear_lock => group.clear_lock()
       :tick(readings) => {
         if readings[hoist].count != count { return true }
@@ -177,6 +195,7 @@ pub fn stays_locked(edit group: Group, events: [Event], edit orders: [Order]) ->
         group.start(move) catch _ {}
       }
       :stop => group.stop()
+      :set_known_loads(loads) => group.set_known_loads(loads) catch _ {}
       :clear_lock => {
         is_clear_given = true
         group.clear_lock()
@@ -216,6 +235,7 @@ pub fn catches_a_slip(take rig: Rig, events: [Event], edit orders: [Order]) -> B
     match event {
       :start(move) => group.start(move) catch _ {}
       :stop => group.stop()
+      :set_known_loads(loads) => group.set_known_loads(loads) catch _ {}
       :clear_lock => group.clear_lock()
       :tick(readings) => {
         was_locked = group.is_locked
@@ -257,4 +277,43 @@ fn has_strayed(rig: Rig, at_rest: [Reading], readings: [Reading]) -> Bool {
   }
 
   false
+}
+
+// However often Go is pressed, the shared position never rises while a hoist shows more than its
+// shift limit above the latest load that it was given. Only in a set-down does it fall while one
+// shows more than that below.
+pub fn minds_the_known_loads(take rig: Rig, events: [Event], edit orders: [Order]) -> Bool {
+  claim result
+
+  var group = Group(rig), given = List<Int>(), is_set_down = false
+  for event in events {
+    invariant is_set_down == group.is_setting_down()
+    invariant given.size == group.known_loads.size
+    invariant every i, load in given { load == group.known_loads[i] }
+
+    match event {
+      :start(move) => {
+        group.start(move) catch _ { continue }
+        is_set_down = move.is_set_down
+      }
+      :stop => group.stop()
+      :set_known_loads(loads) => {
+        group.set_known_loads(loads) catch _ { continue }
+        given = loads
+      }
+      :clear_lock => group.clear_lock()
+      :tick(readings) => {
+        velocity = group.tick(readings, edit orders).velocity
+        for index, load in given {
+          limit = group.rig.hoists[index].max_load_shift
+          if velocity > 0 and readings[index].load > load + limit { return false }
+          if velocity < 0 and readings[index].load < load - limit and not is_set_down {
+            return false
+          }
+        }
+      }
+    }
+  }
+
+  true
 }

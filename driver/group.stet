@@ -1,7 +1,7 @@
 // The driver. Each tick takes every hoist's reading, makes one decision for the whole group, and
 // only then writes the orders, so no hoist can act on news that another hasn't had.
 
-part group_rules, order_rules, report_rules
+part group_rules, load_rules, order_rules, report_rules
 
 import ./cause { Cause }
 import ./loads { LoadRefusal, Streak, UnusualLoad, first_unusual_load }
@@ -122,6 +122,7 @@ pub type Group {
 pub fn Group.new(take rig: Rig, first_ticket: Size = 0) -> Group {
   claim result.ticket() == first_ticket and result.cause is none and not result.is_stop_requested
   claim not result.is_locked and result.rest is :unmeasured and not result.had_hazard
+  claim result.known_loads.is_empty() and not result.is_set_down
   claim every i in 0..result.rig.hoists.size {
     every count: u32 { result.awaits_headway(i, count, 0) }
   }
@@ -146,6 +147,19 @@ pub fn Group.ticket(self) -> Ticket? {
 // Gives each hoist the load that the rigging plot shows for it, in newtons, in place of any earlier
 // one. This cancels the ticket. Never pass what the sensors show, since that may include a snag.
 pub fn Group.set_known_loads(edit self, loads: [Int]) fails LoadRefusal {
+  claim succeeds
+    == (old @phase is :parked
+      and loads.size == @rig.hoists.size
+      and every i, hoist in @rig.hoists { hoist.min_load <= loads[i] <= hoist.max_load })
+  claim if succeeds {
+    identical(self, Group { ..old self, known_loads: @known_loads, latest_ticket: @latest_ticket })
+      and @latest_ticket == old @latest_ticket + 1
+      and @known_loads.size == loads.size
+      and every i, load in loads { @known_loads[i] == load }
+  } else {
+    identical(self, old self)
+  }
+
   if @phase is not :parked { fail :not_parked }
   if loads.size != @rig.hoists.size { fail :wrong_count }
   var known_loads = List<LoadLimit>()
@@ -163,7 +177,8 @@ pub fn Group.start(edit self, move: Move) fails Refusal {
   claim succeeds
     == ((old self).ticket() == move.ticket
       and not old @is_locked
-      and @rig.lowest_target <= move.target <= @rig.highest_target)
+      and @rig.lowest_target <= move.target <= @rig.highest_target
+      and not (move.is_set_down and @known_loads.is_empty()))
   claim if succeeds {
     @phase is :starting and @time_left_ms == @rig.torque_ms and @pacer.target == move.target
   } else {
@@ -177,10 +192,16 @@ pub fn Group.start(edit self, move: Move) fails Refusal {
   }
 
   claim fails :locked == (old @phase is :parked and old @is_locked)
+  claim if fails :no_known_loads {
+    (old self).ticket() == move.ticket and @rig.lowest_target <= move.target <= @rig.highest_target
+  }
+
+  claim fails or @is_set_down == move.is_set_down
+  claim fails or every streak in @streaks { streak.is_above and streak.is_below }
   claim fails or (@cause is none and not @is_locked)
   claim @is_clear_requested == old @is_clear_requested and @had_hazard == old @had_hazard
   claim @is_stop_requested == old @is_stop_requested and identical(@rig, old @rig)
-  claim identical(@watches, old @watches)
+  claim identical(@watches, old @watches) and identical(@known_loads, old @known_loads)
   claim @rest == old @rest and identical(@resting_heights, old @resting_heights)
 
   if @phase is not :parked { fail :not_parked }
@@ -226,6 +247,7 @@ pub fn Group.tick(edit self, readings: [Reading], edit orders: [Order]) -> Repor
   claim terminates
 
   spec before = old self
+  spec allowed = before.pacer.allowed_speed(before.rig, before.must_creep(readings))
 
   claim @follows_from(before, readings)
   claim every i, order in orders { @calls_for(order, readings, i) }
@@ -245,16 +267,25 @@ pub fn Group.tick(edit self, readings: [Reading], edit orders: [Order]) -> Repor
 
   claim every i, order in orders {
     if order.motor is :run(speed) {
-      speed == following_speed(@rig, before.pacer, result.velocity, readings, i)
+      speed == following_speed(@rig, before.pacer, allowed, result.velocity, readings, i)
     }
   }
 
   // The harms that those rule out, in terms of what each hoist is told.
   claim every order in orders {
     if order.release_brake and not before.is_released() {
-      every reading in readings { proves_torque(reading) }
+      (every reading in readings { proves_torque(reading) })
+        and every i, known in @known_loads { Int(readings[i].torque) * 10 >= known * 11 }
     }
   }
+
+  // The shared position doesn't pull on a snag, or lower a frame that has landed, unasked.
+  claim every i in 0..readings.size {
+    not (@step_nm(before) > 0 and @is_heavy(readings, i))
+      and not (@step_nm(before) < 0 and @is_light(readings, i) and not @is_set_down)
+  }
+
+  claim if @must_creep(readings) { @step_nm(before).abs() <= @rig.creep_speed * @rig.tick_ms }
 
   claim every i, order in orders {
     if order.release_brake and readings[i].brake is :closed {
@@ -265,7 +296,8 @@ pub fn Group.tick(edit self, readings: [Reading], edit orders: [Order]) -> Repor
   // No brake is kept open, and no stop passes for an ordinary one, while a motor has let go.
   claim every i, reading in readings {
     if has_let_go(reading, @watches[i].proved_load) {
-      (every order in orders { is_stop(order) }) and result.cause is not some(:arrived | :requested)
+      (every order in orders { is_stop(order) })
+        and result.cause is not some(:arrived | :requested | :set_down(_))
     }
   }
 
@@ -296,10 +328,10 @@ pub fn Group.tick(edit self, readings: [Reading], edit orders: [Order]) -> Repor
 
   claim every i, order in orders {
     if order.motor is :run(speed) {
-      is_gentle(speed, result.velocity, @rig, before.pacer, height_of(@rig, readings, i))
+      is_gentle(speed, allowed, result.velocity, @rig, before.pacer, height_of(@rig, readings, i))
     }
   } by {
-    following_is_gentle(@rig, before.pacer, result.velocity, readings, i)
+    following_is_gentle(@rig, before.pacer, allowed, result.velocity, readings, i)
   }
 
   // No order takes a hoist away from the target or past it, so none takes it out of the rig's
@@ -320,7 +352,6 @@ pub fn Group.tick(edit self, readings: [Reading], edit orders: [Order]) -> Repor
     }
   }
 
-  @note_loads(readings)
   survey = Survey(@rig, readings)
   unusual_load = first_unusual_load(@rig, @known_loads, readings)
   @decide(readings, survey)
@@ -340,14 +371,6 @@ pub fn Group.tick(edit self, readings: [Reading], edit orders: [Order]) -> Repor
     highest: survey.highest.height,
     velocity,
     slowed_by: if is_slowed { trailing.hoist } else { none },
-  }
-}
-
-fn Group.note_loads(edit self, readings: [Reading]) {
-  require readings.size == @rig.hoists.size
-
-  for index, known in @known_loads {
-    @streaks[index].note(@rig.hoists[index], known, readings[index])
   }
 }
 
@@ -376,6 +399,7 @@ fn Group.decide(edit self, readings: [Reading], survey: Survey) {
   claim @keeps_the_cause(before, readings)
   claim @keeps_the_lock(before, readings)
   claim @keeps_its_rest(before, readings)
+  claim @keeps_its_loads(before, readings)
   claim @stays_stopped(before, readings)
 
   @time_left_ms = max(@time_left_ms - @rig.tick_ms, 0)
@@ -405,6 +429,7 @@ fn Group.decide(edit self, readings: [Reading], survey: Survey) {
       }
     }
     :starting | :proving | :releasing | :moving => {
+      @note_loads(readings)
       fault = survey.hazard else @sequence_fault(readings) else @watch_hoists(readings, survey)
       if fault is some(cause) {
         @stop_for(cause)
@@ -442,7 +467,7 @@ fn Group.slipped_hoist(self, readings: [Reading]) -> Size? {
   require readings.size == @rig.hoists.size
 
   claim match result {
-    some(hoist) => @bears_out(:slipped(hoist), readings)
+    some(hoist) => @shows_first_slip(readings, hoist)
     none => not @shows_any_slip(readings)
   }
 
@@ -453,6 +478,17 @@ fn Group.slipped_hoist(self, readings: [Reading]) -> Size? {
   }
 
   none
+}
+
+fn Group.note_loads(edit self, readings: [Reading]) {
+  require readings.size == @rig.hoists.size
+
+  claim identical(self, Group { ..old self, streaks: @streaks })
+  claim @extends_streaks(old self, readings)
+
+  for index, known in @known_loads {
+    @streaks[index].note(@rig.hoists[index], known, readings[index])
+  }
 }
 
 fn Group.is_holding_a_slip(self) -> Bool {
@@ -479,11 +515,14 @@ fn Group.sequence_fault(self, readings: [Reading]) -> Cause? {
 fn Group.watch_hoists(edit self, readings: [Reading], survey: Survey) -> Cause? {
   require readings.size == @rig.hoists.size
   proved require survey.describes(@rig, readings)
+  proved require @extends_streaks(self, readings)  // This tick's loads have been noted.
 
   claim have_same_loads(@watches, old @watches)
   claim match result {
-    some(fault) => (old self).bears_out(fault, readings)
-    none => every i in 0..readings.size { not (old self).shows_fault_in_motion(readings, i) }
+    some(fault) => (old self).bears_out(fault, readings, @pacer.rise())
+    none => every i in 0..readings.size {
+      not (old self).shows_fault_in_motion(readings, i, @pacer.rise())
+    }
   }
 
   claim every i, watch in @watches {
@@ -570,6 +609,11 @@ fn Group.unfinished_step(self, readings: [Reading]) -> Cause? {
 fn Group.landed_hoist(self, readings: [Reading]) -> Size? {
   require readings.size == @rig.hoists.size
 
+  claim match result {
+    some(hoist) => @bears_out(:set_down(hoist), readings, @pacer.rise())
+    none => not @shows_any_landing(readings)
+  }
+
   if not @is_set_down { return none }
   for index, known in @known_loads {
     hoist = @rig.hoists[index]
@@ -586,10 +630,7 @@ fn Group.take_next_step(edit self, readings: [Reading], survey: Survey) {
   match @phase {
     :starting => @enter(:proving)
     :proving => {
-      for index, reading in readings {
-        @watches[index].begin_move(reading, @load_to_prove(index, reading))
-      }
-
+      @begin_watches(readings)
       @rest = :released
       @enter(:releasing)
     }
@@ -602,7 +643,26 @@ fn Group.take_next_step(edit self, readings: [Reading], survey: Survey) {
   }
 }
 
+fn Group.begin_watches(edit self, readings: [Reading]) {
+  require readings.size == @rig.hoists.size
+
+  claim identical(self, Group { ..old self, watches: @watches })
+  claim every i, watch in @watches {
+    watch.begins_from((old @watches)[i], readings[i])
+      and watch.proved_load == @greater_load(readings, i)
+  }
+
+  for index, reading in readings {
+    @watches[index].begin_move(reading, @load_to_prove(index, reading))
+  }
+}
+
 fn Group.unproved_motor(self, readings: [Reading]) -> Size? {
+  claim match result {
+    some(i) => i < readings.size and not @pulls_both_loads(readings, i)
+    none => every i in 0..readings.size { @pulls_both_loads(readings, i) }
+  }
+
   for index, reading in readings {
     if not pulls(reading, proof_percent, @load_to_prove(index, reading)) { return index }
   }
@@ -641,7 +701,8 @@ fn Group.lost_torque(self, readings: [Reading]) -> Cause? {
   require readings.size == @rig.hoists.size
 
   claim match result {
-    some(fault) => fault is :torque_lost(_) and @bears_out(fault, readings)
+    some(fault) =>
+      fault is :torque_lost(i) and i < readings.size and @shows_lost_torque(readings, i)
     none => every i in 0..readings.size { not @shows_lost_torque(readings, i) }
   }
 
@@ -697,16 +758,18 @@ fn Group.give_orders(
 ) -> Velocity {
   require readings.size == @rig.hoists.size, orders.size == @rig.hoists.size
 
+  spec allowed = (old @pacer).allowed_speed(old @rig, is_creeping)
+
   claim every i, order in orders { @calls_for(order, readings, i) }
   claim every i, watch in old @watches {
-    @watches[i].proved_load == watch.proved_load
+    @watches[i].has_loads_of(watch)
       and @watches[i].count == watch.count
       and @watches[i].unseen_nm == watch.unseen_nm
       and (@phase is :moving or @watches[i].ordered == watch.ordered)
   }
 
   claim if @phase is :moving {
-    @pacer.steps_from(old @pacer, result, @rig)
+    @pacer.steps_from(old @pacer, result, @rig, is_creeping)
       and @pacer.waits_for(trailing, old @pacer, @rig)
       and (@pacer.position_nm != old @pacer.position_nm
         or not (old @pacer).may_go_on(trailing, @rig))
@@ -716,7 +779,7 @@ fn Group.give_orders(
 
   claim every i, order in orders {
     if order.motor is :run(speed) {
-      speed == following_speed(@rig, old @pacer, result, readings, i)
+      speed == following_speed(@rig, old @pacer, allowed, result, readings, i)
     }
   }
 

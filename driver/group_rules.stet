@@ -18,6 +18,7 @@ pub spec fn Group.follows_from(self, before: Group, readings: [Reading]) -> Bool
     and @keeps_the_cause(before, readings)
     and @keeps_the_lock(before, readings)
     and @keeps_its_rest(before, readings)
+    and @keeps_its_loads(before, readings)
     and @stays_stopped(before, readings)
 }
 
@@ -26,10 +27,11 @@ spec fn Group.releases_on_proof(self, before: Group, readings: [Reading]) -> Boo
 
   every i, reading in readings {
     if @is_released() and not before.is_released() {
-      @watches[i].proved_load == reading.load and proves_torque(reading)
+      @watches[i].proved_load == before.greater_load(readings, i)
+        and @watches[i].load_at_release == reading.load
+        and before.is_proved(readings, i)
     } else {
-      @watches[i].proved_load == before.watches[i].proved_load
-        and not (@is_released() and has_faded(reading))
+      @watches[i].has_loads_of(before.watches[i]) and not (@is_released() and has_faded(reading))
     }
   }
 }
@@ -52,7 +54,7 @@ spec fn Group.takes_each_step(self, before: Group, readings: [Reading]) -> Bool 
   if before.has_caught_a_slip() and @is_locked { return @phase == before.phase }
   if before.is_under_way() and @phase is :stopping { return true }
   are_idle = every reading in readings { shows_idle(reading) }
-  are_proved = every reading in readings { proves_torque(reading) }
+  are_proved = every i in 0..readings.size { before.is_proved(readings, i) }
   match before.phase {
     :parked => @phase == if are_all_closed(readings) { :parked } else { :stopping }
     :starting => @phase == if are_idle { :proving } else { :starting }
@@ -129,16 +131,18 @@ pub spec fn Group.awaits_headway(self, i: Int, count: u32, travel_nm: Int) -> Bo
 spec fn Group.stops_when_it_must(self, before: Group, readings: [Reading]) -> Bool {
   require readings.size == before.rig.hoists.size
 
-  not @is_stop_requested
-    and not (@is_under_way() and (before.is_stop_requested or before.shows_fault(readings)))
+  must_stop = before.is_stop_requested
+    or before.shows_fault(readings, @pacer.rise())
+    or before.shows_any_landing(readings)
+  not @is_stop_requested and not (@is_under_way() and must_stop)
 }
 
 // Whether these readings show a fault that ends a move at once, with no wait.
-spec fn Group.shows_fault(self, readings: [Reading]) -> Bool {
+spec fn Group.shows_fault(self, readings: [Reading], rise: Int) -> Bool {
   require readings.size == @rig.hoists.size
 
   not is_safe(@rig, readings)
-    or (any i in 0..readings.size { @shows_fault_in_motion(readings, i) })
+    or (any i in 0..readings.size { @shows_fault_in_motion(readings, i, rise) })
     or match @phase {
       :starting | :proving => not are_all_closed(readings)
       :releasing => any reading in readings { has_faded(reading) }
@@ -193,6 +197,14 @@ spec fn Group.shows_any_slip(self, readings: [Reading]) -> Bool {
   any i in 0..readings.size { @shows_slip(readings, i) }
 }
 
+spec fn Group.shows_first_slip(self, readings: [Reading], i: Size) -> Bool {
+  require readings.size == @rig.hoists.size
+
+  i < readings.size
+    and @shows_slip(readings, i)
+    and every j in 0..i { not @shows_slip(readings, j) }
+}
+
 spec fn Group.shows_slip(self, readings: [Reading], i: Int) -> Bool {
   require 0 <= i < readings.size, readings.size == @rig.hoists.size
 
@@ -235,10 +247,10 @@ pub spec fn Group.has_canceled(self, ticket: Ticket) -> Bool {
     or (@is_stop_requested and @ticket() == ticket)
 }
 
-spec fn Group.shows_fault_in_motion(self, readings: [Reading], i: Int) -> Bool {
+spec fn Group.shows_fault_in_motion(self, readings: [Reading], i: Int, rise: Int) -> Bool {
   require 0 <= i < readings.size, readings.size == @rig.hoists.size
 
-  @shows_shift(readings, i)
+  @shows_shift(readings, i, rise)
     or (@is_released() and @shows_lost_torque(readings, i))
     or @shows_stall(readings, i)
     or @is_off_course(readings, i)
@@ -269,13 +281,6 @@ spec fn Group.misses_target(self, readings: [Reading], i: Int) -> Bool {
   is_beyond_margin(@rig, height_of(@rig, readings, i), @pacer.target)
 }
 
-pub spec fn Group.shows_shift(self, readings: [Reading], i: Int) -> Bool {
-  require 0 <= i < readings.size, readings.size == @rig.hoists.size
-
-  @is_released()
-    and (Int(readings[i].load) - Int(@watches[i].proved_load)).abs() > @rig.hoists[i].max_load_shift
-}
-
 spec fn Group.has_arrived(self, readings: [Reading]) -> Bool {
   require readings.size == @rig.hoists.size
 
@@ -285,5 +290,5 @@ spec fn Group.has_arrived(self, readings: [Reading]) -> Bool {
 }
 
 spec fn have_same_loads(a: [Watch], b: [Watch]) -> Bool {
-  a.size == b.size and every i, watch in a { watch.proved_load == b[i].proved_load }
+  a.size == b.size and every i, watch in a { watch.has_loads_of(b[i]) }
 }

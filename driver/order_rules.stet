@@ -11,7 +11,7 @@ pub spec fn Group.calls_for(self, order: Order, readings: [Reading], i: Int) -> 
   order.release_brake == @is_released() and match order.motor {
     :off => @phase is :parked | :starting
     :hold(force) if @phase is :proving | :releasing =>
-      force == (min(load, hoist.max_load) * 6).ceil_div(5)
+      force == (min(max(load, @greater_load(readings, i)), hoist.max_load) * 6).ceil_div(5)
     :hold(force) => @phase is :stopping | :holding(_)
       and force == min(max(load, Int(@watches[i].proved_load)), hoist.max_load)
     :run(velocity) =>
@@ -24,7 +24,7 @@ pub spec fn Group.calls_for(self, order: Order, readings: [Reading], i: Int) -> 
 spec fn Group.paces(self, before: Pacer, readings: [Reading], velocity: Int) -> Bool {
   require readings.size == @rig.hoists.size
 
-  @pacer.steps_from(before, velocity, @rig)
+  @pacer.steps_from(before, velocity, @rig, @must_creep(readings))
     and (every i in 0..readings.size {
       @pacer.waits_for(height_of(@rig, readings, i), before, @rig)
     })
@@ -32,13 +32,25 @@ spec fn Group.paces(self, before: Pacer, readings: [Reading], velocity: Int) -> 
       or any i in 0..readings.size { not before.may_go_on(height_of(@rig, readings, i), @rig) })
 }
 
-// A hoist runs at the shared velocity, and may add a quarter of the move's speed to catch up. It
-// only runs toward the target, and no faster than would land it there.
-spec fn following_speed(rig: Rig, pacer: Pacer, velocity: Int, readings: [Reading], i: Int) -> Int {
+// How far a tick raised the shared position. Finding where it starts isn't a step.
+spec fn Group.step_nm(self, before: Group) -> Int {
+  if before.phase is :starting { 0 } else { @pacer.position_nm - before.pacer.position_nm }
+}
+
+// A hoist runs at the shared velocity, and may add a quarter of the allowed speed to catch up.
+// It only runs toward the target, and no faster than would land it there.
+spec fn following_speed(
+  rig: Rig,
+  pacer: Pacer,
+  allowed: Int,
+  velocity: Int,
+  readings: [Reading],
+  i: Int,
+) -> Int {
   require 0 <= i < readings.size, readings.size == rig.hoists.size
 
   behind = pacer.position() - height_of(rig, readings, i)
-  quarter = (pacer.cruise_speed + 3) / 4
+  quarter = (allowed + 3) / 4
   top_speed = rig.hoists[i].top_speed
   speed = max(-top_speed, min(velocity + max(-quarter, min(behind * rig.gain, quarter)), top_speed))
   landing = landing_speed(rig, pacer, height_of(rig, readings, i))
@@ -50,25 +62,39 @@ spec fn landing_speed(rig: Rig, pacer: Pacer, height: Int) -> Int {
 }
 
 // A hoist is only sent in the move's direction or toward the shared position, and never much faster
-// than was asked. Unless it's waiting or landing on the target, what it adds to the shared velocity
-// narrows its gap, by no more than half.
-spec fn is_gentle(speed: Int, velocity: Int, rig: Rig, pacer: Pacer, height: Int) -> Bool {
+// than is allowed. Unless it's waiting or landing on the target, what it adds to the shared
+// velocity narrows its gap, by no more than half.
+spec fn is_gentle(
+  speed: Int,
+  allowed: Int,
+  velocity: Int,
+  rig: Rig,
+  pacer: Pacer,
+  height: Int,
+) -> Bool {
   behind = pacer.position() - height
   extra = speed - velocity
   narrows_gently = (extra == 0 or extra.sign() == behind.sign())
     and extra.abs() * rig.tick_ms <= behind.abs() * 500
   (speed == 0 or speed.sign() == pacer.direction() or speed.sign() == behind.sign())
-    and 4 * speed.abs() <= 5 * pacer.cruise_speed + 3
+    and 4 * speed.abs() <= 5 * allowed + 3
     and (speed == 0 or speed == landing_speed(rig, pacer, height) or narrows_gently)
 }
 
-proof fn following_is_gentle(rig: Rig, pacer: Pacer, velocity: Int, readings: [Reading], i: Int) {
+proof fn following_is_gentle(
+  rig: Rig,
+  pacer: Pacer,
+  allowed: Int,
+  velocity: Int,
+  readings: [Reading],
+  i: Int,
+) {
   require 0 <= i < readings.size, readings.size == rig.hoists.size
-  require velocity.abs() <= pacer.cruise_speed <= rig.hoists[i].top_speed
+  require velocity.abs() <= allowed <= rig.hoists[i].top_speed
   require velocity == 0 or velocity.sign() == pacer.direction()
 
-  spec speed = following_speed(rig, pacer, velocity, readings, i)
-  claim is_gentle(speed, velocity, rig, pacer, height_of(rig, readings, i))
+  spec speed = following_speed(rig, pacer, allowed, velocity, readings, i)
+  claim is_gentle(speed, allowed, velocity, rig, pacer, height_of(rig, readings, i))
 
   gap = (pacer.position() - height_of(rig, readings, i)).abs()
 

@@ -52,7 +52,7 @@ pub fn Pacer.advance(
   trailing: MeasuredHeight,
   is_creeping: Bool = false,
 ) -> Velocity {
-  claim @steps_from(old self, result, rig)
+  claim @steps_from(old self, result, rig, is_creeping)
   claim @waits_for(trailing, old self, rig)
   claim @position_nm != old @position_nm or not (old self).may_go_on(trailing, rig)
 
@@ -108,6 +108,13 @@ fn Pacer.can_stop_from(self, speed: Int, change: Int, rig: Rig) -> Bool {
   speed * (speed + change) * rig.tick_ms / (2 * change) <= @remaining_nm()
 }
 
+// This is positive for a lift and negative for a descent, for the whole of the move.
+pub spec fn Pacer.rise(self) -> Int { @target - @start }
+
+pub spec fn Pacer.allowed_speed(self, rig: Rig, is_creeping: Bool) -> Int {
+  if is_creeping and rig.creep_speed < @cruise_speed { rig.creep_speed } else { @cruise_speed }
+}
+
 // 1 for a lift, -1 for a descent, and 0 at the target.
 pub spec fn Pacer.direction(self) -> Int { (@target * 1000 - @position_nm).sign() }
 
@@ -116,16 +123,22 @@ pub spec fn Pacer.lead_over(self, height: Int) -> Int {
   if @direction() > 0 { @position() - height } else { height - @position() }
 }
 
-// A step goes toward the target and not past it, within the speed that was asked for. The velocity
-// is that step's, rounded toward zero.
-pub spec fn Pacer.steps_from(self, before: Pacer, velocity: Int, rig: Rig) -> Bool {
+// A step goes toward the target and not past it, within the speed that's allowed. The velocity is
+// that step's, rounded toward zero.
+pub spec fn Pacer.steps_from(
+  self,
+  before: Pacer,
+  velocity: Int,
+  rig: Rig,
+  is_creeping: Bool,
+) -> Bool {
   target_nm = before.target * 1000
   step_nm = (@position_nm - before.position_nm).abs()
   @start == before.start
     and @target == before.target
     and @cruise_speed == before.cruise_speed
     and min(before.position_nm, target_nm) <= @position_nm <= max(before.position_nm, target_nm)
-    and step_nm <= @cruise_speed * rig.tick_ms
+    and step_nm <= @allowed_speed(rig, is_creeping) * rig.tick_ms
     and velocity.abs() == step_nm / rig.tick_ms
     and (velocity == 0 or velocity.sign() == before.direction())
 }

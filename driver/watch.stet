@@ -21,7 +21,7 @@ pub fn Watch.unused() -> Watch { Watch {} }
 // Call this as the brakes are released. Travel that the counter still hasn't shown is carried over
 // from earlier moves, or a series of short ones could hide a dead counter.
 pub fn Watch.begin_move(edit self, reading: Reading, proved_load: Force) {
-  claim @begins_from(old self, reading)
+  claim @begins_from(old self, reading) and @proved_load == proved_load
 
   if Int(i32.wrap(reading.count -% @count)).abs() > 1 { self = Watch { count: reading.count } }
   @proved_load = proved_load
@@ -51,7 +51,7 @@ pub fn Watch.has_lost_torque(self, reading: Reading) -> Bool {
 pub fn Watch.follow(edit self, rig: Rig, count: u32) -> Bool {
   claim result != (old self).shows_stall(rig, count)
   claim not result or @follows_from(old self, rig, count)
-  claim @proved_load == old @proved_load
+  claim @has_loads_of(old self)
 
   unseen_nm = @unseen_nm + replace(edit @ordered, 0) * rig.tick_ms
 
@@ -75,8 +75,12 @@ pub spec fn Watch.shows_stall(self, rig: Rig, count: u32) -> Bool {
   not @shows_headway(rig, count) and 2 * @told_nm(rig).abs() > rig.max_height_difference * 1000
 }
 
+pub spec fn Watch.has_loads_of(self, other: Watch) -> Bool {
+  @proved_load == other.proved_load and @load_at_release == other.load_at_release
+}
+
 pub spec fn Watch.begins_from(self, before: Watch, reading: Reading) -> Bool {
-  @proved_load == reading.load
+  @load_at_release == reading.load
     and if before.is_still_at(reading.count) {
       @count == before.count and @unseen_nm == before.unseen_nm and @ordered == before.ordered
     } else {
