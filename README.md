@@ -40,8 +40,38 @@ fn main() {
 
 Each of `stage.machines` has fields for its weight, strength, speed, brake and counter, which you can
 change at any tick ([rehearsal.stet](rehearsal.stet)). For example, `brake_slip_speed` makes a closed
-brake slip unless its motor takes over half of the load. [driver/rig.stet](driver/rig.stet) has the
-rig's other settings. By default a tick is 10 ms, and the frame may be 20 mm out of level.
+brake slip unless its motor takes over half of the load. A `floor` or a `snag` is an Obstacle, with a
+height and a stiffness in newtons per millimeter. [driver/rig.stet](driver/rig.stet) has the rig's
+other settings. By default a tick is 10 ms, and the frame may be 20 mm out of level.
+
+## Back off a snag, land and lift again
+Give the group each hoist's load from the rigging plot. Without that, each Go takes the load that it
+finds as normal, so repeated presses pull harder and harder on a snag.
+
+```stet
+import stage/hoists/rehearsal { Obstacle, Rehearsal }
+
+var stage = Rehearsal(rig, [2800, 6500], height: 150 * mm)
+stage.machines[0].floor = Obstacle { height: 100 * mm, stiffness: 280 }
+stage.machines[1].floor = Obstacle { height: 100 * mm, stiffness: 650 }
+stage.group.set_known_loads([2800, 6500])
+
+stage.go(0, 100 * mm, is_set_down: true)
+_ = stage.finish()  // Hoist 0 has set its load down, at 91 mm.
+stage.go(1200 * mm, 100 * mm)
+_ = stage.finish()  // The frame has arrived.
+```
+
+A hoist is *heavy* if it shows more than `max_load_shift` above its known load, and *light* if more
+than that below. Either stops a move as a load shift, with two exceptions, whose exact rules are in
+[NOTES.md](NOTES.md). Both run at no more than the rig's `creep_speed`, which is 10 mm/s by default.
+- **Relief.** A hoist that begins heavy may descend, and one that begins light may lift. The move
+  gains speed once no hoist is heavy or light. If one is heavy and another light, neither a lift nor
+  an ordinary descent will run.
+- **A set-down** goes on while hoists turn light, and ends as `set_down` when a light one shows at most
+  twice its `min_load`. **On an uneven floor, some hoists may still carry weight after a set-down.**
+
+A slack chain still stops every move, so **the crew must take up any slack before a lift.**
 
 ## Drive your own hoists
 The driver does no input or output. Make a `Group(rig)`, and call it from your own control loop, as
@@ -49,9 +79,10 @@ The driver does no input or output. Make a `Group(rig)`, and call it from your o
 
 | Call | What it does |
 |-|-|
-| `tick(readings, edit orders)` | Takes a [Reading](driver/signals.stet) from each hoist and writes an Order for each. Its [Report](driver/group.stet) has the phase, the progress, the [cause](driver/cause.stet) of any stop and whether the group is locked. |
-| `ticket()` | Returns the ticket for the next move, if the group is parked. Take it when the operator presses Go, and never to retry. It goes stale if the group is stopped, a lock is cleared or a hazard comes or goes. |
-| `start(Move { ticket, target, speed })` | Begins a move. It fails if the group isn't parked, it's locked, the ticket is stale or the target is out of range. |
+| `tick(readings, edit orders)` | Takes a [Reading](driver/signals.stet) from each hoist and writes an Order for each. Its [Report](driver/group.stet) has the phase, the progress, the [cause](driver/cause.stet) of any stop, the first heavy or light hoist and whether the group is locked. |
+| `ticket()` | Returns the ticket for the next move, if the group is parked. Take it when the operator presses Go, and never to retry. It goes stale if the group is stopped, a lock is cleared, known loads are given or a hazard comes or goes. |
+| `set_known_loads(loads)` | Replaces the known loads and cancels the ticket, but leaves a lock. It fails, changing nothing, unless the group is parked and there's one load for each hoist, from its `min_load` to its `max_load`. |
+| `start(Move { ticket, target, speed })` | Begins a move, which is a set-down if it has `is_set_down: true`. It fails if the group isn't parked, it's locked, the ticket is stale, the target is out of range or a set-down has no known loads. |
 | `stop()` | Stops the group on the next tick. |
 | `clear_lock()` | Clears a lock on the next tick, if the group is parked or holding and every brake reads closed. The group is then parked, with a new ticket and the same cause. At any other time, or if that tick shows a new slip, it does nothing and isn't remembered. |
 
@@ -72,20 +103,22 @@ with `Group(rig, first_ticket: n)`, where n is above every ticket that the old g
 
 Call `tick` every `rig.tick_ms`, even while parked. The driver tells time by its ticks, so it can't
 see one that's late, and each hoist needs its own watchdog to close the brake if orders stop coming.
-A tick took about 0.2 µs for 4 hoists and 2 µs for 64 in the benchmark.
+A tick took about 0.2 µs for 4 hoists and 2 µs for 64 in the benchmark. Known loads add about a third.
 
 ## What's proved
 These hold for any rig and any readings. They're about what the sensors show and what the hoists
 are told, and not what the hoists then do. Time is counted in ticks of `rig.tick_ms`.
 
 **Starting**
-- A command is accepted exactly when the group is parked and unlocked, the ticket is current and the
-  target is in range. Unless it's stopped, a move takes each step as soon as the readings allow, and
-  skips none.
+- A command is accepted exactly when the group is parked and unlocked, the ticket is current, the
+  target is in range and, for a set-down, the loads are known. Unless it's stopped, a move takes each
+  step as soon as the readings allow, and skips none.
+- Known loads are accepted exactly when the table above says, and nothing else changes them.
 - Torque is only built once every motor has shown under half of its load while off. Each is then
-  asked for 120% of its load.
+  asked for 120% of the greater of its shown load and any known one.
 - Brakes are first released only on a tick when every brake is closed and every motor shows 110% of
-  its load. A release is taken back if a motor shows less than its load while its brake is closed.
+  both of those loads. A release is taken back if a motor shows less than its sensor's load while its
+  brake is closed.
 - No motor is told to run unless every brake is open. The waits for a motor and for a lagging brake
   end when the rig's `torque_ms` or `brake_open_ms` has passed, and neither is called late sooner.
 
@@ -94,6 +127,10 @@ are told, and not what the hoists then do. Time is counted in ticks of `rig.tick
   target or faster than was asked, and never puts it more than half the allowed height difference
   ahead of any hoist. During a move it only stands still at the target, or for a hoist that trails
   by over a quarter of that difference.
+- However often Go is pressed, the shared position never rises while a hoist is heavy. Only in a
+  set-down does it fall while one is light.
+- In a set-down, or while a hoist is heavy or light, the shared position moves at no more than the creep
+  speed, and no hoist is sent more than a quarter faster.
 - A hoist is only sent toward the target, and never past it, so no order takes it out of the rig's
   range. Within that and its own top speed, it gets the shared position's velocity, and up to a quarter
   of the move's speed to narrow its gap.
@@ -102,9 +139,9 @@ are told, and not what the hoists then do. Time is counted in ticks of `rig.tick
 
 **Stopping**
 - On any tick with a slack chain, an overload or too great a height difference, every brake is told
-  to close and no motor is told to run. The same goes for a requested stop and, once the brakes are
-  released, for a shifted load, a motor that lets go, a stall or a hoist that's off course, as
-  [NOTES.md](NOTES.md) defines them.
+  to close and no motor is told to run. That includes relief and set-downs. The same goes for a
+  requested stop, a shifted load, the end of a set-down and, once the brakes are released, a motor that
+  lets go, a stall or a hoist that's off course, as [NOTES.md](NOTES.md) defines them.
 - A hoist whose counter is dead isn't told to run again without a stall being reported, once it has
   been sent over half the allowed height difference from where it stood. Short moves add up to that.
 - No motor is off unless every brake reads closed. After a release, none is off until the brakes have
@@ -112,8 +149,8 @@ are told, and not what the hoists then do. Time is counted in ticks of `rig.tick
 - A motor that holds is never asked for less than `min_load`, or than the load that its sensor shows.
   During a stop it's never asked for less than the load that it last proved. A load above `max_load`
   counts as `max_load`.
-- Once a move has ended, or a parked group has been told to stop or has seen a hazard come or go, no
-  brake is released and no motor runs until a command quotes a later ticket.
+- Once a move has ended, or a parked group has been told to stop, has been given known loads or has
+  seen a hazard come or go, no brake is released and no motor runs until a command quotes a later ticket.
 - From the tick that a hoist at rest is beyond the margin from its resting height, as NOTES.md defines
   that, every motor is told to hold and every brake to close, until the lock is cleared.
 - After a stall or a slip, no brake is released until the lock is cleared and a command quotes a ticket
@@ -122,26 +159,28 @@ are told, and not what the hoists then do. Time is counted in ticks of `rig.tick
 **Reporting**
 - The tick that ends a move reports a cause, and the readings bear it out. For example, `arrived`
   means that every hoist is within the tolerance of the target. A fault that has to stop the group at
-  once isn't reported as `arrived` or `requested`.
+  once isn't reported as `arrived`, `requested` or `set_down`. A load shift is only reported as
+  NOTES.md defines it, so not for a hoist that's just heavy or light in relief, or light in a set-down.
 - The cause then stays until the next move. Only a real fault replaces it: a hazard, a motor that lets
   go or a late brake during an ordinary stop, a hoist that's off course after an arrival, a brake that
   opens while parked, or a slip.
 - A group never parks as `arrived` with a hoist beyond the margin from the target.
-- The report's hazard, lock, heights, velocity and `slowed_by` are true. Its percent is 100 exactly
-  when the cause is `arrived`, and otherwise lies between the trailing hoist's progress and the leading
-  one's.
+- The report's hazard, heavy or light hoist, lock, heights, velocity and `slowed_by` are true. Its
+  percent is 100 exactly when the cause is `arrived`, and otherwise lies between the trailing hoist's
+  progress and the leading one's.
 - Given one reading and one order for each hoist, a tick always ends, never allocates, and never
   panics, short of running out of 63-bit tickets.
 
-The rules for one tick are in the three `_rules.stet` files in [driver/](driver), and those for a
+The rules for one tick are in the four `_rules.stet` files in [driver/](driver), and those for a
 series of calls are in [proved.stet](proved.stet).
 
 ## What's only tested
 - On simulated hoists: that moves arrive, that the frame really stays level and doesn't drop, and
   that a jam, a dead counter, a dead motor or a brake that slips at up to 30 mm/s is stopped before the
-  frame tilts past its limit.
-- On hand-written and generated inputs: the speed ramps, how the shared position slows before it has
-  to wait, the exact percent, and the words of each cause and refusal.
+  frame tilts past its limit. Also that a frame backs off a snag, lands on an uneven floor with no
+  chain slack, and lifts again.
+- On hand-written and generated inputs: the speed ramps, including the one after a creep, how the shared
+  position slows before it has to wait, the exact percent, and the words of each cause and refusal.
 - The simulator itself, of which nothing is proved.
 
 ## What's checked at run time
@@ -159,5 +198,12 @@ The driver believes its sensors, and a stop takes as long as the brakes do.
 - After a stop that wasn't an arrival, a level frame can sink unreported until the group parks.
 - `arrived` allows a coast of up to the margin, and the frame then rests where it parked. So it can be
   two margins from the target before a slip is reported.
+- Relief is measured from each release. If a descent makes a heavy hoist heavier, each Go may add
+  another shift limit, until it's overloaded. The same goes for a lift that makes a light one lighter.
+- It's the shared position that never rises while a hoist is heavy. On a tilted frame, a heavy hoist
+  that hangs below a descent's target is still raised to it.
+- A set-down can end in a slack chain if the floor is too stiff for the creep speed, or if a hoist's
+  known load is so small that it goes slack before it's light.
+- A new group has no known loads, so give them again after a restart.
 - A `gain` or an `acceleration` that's too much for the drives can overshoot the target, or be
   reported as a stall. Rehearse a rig's settings before you use them.
