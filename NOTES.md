@@ -1,12 +1,9 @@
 # Notes
 
 ## Open questions
-- **Should repeated presses in relief be limited?** They aren't. Relief is measured from each release,
-  so if a descent makes a heavy hoist heavier, each Go may add another shift limit, up to an overload.
-- **Is a heavy hoist a fault in a set-down?** It is, unless it's in relief. The ticket excepts set-downs
-  from load shifts, but then only excuses a light hoist, and a set-down's target may be above the frame.
-- **Should a release be taken back if a motor fades below its known load?** It isn't. Once a motor has
-  proved both loads, it only has to keep up the one that its sensor shows.
+- **Should an eased move wait for a hoist that's still catching up?** It doesn't. The ticket ends it by
+  the shared position's speed alone, so a brake can close on a hoist that's making up a gap at up to a
+  quarter of the move's speed, or on a weak one that's still running as fast as it can.
 
 ## Rules that must always hold
 1. No brake is released before its motor proves that it can hold both its shown load and any known
@@ -27,6 +24,9 @@
 10. A group never parks as `arrived` with a hoist beyond the margin from the target.
 11. However often Go is pressed, the shared position never rises while a hoist is heavy. Only in a
     set-down does it fall while one is light.
+12. Once a move has been eased, its shared position never gains speed.
+13. An eased move always ends, however often Ease is pressed.
+14. A move that's never eased runs exactly as it would if there were no Ease.
 
 ## Other rules
 - A move runs at no more than the slowest hoist's top speed, even if more was asked for. A hoist that's
@@ -38,13 +38,22 @@
   turn back unless it's past the target.
 - Progress is measured midway between the lowest hoist and the highest.
 - A move's target can't be changed. Stop, and give a new command.
-- Every stop is immediate, with no ramp. The motors then hold for all of `brake_close_ms`, even if the
-  brakes read closed sooner. After a slip they hold until the lock is cleared, however soon that is.
+- Stop and every fault end a move at once, even while it eases. However a move ends, the motors then
+  hold for all of `brake_close_ms`, even if the brakes read closed sooner. After a slip they hold until
+  the lock is cleared, however soon that is.
+- A step is the speed that a move gains in one tick at the rig's acceleration. From the tick after Ease,
+  the shared position's speed is a step less than on the tick before, or less still if it has to creep,
+  wait for a hoist or land on the target. The phase stays `moving`, and the hoists follow as usual.
+- If an eased move's speed on the tick before was a step or less, it ends on this tick as it does for
+  Stop. It never ends as `arrived`, even at the target.
+- Easing again changes nothing, and the next move isn't eased. In a set-down, and in any phase but
+  `moving`, Ease is exactly the same as Stop.
 - During a stop, a motor holds with the load that its sensor shows or the one that it last proved,
   whichever is more, since the sensor may have failed. That's kept between `min_load` and `max_load`.
 - Before it builds torque, a motor has to show less than half of its load while it's off. Until the
   move begins, it's then asked for 120% of the greater of that tick's load and any known load. Showing
-  110% of that proves it, and that's the load that it has proved.
+  110% of that proves it, and that's the load that it has proved. While its brake opens, it only has to
+  keep up the load that its sensor shows.
 - A command that meets a hazard is accepted if its ticket is good, stopped on its first tick, and used
   up. That goes even for a move that would help, so a rigger has to mend the cause, or make a new group
   with wider limits or with one hoist.
@@ -82,10 +91,12 @@
 - A move is a lift or a descent if its target is above or below where the shared position starts. A
   hoist is in relief while every tick of the move has shown it more than half its shift limit above its
   known load in a descent, or below it in a lift. Its load has then shifted only if it's more than the
-  shift limit further out than it showed at the release, so never before the release.
+  shift limit further out than it showed at the release, so never before the release. Repeated
+  presses in relief aren't limited.
 - A move creeps while any hoist is heavy or light, and a set-down always does. The move's speed is then
   at most the rig's `creep_speed`, at once and with no ramp, so a hoist that's catching up adds at most
-  a quarter of that. Afterwards it gains speed as usual.
-- A light hoist is no fault in a set-down. On any of its ticks, the first light hoist that shows at most
-  twice its `min_load` ends it as `set_down`. Stop or a fault on that tick comes first, even a wait that
-  runs out then. An arrival on that tick doesn't.
+  a quarter of that. Afterwards it gains speed as usual, unless it has been eased.
+- A light hoist is no fault in a set-down, but a heavy one is, unless it's in relief. On any of a
+  set-down's ticks, the first light hoist that shows at most twice its `min_load` ends it as `set_down`.
+  Stop or a fault on that tick comes first, even a wait that runs out then. An arrival on that tick
+  doesn't.
