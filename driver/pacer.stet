@@ -13,6 +13,9 @@ pub type Pacer {
   pub readonly position_nm: Nanometers,
   pub readonly cruise_speed: Speed,
   speed: Pace = 0,
+  // Over the latest tick. The target can cut this short of `speed`.
+  pub readonly velocity: Velocity = 0,
+  pub readonly is_eased: Bool = false,
 }
   // It never passes the target.
   claim min(@start, @target) * 1000 <= @position_nm <= max(@start, @target) * 1000
@@ -44,6 +47,14 @@ pub fn Pacer.full_speed(self, rig: Rig, is_creeping: Bool) -> Speed {
   if is_creeping { min(@cruise_speed, rig.creep_speed) } else { @cruise_speed }
 }
 
+// From now on, each tick is at least a step slower than the one before.
+pub fn Pacer.ease(edit self) { @is_eased = true }
+
+// Whether an eased move has no step left to lose, and so has to end.
+pub fn Pacer.has_run_down(self, rig: Rig) -> Bool {
+  @is_eased and @velocity.abs() <= speed_step(rig)
+}
+
 // Moves on by one tick, and returns the velocity over that tick. `trailing` is the height of the
 // hoist that has furthest to go.
 pub fn Pacer.advance(
@@ -52,20 +63,25 @@ pub fn Pacer.advance(
   trailing: MeasuredHeight,
   is_creeping: Bool = false,
 ) -> Velocity {
+  require not @has_run_down(rig)
+
   claim @steps_from(old self, result, rig, is_creeping)
   claim @waits_for(trailing, old self, rig)
   claim @position_nm != old @position_nm or not (old self).may_go_on(trailing, rig)
 
-  @speed = min(@ramped_speed(rig), @speed_limit(rig, trailing, @full_speed(rig, is_creeping)))
+  ramped = if @is_eased { @velocity.abs() - speed_step(rig) } else { @ramped_speed(rig) }
+  @speed = min(ramped, @speed_limit(rig, trailing, @full_speed(rig, is_creeping)))
   step_nm = min(@speed * rig.tick_ms, @remaining_nm())
   pace = min(@speed, @remaining_nm() / rig.tick_ms)
   if @is_lifting() {
     @position_nm += step_nm
-    pace
+    @velocity = pace
   } else {
     @position_nm -= step_nm
-    -pace
+    @velocity = -pace
   }
+
+  @velocity
 }
 
 pub fn Pacer.is_held_back(self, rig: Rig, trailing: MeasuredHeight) -> Bool {
@@ -93,10 +109,13 @@ fn Pacer.speed_limit(self, rig: Rig, trailing: MeasuredHeight, full_speed: Speed
   min(slowed, room * 1000 / rig.tick_ms)
 }
 
+// The speed that a move gains or loses in one tick.
+fn speed_step(rig: Rig) -> Int { rig.acceleration * rig.tick_ms / 1000 }
+
 // Speeds up if there would still be room to stop at the target, and slows down once it has to. It
 // never slows to zero, so that it can't come to rest just short.
 fn Pacer.ramped_speed(self, rig: Rig) -> Int {
-  change = rig.acceleration * rig.tick_ms / 1000
+  change = speed_step(rig)
   if @can_stop_from(@speed + change, change, rig) { return @speed + change }
   max(if @can_stop_from(@speed, change, rig) { @speed } else { @speed - change }, change)
 }

@@ -80,3 +80,33 @@ test "it slows evenly as its lead grows from 5 mm to 10 mm" {
   for _ in 0..100 { _ = pacer.advance(usual, pacer.position()) }
   expect pacer.advance(usual, pacer.position() - direction * lead) == direction * speed
 }
+
+test "eased on any tick, it loses a step on each one after, unless the target cuts that short" (
+  target: i16,
+  speed: BriskSpeed,
+  acceleration: Acceleration,
+  tick_ms: TickMilliseconds,
+  ticks: u8,
+) {
+  rig = Rig { ..usual, acceleration, tick_ms, max_height_difference: 10 * meter }
+  step = acceleration * tick_ms / 1000
+  var pacer = Pacer(0, target, speed), latest = 0
+  for _ in 0..ticks { latest = pacer.advance(rig, pacer.position()).abs() }
+  pacer.ease()
+  while latest > step {
+    expect not pacer.has_run_down(rig)
+    latest = min(latest - step, pacer.remaining_nm() / tick_ms)
+    expect pacer.advance(rig, pacer.position()) == Int(target).sign() * latest
+  }
+
+  expect pacer.has_run_down(rig)
+}
+
+test "once eased, it doesn't win back the speed that it lost by creeping or waiting" {
+  (lead, is_creeping, speed) = each((0, true, 10 * mm), (9 * mm, false, 20 * mm))
+  var pacer = Pacer(0, meter, 100 * mm)
+  for _ in 0..100 { _ = pacer.advance(usual, pacer.position()) }
+  pacer.ease()
+  expect pacer.advance(usual, pacer.position() - lead, is_creeping) == speed
+  expect pacer.advance(usual, pacer.position()) == speed - 2 * mm
+}
