@@ -229,6 +229,12 @@ pub fn Group.stop(edit self) {
   @is_stop_requested = true
 }
 
+// Slows a move to a halt at the rig's acceleration, and then stops it. It's for everyday stops, and
+// never for an emergency. In a set-down, or in any phase but `moving`, it's the same as `stop`.
+pub fn Group.ease(edit self) {
+  if @phase is :moving and not @is_set_down { @pacer.ease() } else { @stop() }
+}
+
 // Clears the lock on the next tick, if the group is parked or holding and every brake then reads
 // closed. Otherwise it does nothing. It's for a rigger who has looked at the hoist, so never call
 // it to retry a move.
@@ -433,7 +439,7 @@ fn Group.decide(edit self, readings: [Reading], survey: Survey) {
       fault = survey.hazard else @sequence_fault(readings) else @watch_hoists(readings, survey)
       if fault is some(cause) {
         @stop_for(cause)
-      } else if is_stop_requested {
+      } else if is_stop_requested or @pacer.has_run_down(@rig) {
         @stop_for(:requested)
       } else {
         @continue_move(readings, survey)
@@ -636,6 +642,7 @@ fn Group.take_next_step(edit self, readings: [Reading], survey: Survey) {
     }
     :releasing => @enter(:moving)
     :moving => if @pacer.has_arrived()
+        and not @pacer.is_eased
         and survey.hoist_beyond(@rig.tolerance, @pacer.target) is none {
       @stop_for(:arrived)
     }

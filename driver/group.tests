@@ -1222,3 +1222,187 @@ test "a set-down takes a heavy hoist down in relief, but never up" {
   up.set_down(1100 * mm)
   up.expect_stop(:load_shifted(1))
 }
+
+const tall = Rig { ..three_hoists, highest_target: 3 * meter }
+
+// Takes a move from 1000 mm as far as its first moving tick.
+fn Bench.moving_to(target: Height, speed: Speed = 100 * mm, rig: Rig = tall) -> Bench {
+  var bench = Bench(:parked, rig)
+  bench.set_heights(meter)
+  bench.group.start(Move { ..bench.move_to(target), speed })
+  bench.go_on_to(:moving)
+  bench
+}
+
+fn Bench.cruising_to(target: Height, speed: Speed = 100 * mm, rig: Rig = tall) -> Bench {
+  var bench = Bench.moving_to(target, speed, rig)
+  for _ in 0..60 { _ = bench.obey_and_tick() }
+  expect bench.obey_and_tick().velocity.abs() == speed
+  bench
+}
+
+// Each hoist runs as it was last told to, as far as its own speed allows, before the next tick.
+fn Bench.obey_and_tick(edit self, top_speeds: [Int; 3] = [100 * mm; 3]) -> Report {
+  for index, order in @orders {
+    if order.motor is :run(velocity) {
+      travel = Int(velocity).clamp(-top_speeds[index], top_speeds[index]) * @group.rig.tick_ms
+      @readings[index].count +%= u32.wrap(travel / 1000)
+    }
+  }
+
+  @tick()
+}
+
+// Returns the velocity on each moving tick that's left, and expects a requested stop after them.
+fn Bench.run_down(edit self, keeps_easing: Bool = false) -> List<Int> {
+  var velocities = List<Int>()
+  loop {
+    if keeps_easing { @group.ease() }
+    report = @obey_and_tick()
+    if report.phase is not :moving {
+      expect report.phase == :stopping and report.cause == :requested
+      expect @orders == [Order { motor: :hold(1000) }; 3]
+      return velocities
+    }
+
+    expect report.cause is none and @orders.all(order => order.release_brake)
+    velocities.push(report.velocity)
+  }
+}
+
+test "a move that's eased at 100 mm/s ramps down for 24.5 mm, however often Ease is pressed" {
+  (target, direction) = each((3 * meter, 1), (0, -1))
+  var bench = Bench.cruising_to(target)
+  eased_at = bench.group.pacer.position()
+  bench.group.ease()
+  expect bench.run_down(keeps_easing: each(false, true))
+    == List.filled_by(49, tick => direction * (98 - 2 * tick) * mm)
+  expect bench.readings.all(reading => Int(reading.count) == eased_at + direction * 24_500)
+
+  bench.set_brakes(:closed)
+  bench.expect_orders(49, Order { motor: :hold(1000) })
+  report = bench.tick()
+  expect report.phase == :parked and report.cause == :requested and not report.is_locked
+}
+
+test "a move after an eased one needs a fresh ticket, and isn't eased" {
+  var bench = Bench.cruising_to(3 * meter)
+  earlier = bench.move_to(3 * meter)
+  bench.group.ease()
+  while bench.obey_and_tick().phase is :moving {
+    expect bench.group.start(earlier) fails :not_parked
+  }
+
+  _ = bench.park()
+  expect bench.group.start(earlier) fails :stale_ticket
+
+  // An ease that has ended doesn't go on canceling tickets.
+  fresh = bench.move_to(3 * meter)
+  bench.expect_orders(5, Order {})
+  bench.group.start(fresh)
+  bench.go_on_to(:moving)
+  expect bench.run_to_the_end() == 100 * mm and bench.park().cause == :arrived
+}
+
+test "a move that's eased while it gains speed ramps down from the speed that it has" {
+  var bench = Bench.moving_to(3 * meter)
+  for tick in 2..=5 { expect bench.obey_and_tick().velocity == tick * 2 * mm }
+  bench.group.ease()
+  expect bench.run_down() == [8 * mm, 6 * mm, 4 * mm, 2 * mm]
+}
+
+test "an eased move ends on the tick after one at a step or less" {
+  ramps: List<(Speed, List<Int>)> = [(5 * mm, [3 * mm, mm]), (2 * mm + 1, [1]), (2 * mm, [])]
+  (speed, expected) = each(ramps)
+  var bench = Bench.cruising_to(3 * meter, speed)
+  bench.group.ease()
+  expect bench.run_down() == expected
+}
+
+test "an eased move slows at the rig's own acceleration" {
+  var bench = Bench.cruising_to(3 * meter, rig: Rig { ..tall, acceleration: meter })
+  bench.group.ease()
+  expect bench.run_down() == List.filled_by(9, tick => (90 - 10 * tick) * mm)
+}
+
+test "Stop is immediate during the ramp" {
+  var bench = Bench.cruising_to(3 * meter)
+  bench.group.ease()
+  while bench.obey_and_tick().velocity != 80 * mm {}
+  bench.group.stop()
+  expect bench.run_down().is_empty()
+}
+
+test "Stop beats Ease in the same tick, in either order" {
+  var bench = Bench.cruising_to(3 * meter)
+  is_stop_first = each(false, true)
+  if is_stop_first { bench.group.stop() }
+  bench.group.ease()
+  if not is_stop_first { bench.group.stop() }
+  expect bench.run_down().is_empty()
+}
+
+test "a fault is immediate during the ramp, and is the cause even on the tick that would end it" {
+  var bench = Bench.cruising_to(3 * meter)
+  bench.group.ease()
+  for _ in 0..each(0, 10, 49) { _ = bench.obey_and_tick() }
+  (load, cause) = each((i32(99), Cause.slack_chain(1)), (i32(1301), Cause.load_shifted(1)))
+  bench.readings[1].load = load
+  bench.expect_stop(cause)
+}
+
+test "a move that's eased before it's moving ends on the next tick, with no brake released" {
+  var bench = Bench(each(:starting, :proving, :releasing))
+  if bench.group.phase is :proving { bench.set_torques(1100) }
+  bench.group.ease()
+  bench.expect_stop(:requested)
+}
+
+test "Ease cancels a parked group's ticket" {
+  var bench = Bench(:parked)
+  earlier = bench.move_to(meter)
+  bench.group.ease()
+  _ = bench.tick()
+  expect bench.group.ticket() == earlier.ticket + 1
+  expect bench.group.start(earlier) fails :stale_ticket
+}
+
+test "a set-down that's eased ends on the next tick" {
+  var bench = Bench.setting_down(:moving)
+  while bench.obey_and_tick().velocity != -10 * mm {}
+  bench.group.ease()
+  expect bench.run_down().is_empty()
+}
+
+test "an eased move doesn't gain speed when the hoist that it slowed for recovers" {
+  var bench = Bench.cruising_to(3 * meter)
+  weak = [100 * mm, 40 * mm, 100 * mm]
+  for _ in 0..300 { _ = bench.obey_and_tick(weak) }
+  slow = bench.obey_and_tick(weak)
+  expect slow.slowed_by == 1 and slow.velocity == 40 * mm
+  bench.group.ease()
+  expect bench.run_down() == List.filled_by(19, tick => (38 - 2 * tick) * mm)
+}
+
+test "a move that's eased on any tick ends as requested, even at the target" {
+  direction = each(1, -1)
+  var bench = Bench.moving_to(meter + direction * 10_007)
+  while bench.group.phase is :moving {
+    var eased = copy bench
+    eased.group.ease()
+    _ = eased.run_down()
+    expect (eased.group.pacer.position() - meter) * direction <= 10_007
+    _ = bench.obey_and_tick()
+  }
+
+  expect bench.group.cause == :arrived
+}
+
+// Rounding lets a rig with the shortest tick land on its target at just over a step.
+test "an eased move that lands at more than a step stands there for a tick, and hasn't arrived" {
+  var bench = Bench.moving_to(meter + 1, 143, Rig { ..tall, tick_ms: 1, acceleration: 142 * mm })
+  while not bench.group.pacer.has_arrived() { _ = bench.obey_and_tick() }
+  expect bench.group.pacer.velocity == 143
+  bench.group.ease()
+  expect bench.run_down() == [0]
+}
