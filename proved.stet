@@ -3,7 +3,13 @@
 import ./driver/rules { height_of, is_beyond_margin }
 import ./hoists { Group, Move, Order, Reading, Rig, Ticket }
 
-pub type Event = tick(List<Reading>) | start(Move) | stop | set_known_loads(List<Int>) | clear_lock
+pub type Event =
+  | tick(List<Reading>)
+  | start(Move)
+  | stop
+  | ease
+  | set_known_loads(List<Int>)
+  | clear_lock
 
 // Once a move has ended, no brake is released and no motor runs, whatever happens next, unless a
 // command quotes a later ticket than that move did.
@@ -25,6 +31,7 @@ pub fn stays_stopped(
       :start(move) if move.ticket > first.ticket => return true
       :start(move) => group.start(move) catch _ {}
       :stop => group.stop()
+      :ease => group.ease()
       :set_known_loads(loads) => group.set_known_loads(loads) catch _ {}
       :clear_lock => group.clear_lock()
       :tick(readings) => {
@@ -92,6 +99,7 @@ fn moves_nothing(edit group: Group, ticket: Ticket, events: [Event], edit orders
       :start(move) if move.ticket > ticket => return true
       :start(move) => group.start(move) catch _ {}
       :stop => group.stop()
+      :ease => group.ease()
       :set_known_loads(loads) => group.set_known_loads(loads) catch _ {}
       :clear_lock => group.clear_lock()
       :tick(readings) => {
@@ -116,6 +124,7 @@ pub fn outlasts_the_brakes(edit group: Group, events: [Event], edit orders: [Ord
     match event {
       :start(move) => group.start(move) catch _ {}
       :stop => group.stop()
+      :ease => group.ease()
       :set_known_loads(loads) => group.set_known_loads(loads) catch _ {}
       :clear_lock => group.clear_lock()
       :tick(readings) => {
@@ -158,6 +167,7 @@ pub fn catches_a_dead_counter(
     match event {
       :start(move) => group.start(move) catch _ {}
       :stop => group.stop()
+      :ease => group.ease()
       :set_known_loads(loads) => group.set_known_loads(loads) catch _ {}
       :clear_lock => group.clear_lock()
       :tick(readings) => {
@@ -195,6 +205,7 @@ pub fn stays_locked(edit group: Group, events: [Event], edit orders: [Order]) ->
         group.start(move) catch _ {}
       }
       :stop => group.stop()
+      :ease => group.ease()
       :set_known_loads(loads) => group.set_known_loads(loads) catch _ {}
       :clear_lock => {
         is_clear_given = true
@@ -235,6 +246,7 @@ pub fn catches_a_slip(take rig: Rig, events: [Event], edit orders: [Order]) -> B
     match event {
       :start(move) => group.start(move) catch _ {}
       :stop => group.stop()
+      :ease => group.ease()
       :set_known_loads(loads) => group.set_known_loads(loads) catch _ {}
       :clear_lock => group.clear_lock()
       :tick(readings) => {
@@ -297,6 +309,7 @@ pub fn minds_the_known_loads(take rig: Rig, events: [Event], edit orders: [Order
         is_set_down = move.is_set_down
       }
       :stop => group.stop()
+      :ease => group.ease()
       :set_known_loads(loads) => {
         group.set_known_loads(loads) catch _ { continue }
         given = loads
@@ -311,6 +324,61 @@ pub fn minds_the_known_loads(take rig: Rig, events: [Event], edit orders: [Order
             return false
           }
         }
+      }
+    }
+  }
+
+  true
+}
+
+// From the first press of Ease in the `moving` phase, each tick is at least a step slower than the
+// one before. Whatever else is pressed, the move ends within a tick for each step of the speed that
+// it had, and not as an arrival.
+pub fn an_eased_move_slows_and_ends(
+  edit group: Group,
+  events: [Event],
+  edit orders: [Order],
+) -> Bool {
+  claim result
+
+  if group.phase is not :parked { return true }
+  step = group.rig.acceleration * group.rig.tick_ms / 1000
+  var speed = 0, is_eased = false, speed_when_eased = 0, ticks_since = 0
+  for event in events {
+    invariant step == group.rig.acceleration * group.rig.tick_ms / 1000
+    invariant group.phase is not :moving or speed == group.latest_speed()
+    invariant if is_eased {
+      group.is_winding_down() and speed + ticks_since * step <= speed_when_eased
+    } else {
+      ticks_since == 0
+    }
+
+    match event {
+      :start(move) => group.start(move) catch _ {}
+      :stop => group.stop()
+      :ease => {
+        if group.phase is :moving and not is_eased {
+          is_eased = true
+          speed_when_eased = speed
+        }
+
+        group.ease()
+      }
+      :set_known_loads(loads) => group.set_known_loads(loads) catch _ {}
+      :clear_lock => group.clear_lock()
+      :tick(readings) => {
+        report = group.tick(readings, edit orders)
+        if is_eased {
+          if report.phase is not :moving {
+            return report.phase is :stopping and report.velocity == 0 and report.cause != :arrived
+          }
+
+          ticks_since += 1
+          if report.velocity.abs() > speed - step { return false }
+          if ticks_since * step >= speed_when_eased { return false }
+        }
+
+        speed = report.velocity.abs()
       }
     }
   }

@@ -116,6 +116,7 @@ pub type Group {
   claim every hoist in @rig.hoists { @pacer.cruise_speed <= hoist.top_speed }
   claim not (@is_locked and @is_under_way())
   claim @rest is :released or not @is_released()
+  claim not (@pacer.is_eased and @phase is :starting | :proving | :releasing)
 
 // If commands can outlive a group, as when a controller restarts, give the new one a first ticket
 // that's higher than any of the old one's.
@@ -196,7 +197,7 @@ pub fn Group.start(edit self, move: Move) fails Refusal {
     (old self).ticket() == move.ticket and @rig.lowest_target <= move.target <= @rig.highest_target
   }
 
-  claim fails or @is_set_down == move.is_set_down
+  claim fails or (@is_set_down == move.is_set_down and not @pacer.is_eased)
   claim fails or every streak in @streaks { streak.is_above and streak.is_below }
   claim fails or (@cause is none and not @is_locked)
   claim @is_clear_requested == old @is_clear_requested and @had_hazard == old @had_hazard
@@ -232,6 +233,12 @@ pub fn Group.stop(edit self) {
 // Slows a move to a halt at the rig's acceleration, and then stops it. It's for everyday stops, and
 // never for an emergency. In a set-down, or in any phase but `moving`, it's the same as `stop`.
 pub fn Group.ease(edit self) {
+  claim if old @phase is :moving and not old @is_set_down {
+    identical(self, Group { ..old self, pacer: @pacer }) and @pacer.is_eased_copy_of(old @pacer)
+  } else {
+    identical(self, Group { ..old self, is_stop_requested: true })
+  }
+
   if @phase is :moving and not @is_set_down { @pacer.ease() } else { @stop() }
 }
 
@@ -745,6 +752,7 @@ fn Group.note_fault(edit self, fault: Cause) {
 fn Group.enter(edit self, phase: Phase) {
   proved require not @is_locked or phase is :parked | :stopping | :holding(_)
   proved require @rest is :released or phase is not :releasing | :moving
+  proved require not (@pacer.is_eased and phase is :starting | :proving | :releasing)
 
   @phase = phase
   @time_left_ms = match phase {
@@ -764,6 +772,7 @@ fn Group.give_orders(
   edit orders: [Order],
 ) -> Velocity {
   require readings.size == @rig.hoists.size, orders.size == @rig.hoists.size
+  proved require not @has_eased_out()
 
   spec allowed = (old @pacer).allowed_speed(old @rig, is_creeping)
 
@@ -777,6 +786,7 @@ fn Group.give_orders(
 
   claim if @phase is :moving {
     @pacer.steps_from(old @pacer, result, @rig, is_creeping)
+      and @pacer.eases_from(old @pacer, result, @rig)
       and @pacer.waits_for(trailing, old @pacer, @rig)
       and (@pacer.position_nm != old @pacer.position_nm
         or not (old @pacer).may_go_on(trailing, @rig))

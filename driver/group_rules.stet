@@ -8,6 +8,7 @@ pub spec fn Group.follows_from(self, before: Group, readings: [Reading]) -> Bool
   identical(@rig, before.rig)
     and @pacer.target == before.pacer.target
     and @pacer.cruise_speed == before.pacer.cruise_speed
+    and @pacer.is_eased == before.pacer.is_eased
     and @releases_on_proof(before, readings)
     and @minds_the_brakes(readings)
     and @takes_each_step(before, readings)
@@ -132,10 +133,20 @@ spec fn Group.stops_when_it_must(self, before: Group, readings: [Reading]) -> Bo
   require readings.size == before.rig.hoists.size
 
   must_stop = before.is_stop_requested
+    or before.has_eased_out()
     or before.shows_fault(readings, @pacer.rise())
     or before.shows_any_landing(readings)
   not @is_stop_requested and not (@is_under_way() and must_stop)
 }
+
+spec fn Group.has_eased_out(self) -> Bool { @phase is :moving and @pacer.is_eased_out(@rig) }
+
+// Whether a move is either ramping down, or will be stopped on the next tick.
+pub spec fn Group.is_winding_down(self) -> Bool {
+  @phase is :moving and (@pacer.is_eased or @is_stop_requested)
+}
+
+pub spec fn Group.latest_speed(self) -> Int { @pacer.velocity.abs() }
 
 // Whether these readings show a fault that ends a move at once, with no wait.
 spec fn Group.shows_fault(self, readings: [Reading], rise: Int) -> Bool {
@@ -284,9 +295,12 @@ spec fn Group.misses_target(self, readings: [Reading], i: Int) -> Bool {
 spec fn Group.has_arrived(self, readings: [Reading]) -> Bool {
   require readings.size == @rig.hoists.size
 
-  @phase is :moving and @pacer.direction() == 0 and every i in 0..readings.size {
-    (height_of(@rig, readings, i) - @pacer.target).abs() <= @rig.tolerance
-  }
+  @phase is :moving
+    and not @pacer.is_eased
+    and @pacer.direction() == 0
+    and every i in 0..readings.size {
+      (height_of(@rig, readings, i) - @pacer.target).abs() <= @rig.tolerance
+    }
 }
 
 spec fn have_same_loads(a: [Watch], b: [Watch]) -> Bool {

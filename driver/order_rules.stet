@@ -25,6 +25,7 @@ spec fn Group.paces(self, before: Pacer, readings: [Reading], velocity: Int) -> 
   require readings.size == @rig.hoists.size
 
   @pacer.steps_from(before, velocity, @rig, @must_creep(readings))
+    and @pacer.eases_from(before, velocity, @rig)
     and (every i in 0..readings.size {
       @pacer.waits_for(height_of(@rig, readings, i), before, @rig)
     })

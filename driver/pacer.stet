@@ -66,6 +66,7 @@ pub fn Pacer.advance(
   require not @has_run_down(rig)
 
   claim @steps_from(old self, result, rig, is_creeping)
+  claim @eases_from(old self, result, rig)
   claim @waits_for(trailing, old self, rig)
   claim @position_nm != old @position_nm or not (old self).may_go_on(trailing, rig)
 
@@ -160,6 +161,24 @@ pub spec fn Pacer.steps_from(
     and step_nm <= @allowed_speed(rig, is_creeping) * rig.tick_ms
     and velocity.abs() == step_nm / rig.tick_ms
     and (velocity == 0 or velocity.sign() == before.direction())
+}
+
+pub spec fn Pacer.is_eased_copy_of(self, before: Pacer) -> Bool {
+  self == Pacer { ..before, is_eased: true }
+}
+
+// Once eased, it stays eased, and each tick is slower than the one before by at least what a tick
+// gains at the rig's acceleration.
+pub spec fn Pacer.eases_from(self, before: Pacer, velocity: Int, rig: Rig) -> Bool {
+  @velocity == velocity
+    and @is_eased == before.is_eased
+    and (not @is_eased
+      or (before.velocity.abs() - velocity.abs() + 1) * 1000 > rig.acceleration * rig.tick_ms)
+}
+
+// It's eased, and its latest speed was no more than a tick gains at the rig's acceleration.
+pub spec fn Pacer.is_eased_out(self, rig: Rig) -> Bool {
+  @is_eased and @velocity.abs() * 1000 <= rig.acceleration * rig.tick_ms
 }
 
 // A step never ends more than half the allowed height difference ahead of this hoist, and there's

@@ -14,7 +14,7 @@ spec fn Group.stops_for_a_reason(self, before: Group, readings: [Reading]) -> Bo
       or cause is :slipped(_))
     and not (is_ordinary(cause) and before.shows_fault(readings, @pacer.rise()))
     and not (cause is :set_down(_) and (before.is_stop_requested or before.is_overdue(readings)))
-    and not (cause is :arrived and before.shows_any_landing(readings))
+    and not (cause is :arrived and (before.is_stop_requested or before.shows_any_landing(readings)))
 }
 
 spec fn is_ordinary(cause: Cause) -> Bool { cause is :arrived | :requested | :set_down(_) }
@@ -71,7 +71,7 @@ pub spec fn Group.bears_out(self, cause: Cause, readings: [Reading], rise: Int) 
   is_late = @is_late()
   match cause {
     :arrived => @has_arrived(readings)
-    :requested => @is_stop_requested
+    :requested => @is_stop_requested or @has_eased_out()
     :slack_chain(_) | :overload(_) | :out_of_level(_) => shows_hazard(@rig, readings, cause)
     :load_shifted(i) => i < size and @shows_shift(readings, i, rise)
     :stalled(i) => i < size and @shows_stall(readings, i)
