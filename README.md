@@ -44,6 +44,36 @@ brake slip unless its motor takes over half of the load. A `floor` or a `snag` i
 height and a stiffness in newtons per millimeter. [driver/rig.stet](driver/rig.stet) has the rig's
 other settings. By default a tick is 10 ms, and the frame may be 20 mm out of level.
 
+## Ease or Stop
+**Use `ease()` for everyday stops,** as when the frame is high enough. The move runs down a ramp with
+its brakes open, so that they close on a frame that's at rest and the lamps don't shake.
+
+**Use `stop()` in an emergency,** or whenever the frame mustn't go any further. It tells every brake to
+close on the next tick, at any speed, and the jerk can be enough to show as a slack chain. Stop and
+every fault act at once during a ramp too.
+
+```stet
+var stage = Rehearsal(rig, [2800, 6500])
+stage.go(6 * meter, 100 * mm)
+for _ in 0..500 { _ = stage.tick() }
+stage.group.ease()
+_ = stage.finish()  // A stop was requested, and the frame is 24.5 mm higher than when it was eased.
+```
+
+**A frame keeps moving while it eases, so leave it room.** It travels about speed² / (2 × `acceleration`),
+so twice the speed takes four times as far. With the default 200 mm/s² and 10 ms ticks:
+
+| Speed | Travel | Time until the brakes are told to close |
+|-|-|-|
+| 10 mm/s | 0.2 mm | 0.05 s |
+| 100 mm/s | 24.5 mm | 0.5 s |
+| 200 mm/s | 99 mm | 1 s |
+| 500 mm/s | 622.5 mm | 2.5 s |
+
+The ramp is shorter if the move has to creep, wait for a hoist or land on its target. A hoist that was
+trailing may also make up its gap. An eased move ends as `requested`, even at the target, unless there's
+a fault. In a set-down, and in any phase but `moving`, Ease is the same as Stop.
+
 ## Back off a snag, land and lift again
 Give the group each hoist's load from the rigging plot. Without that, each Go takes the load that it
 finds as normal, so repeated presses pull harder and harder on a snag.
@@ -84,6 +114,7 @@ The driver does no input or output. Make a `Group(rig)`, and call it from your o
 | `set_known_loads(loads)` | Replaces the known loads and cancels the ticket, but leaves a lock. It fails, changing nothing, unless the group is parked and there's one load for each hoist, from its `min_load` to its `max_load`. |
 | `start(Move { ticket, target, speed })` | Begins a move, which is a set-down if it has `is_set_down: true`. It fails if the group isn't parked, it's locked, the ticket is stale, the target is out of range or a set-down has no known loads. |
 | `stop()` | Stops the group on the next tick. |
+| `ease()` | Slows a move by at least a *step* on each tick, which is the speed that it gains in a tick, or 2 mm/s by default. The move stops on the tick after one at a step or less. Easing again changes nothing. In a set-down, or in any phase but `moving`, it's the same as `stop()`. |
 | `clear_lock()` | Clears a lock on the next tick, if the group is parked or holding and every brake reads closed. The group is then parked, with a new ticket and the same cause. At any other time, or if that tick shows a new slip, it does nothing and isn't remembered. |
 
 A move goes through `starting`, `proving`, `releasing`, `moving` and `stopping`, and back to `parked`.
@@ -111,8 +142,8 @@ are told, and not what the hoists then do. Time is counted in ticks of `rig.tick
 
 **Starting**
 - A command is accepted exactly when the group is parked and unlocked, the ticket is current, the
-  target is in range and, for a set-down, the loads are known. Unless it's stopped, a move takes each
-  step as soon as the readings allow, and skips none.
+  target is in range and, for a set-down, the loads are known. Unless it's stopped or eased, a move
+  takes each step as soon as the readings allow, and skips none.
 - Known loads are accepted exactly when the table above says, and nothing else changes them.
 - Torque is only built once every motor has shown under half of its load while off. Each is then
   asked for 120% of the greater of its shown load and any known one.
@@ -156,6 +187,14 @@ are told, and not what the hoists then do. Time is counted in ticks of `rig.tick
 - After a stall or a slip, no brake is released until the lock is cleared and a command quotes a ticket
   given after that. Nothing else locks the group, and a clear acts exactly when the table above says.
 
+**Easing**
+- Once a move has been eased, the shared position is at least a step slower on each tick than on the
+  one before, so it never gains speed.
+- An eased move ends on the tick after one at a step or less, and only Stop or a fault ends it sooner.
+  So it always ends, however often Ease is pressed. It never ends as `arrived`.
+- Easing again changes nothing, and a new move isn't eased until Ease is pressed. In a set-down, or in
+  any phase but `moving`, Ease is exactly Stop. The rules above hold during a ramp too.
+
 **Reporting**
 - The tick that ends a move reports a cause, and the readings bear it out. For example, `arrived`
   means that every hoist is within the tolerance of the target. A fault that has to stop the group at
@@ -178,9 +217,12 @@ series of calls are in [proved.stet](proved.stet).
 - On simulated hoists: that moves arrive, that the frame really stays level and doesn't drop, and
   that a jam, a dead counter, a dead motor or a brake that slips at up to 30 mm/s is stopped before the
   frame tilts past its limit. Also that a frame backs off a snag, lands on an uneven floor with no
-  chain slack, and lifts again.
+  chain slack, and lifts again, and that an eased frame is at rest as its brakes close, if its hoists
+  have kept up.
 - On hand-written and generated inputs: the speed ramps, including the one after a creep, how the shared
   position slows before it has to wait, the exact percent, and the words of each cause and refusal.
+- That an eased move slows no more sharply than it has to, and how far it travels.
+- That a move that's never eased keeps the speeds that it had before there was an Ease.
 - The simulator itself, of which nothing is proved.
 
 ## What's checked at run time
@@ -195,6 +237,8 @@ The driver believes its sensors, and a stop takes as long as the brakes do.
 - A hoist whose motor dies falls until its brake grips, so a slow brake lets it pass the height limit.
   So can a motor that weakens but still shows half of its load.
 - A slip goes on while the motors build torque, and one on a hoist with a dead counter isn't seen.
+- An eased move ends by the shared position's speed alone. A hoist that's still catching up then, as
+  after the group has slowed for it, is braked while it's running.
 - After a stop that wasn't an arrival, a level frame can sink unreported until the group parks.
 - `arrived` allows a coast of up to the margin, and the frame then rests where it parked. So it can be
   two margins from the target before a slip is reported.

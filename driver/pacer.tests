@@ -110,3 +110,23 @@ test "once eased, it doesn't win back the speed that it lost by creeping or wait
   expect pacer.advance(usual, pacer.position() - lead, is_creeping) == speed
   expect pacer.advance(usual, pacer.position()) == speed - 2 * mm
 }
+
+test "an ease takes the distances and times that README.md gives" {
+  (speed, travel, time_ms) = each(
+    (10 * mm, 200, 50),
+    (100 * mm, 24_500, 500),
+    (200 * mm, 99 * mm, 1000),
+    (500 * mm, 622_500, 2500),
+  )
+
+  var pacer = Pacer(0, 10 * meter, speed), ticks = 1
+  while pacer.advance(usual, pacer.position()) < speed {}
+  eased_at = pacer.position()
+  pacer.ease()
+  while not pacer.has_run_down(usual) {
+    _ = pacer.advance(usual, pacer.position())
+    ticks += 1
+  }
+
+  expect pacer.position() - eased_at == travel and ticks * usual.tick_ms == time_ms
+}
