@@ -345,7 +345,6 @@ pub fn an_eased_move_slows_and_ends(
   step = group.rig.acceleration * group.rig.tick_ms / 1000
   var speed = 0, is_eased = false, speed_when_eased = 0, ticks_since = 0
   for event in events {
-    invariant step == group.rig.acceleration * group.rig.tick_ms / 1000
     invariant group.phase is not :moving or speed == group.latest_speed()
     invariant if is_eased {
       group.is_winding_down() and speed + ticks_since * step <= speed_when_eased
