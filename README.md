@@ -138,26 +138,29 @@ A tick took about 0.2 µs for 4 hoists and 2 µs for 64 in the benchmark. Known 
 
 ## What's proved
 These hold for any rig and any readings. They're about what the sensors show and what the hoists
-are told, and not what the hoists then do. Time is counted in ticks of `rig.tick_ms`.
+are told, and not what the hoists then do. The *shared position* is the virtual height that every hoist
+is told to follow, so a rule about its speed isn't one about the frame's. Time is counted in ticks of
+`rig.tick_ms`, and a hoist is only heavy or light once the group has known loads.
 
 **Starting**
 - A command is accepted exactly when the group is parked and unlocked, the ticket is current, the
   target is in range and, for a set-down, the loads are known. Unless it's stopped or eased, a move
-  takes each step as soon as the readings allow, and skips none.
+  enters each phase as soon as the readings allow, and skips none.
 - Known loads are accepted exactly when the table above says, and nothing else changes them.
-- Torque is only built once every motor has shown under half of its load while off. Each is then
-  asked for 120% of the greater of its shown load and any known one.
+- A move only starts proving its motors once each has shown under half of its load while off. Each is
+  then asked for 120% of the greater of its shown load and any known one.
 - Brakes are first released only on a tick when every brake is closed and every motor shows 110% of
   both of those loads. A release is taken back if a motor shows less than its sensor's load while its
   brake is closed.
-- No motor is told to run unless every brake is open. The waits for a motor and for a lagging brake
-  end when the rig's `torque_ms` or `brake_open_ms` has passed, and neither is called late sooner.
+- No motor is told to run unless every brake is open.
+- A move waits `torque_ms` for a slow motor and `brake_open_ms` for a lagging brake. It gives up then,
+  and no sooner.
 
 **Moving**
-- The shared position starts midway between the hoists. A step of it never goes backward, past the
-  target or faster than was asked, and never puts it more than half the allowed height difference
-  ahead of any hoist. During a move it only stands still at the target, or for a hoist that trails
-  by over a quarter of that difference.
+- The shared position starts midway between the lowest hoist and the highest. It never goes backward,
+  past the target or faster than was asked.
+- It never advances to more than half the allowed height difference ahead of any hoist. While `moving`,
+  it only stands still at the target, or for a hoist that trails by over a quarter of that difference.
 - However often Go is pressed, the shared position never rises while a hoist is heavy. Only in a
   set-down does it fall while one is light.
 - In a set-down, or while a hoist is heavy or light, the shared position moves at no more than the creep
@@ -170,9 +173,10 @@ are told, and not what the hoists then do. Time is counted in ticks of `rig.tick
 
 **Stopping**
 - On any tick with a slack chain, an overload or too great a height difference, every brake is told
-  to close and no motor is told to run. That includes relief and set-downs. The same goes for a
-  requested stop, a shifted load, the end of a set-down and, once the brakes are released, a motor that
-  lets go, a stall or a hoist that's off course, as [NOTES.md](NOTES.md) defines them.
+  to close and no motor is told to run. That includes relief and set-downs.
+- The same goes for Stop, a shifted load and the end of a set-down. Once the brakes are released, it
+  also goes for a motor that lets go, a stall or a hoist that's off course. [NOTES.md](NOTES.md) defines
+  each of these.
 - A hoist whose counter is dead isn't told to run again without a stall being reported, once it has
   been sent over half the allowed height difference from where it stood. Short moves add up to that.
 - No motor is off unless every brake reads closed. After a release, none is off until the brakes have
@@ -184,28 +188,32 @@ are told, and not what the hoists then do. Time is counted in ticks of `rig.tick
   seen a hazard come or go, no brake is released and no motor runs until a command quotes a later ticket.
 - From the tick that a hoist at rest is beyond the margin from its resting height, as NOTES.md defines
   that, every motor is told to hold and every brake to close, until the lock is cleared.
-- After a stall or a slip, no brake is released until the lock is cleared and a command quotes a ticket
-  given after that. Nothing else locks the group, and a clear acts exactly when the table above says.
+- Once a stall or a slip is reported, no brake is released until the lock is cleared and a command
+  quotes a ticket given after that. Nothing else locks the group, not even a stall on a tick that reports
+  another fault. A clear acts exactly when the table above says.
 
 **Easing**
-- Once a move has been eased, the shared position is at least a step slower on each tick than on the
-  one before, so it never gains speed.
+- Once a move has been eased, the shared position is at least a step (2 mm/s by default) slower on each
+  tick than on the one before, so it never gains speed. A hoist that's catching up still can.
 - An eased move ends on the tick after one at a step or less, and only Stop or a fault ends it sooner.
-  So it always ends, however often Ease is pressed. It never ends as `arrived`.
+  So it always ends, however often Ease is pressed. It never ends as `arrived`. That the frame is at
+  rest by then isn't proved, and isn't always so (see [What isn't caught](#what-isnt-caught)).
 - Easing again changes nothing, and a new move isn't eased until Ease is pressed. In a set-down, or in
   any phase but `moving`, Ease is exactly Stop. The rules above hold during a ramp too.
 
 **Reporting**
 - The tick that ends a move reports a cause, and the readings bear it out. For example, `arrived`
-  means that every hoist is within the tolerance of the target. A fault that has to stop the group at
+  means that every hoist is within `tolerance` of the target. A fault that has to stop the group at
   once isn't reported as `arrived`, `requested` or `set_down`. A load shift is only reported as
   NOTES.md defines it, so not for a hoist that's just heavy or light in relief, or light in a set-down.
 - The cause then stays until the next move. Only a real fault replaces it: a hazard, a motor that lets
   go or a late brake during an ordinary stop, a hoist that's off course after an arrival, a brake that
   opens while parked, or a slip.
 - A group never parks as `arrived` with a hoist beyond the margin from the target.
-- The report's hazard, heavy or light hoist, lock, heights, velocity and `slowed_by` are true. Its
-  percent is 100 exactly when the cause is `arrived`, and otherwise lies between the trailing hoist's
+- The report's hazard, heavy or light hoist, lock and heights are true. Its velocity is the shared
+  position's, so it's 0 while a stopped frame coasts. While that position is moving to the target,
+  `slowed_by` names the trailing hoist if it's behind by over a quarter of the allowed height difference.
+- The percent is 100 exactly when the cause is `arrived`, and otherwise lies between the trailing hoist's
   progress and the leading one's.
 - Given one reading and one order for each hoist, a tick always ends, never allocates, and never
   panics, short of running out of 63-bit tickets.
@@ -214,11 +222,12 @@ The rules for one tick are in the four `_rules.stet` files in [driver/](driver),
 series of calls are in [proved.stet](proved.stet).
 
 ## What's only tested
-- On simulated hoists: that moves arrive, that the frame really stays level and doesn't drop, and
-  that a jam, a dead counter, a dead motor or a brake that slips at up to 30 mm/s is stopped before the
-  frame tilts past its limit. Also that a frame backs off a snag, lands on an uneven floor with no
-  chain slack, and lifts again, and that an eased frame is at rest as its brakes close, if its hoists
-  have kept up.
+- On simulated hoists: that moves arrive, and that the frame really stays level and doesn't drop. Also
+  that a frame backs off a snag, lands on an uneven floor with no chain slack, and lifts again, and that
+  an eased frame is at rest as its brakes close, if its hoists have kept up.
+- That a jam, a dead counter or a dead motor at up to 130 mm/s, or a brake that slips at up to 30 mm/s,
+  is stopped before a simulated frame tilts past its limit. With faster moves, or slower brakes
+  and motors, it may not be.
 - On hand-written and generated inputs: the speed ramps, including the one after a creep, how the shared
   position slows before it has to wait, the exact percent, and the words of each cause and refusal.
 - That an eased move slows no more sharply than it has to, and how far it travels.
@@ -234,11 +243,14 @@ The driver believes its sensors, and a stop takes as long as the brakes do.
 - A counter that loses only some of its counts looks like a slow hoist, so the frame can tilt unseen.
 - Each time that a lock is cleared and Go is pressed, a hoist with a dead counter runs another half of
   the allowed height difference. A new group starts unlocked, so making one does the same.
+- The other hoists coast after a jam. On the default rig and simulated hoists, a jam at 340 mm/s or more
+  tilts the frame past its limit. So can a Stop from 500 mm/s, if one brake is much slower than another.
 - A hoist whose motor dies falls until its brake grips, so a slow brake lets it pass the height limit.
   So can a motor that weakens but still shows half of its load.
 - A slip goes on while the motors build torque, and one on a hoist with a dead counter isn't seen.
 - An eased move ends by the shared position's speed alone. A hoist that's still catching up then, as
-  after the group has slowed for it, is braked while it's running.
+  after the group has slowed for it, is braked while it's running. So is a fast frame that suddenly has
+  to creep, since the shared position slows at once and the hoists can't.
 - After a stop that wasn't an arrival, a level frame can sink unreported until the group parks.
 - `arrived` allows a coast of up to the margin, and the frame then rests where it parked. So it can be
   two margins from the target before a slip is reported.
