@@ -54,3 +54,54 @@ The rest are gaps that README.md or NOTES.md names, worst first.
 | A heavy hoist on a tilted frame | A descent raised a snagged, heavy hoist by 2.8 mm, which added 280 N. |
 | One hoist heavy and one light | With 500 N moved from one to the other, neither a lift nor an ordinary descent ran. |
 | Too much `acceleration` | At 5 m/s², a sound move overshot by 7 mm and locked the group for a stall. At 10 m/s² it overshot by 22 mm. |
+
+## 2027-01-08, a second look
+**I found no bug.** The code is the same as in the review above, so I tried what that one doesn't list.
+
+### What I tried
+All of it ran in a separate program that added this package with `stet add`.
+- About 15,000 moves on 3,000 generated rigs of sound hoists. They had unequal counters that roll over,
+  heights below zero, tolerances down to 2 µm, waits of 0 ms and moves of no distance. All but two
+  arrived. Those two, with gains of 396 and 489, were reported as stalls, as README.md warns.
+- 10 million ticks of random Go, Stop, clears, known loads, faults and repairs, with the latest command
+  sent again and again. Nothing panicked, and no repeat restarted a move. The driver from before Ease ran
+  beside it, and gave the same phase, cause, lock, progress, heights and velocity on every tick.
+- Hoists of my own, with faults that the simulator lacks. Moves arrived with readings up to 100 ms late,
+  and on drives that ignore orders under 20 mm/s. A motor wired backward was stopped within 11 mm. A
+  jam that stops a chain dead left a tilt of 9 mm from 130 mm/s, and 19.5 mm from 300 mm/s.
+- Swinging loads, very light ones, stiff frames, one fault on top of another, and the simulator's
+  largest weights, strengths, speeds, stiffnesses and noise.
+
+### For the owner to decide
+These follow the rules as written, but could hurt a user. They're worst first. Each was seen on
+README.md's two hoists, with weights of 2800 and 6500 N. I drove the first two by hand.
+
+4. **Should motors come on while the crew takes up slack?** README.md tells the crew to do that before a
+   lift. With the group parked and hoist 1 slack, raise its count by 10.5 mm. That's a slip, so with no
+   command its motor is told to pull 6500 N against the brake, while hands may be on the chain.
+5. **Should new known loads replace the load that a motor last proved?** After a move, take lamps off
+   until each hoist shows 600 N, and give known loads of 600 N. When hoist 1 then slips, it's told to pull
+   6500 N against a brake that has just failed to hold 600. A real hoist might rise through that brake.
+   A simulated one never does, so a rehearsal can't show it.
+6. **Should a slip lock the group while it holds for a late brake?** Stick hoist 1's brake open and press
+   Stop. Then let hoist 0's brake slip at 5 mm/s, with its motor down to 1000 N. After 3 s it was 15 mm
+   lower, with no slip, hazard or lock. Once both were mended, the group parked and took Go with no
+   clear. Without the stuck brake, the same slip locks it. Left for 10 s, it showed as a tilt of 50 mm.
+7. **Should the report keep a stall that a slip follows?** Hoist 1's dead counter locks the group, and
+   then hoist 0's brake slips. The report now names only hoist 0, so a rigger mends that brake, and one
+   clear lifts the lock for both. The next Go ran the dead counter's hoist unseen again, until it stalled.
+8. **Should a rehearsal be able to show a drive that lags?** On the default rig, a 1 m lift at 130 mm/s
+   overshot by 4 mm on drives with a time constant of 100 ms. With 200 ms it overshot by 10 mm and locked
+   the group for a stall, and with 500 ms by 23 mm. README.md says to rehearse a rig's settings against
+   this, but a Machine has no field for how quickly its drive responds.
+9. **Should a simulated brake be late once it takes longer than the rig allows?** A Machine with a
+   `brake_close_ms` of 1000 passes on a rig that allows 500, since it grips halfway. It's only late from
+   1010. One with a `brake_open_ms` of 900 is late on that rig, so a user may expect the same of closing.
+10. **Should the group slow for a weak hoist before a stiff frame shifts its load?** With known loads and
+    a `frame_stiffness` of 120 N/mm, let hoist 0 drop to 60 mm/s in a lift at 130. The group parked for a
+    load shift, 7.7 mm out of level, with one hoist heavy and one light. Once the hoist had recovered,
+    no lift or ordinary descent ran. A set-down to a lower target leveled it, though no page suggests
+    that. At 100 N/mm the lift arrived.
+11. **Should a hoist that barely moves end the move?** With 1 µm counts, one that dropped to 0.02 mm/s
+    kept a 1 m lift `moving`, with its brakes open, for 9.6 hours, and then `arrived`. With 50 µm counts,
+    0.6 mm/s was a stall and 1 mm/s wasn't.
