@@ -576,7 +576,7 @@ test "a clear with no lock doesn't cancel the ticket" {
 
 // Takes a group from 500 mm to the tick on which it arrives at 1000 mm.
 fn Bench.arrived() -> Bench {
-  var bench = Bench(:parked)
+  var bench = Bench(:parked, tall)
   bench.set_heights(500 * mm)
   bench.start(meter)
   bench.go_on_to(:moving)
@@ -709,6 +709,58 @@ test "a clear doesn't cover a slip that first shows on its tick" {
   bench.set_heights(height - 10_001)
   bench.expect_slip(0)
   bench.expect_slip(0)
+}
+
+test "the motors stay off while the crew takes up slack, and the hoist then rests where it's left" {
+  var bench = Bench.parked_at_one_meter()
+  bench.readings[1].load = 99
+  for height in 1001..=1015 {
+    bench.readings[1].count = u32(height * mm)
+    bench.expect_parked(:arrived)
+    expect bench.tick().hazard == :slack_chain(1)
+  }
+
+  bench.readings[1].load = 1000
+  bench.expect_parked(:arrived)
+  var sinking = copy bench
+  sinking.readings[1].count = 1_005_000
+  sinking.expect_parked(:arrived)
+  sinking.readings[1].count = 1_004_999
+  sinking.expect_slip(1)
+
+  bench.start(2 * meter)
+  bench.go_on_to(:moving)
+  while bench.obey_and_tick().phase is :moving {}
+  expect bench.park().cause == :arrived
+}
+
+test "a hoist may only rise past the margin on a tick that shows its own chain slack" {
+  var bench = Bench.parked_at_one_meter()
+  (raised, load, has_slipped) = each((1, i32(99), false), (1, i32(100), true), (0, i32(99), true))
+  bench.readings[1].load = load
+  bench.readings[raised].count = 1_010_001
+  if has_slipped { bench.expect_slip(raised) } else { bench.expect_parked(:arrived) }
+  expect bench.tick().hazard == if load == 99 { :slack_chain(1) } else { none }
+}
+
+test "a slack chain may be raised while the report names another hazard" {
+  var bench = Bench.parked_at_one_meter()
+  bench.readings[0].load = each(99, 2001)
+  bench.readings[1].load = 99
+  bench.readings[1].count = 1_010_001
+  bench.expect_parked(:arrived)
+}
+
+test "a slack hoist that sinks past the margin has still slipped" {
+  var bench = Bench.parked_at_one_meter()
+  bench.readings[1].load = 99
+  for height in reverse 990..1000 {
+    bench.readings[1].count = u32(height * mm)
+    bench.expect_parked(:arrived)
+  }
+
+  bench.readings[1].count = 989_000
+  bench.expect_slip(1)
 }
 
 test "a frame that passes the margin while its brakes close is off course, and isn't locked" {
