@@ -291,6 +291,36 @@ fn has_strayed(rig: Rig, at_rest: [Reading], readings: [Reading]) -> Bool {
   false
 }
 
+// If all that moves between two ticks is slack chain that's taken up, by any amount, then no slip
+// is reported. A parked group whose brakes are closed stays parked, with its motors off.
+pub fn lets_the_crew_take_up_slack(
+  edit group: Group,
+  earlier: [Reading],
+  later: [Reading],
+  edit orders: [Order],
+) -> Bool {
+  require earlier.size == group.rig.hoists.size, later.size == group.rig.hoists.size
+
+  spec rig = old group.rig
+  spec is_only_slack_raised = every i, hoist in rig.hoists {
+    rise = height_of(rig, later, i) - height_of(rig, earlier, i)
+    rise == 0 or (rise > 0 and later[i].load < hoist.min_load)
+  }
+
+  claim result or not is_only_slack_raised
+
+  before = group.tick(earlier, edit orders)
+  after = group.tick(later, edit orders)
+  if before.phase is :parked and later.all(reading => reading.brake is :closed) {
+    return after.phase is :parked
+      and after.cause == before.cause
+      and orders.all(order => order.motor is :off)
+  }
+
+  after.cause is not some(:slipped(_))
+    or (after.cause == before.cause and (before.is_locked or not after.is_locked))
+}
+
 // However often Go is pressed, the shared position never rises while a hoist shows more than its
 // shift limit above the latest load that it was given. Only in a set-down does it fall while one
 // shows more than that below.
