@@ -19,8 +19,9 @@
 7. The report tells the truth about why the group stopped.
 8. After a stall or a slip, no brake is released until the lock is cleared and a command quotes a
    ticket given after that.
-9. A hoist at rest never passes the margin without every motor being told to hold on that tick. The
-   margin is half the allowed height difference, and exactly the margin is within it.
+9. A hoist at rest never passes the margin without every motor being told to hold on that tick, but
+   raising a slack chain is never a slip. The margin is half the allowed height difference, and exactly
+   the margin is within it.
 10. A group never parks as `arrived` with a hoist beyond the margin from the target.
 11. However often Go is pressed, the shared position never rises while a hoist is heavy. Only in a
     set-down does it fall while one is light.
@@ -64,6 +65,8 @@
 - Each hoist's resting height is taken on a new group's first tick, when the group first parks after a
   release, and when a lock is cleared. Until the next release, a hoist that's beyond the margin from
   it, either way, has slipped.
+- On a tick that shows a hoist slack and above its resting height, that height becomes its resting
+  height, before any slip is judged. A slack hoist that sinks beyond the margin has still slipped.
 - A slip names the first such hoist and replaces any cause, even a hazard on the same tick. It also
   beats a clear on that tick, which is forgotten, since the rigger can't have seen it.
 - Once the motors have caught a slip, the frame is no longer at rest. The cause stays the same until

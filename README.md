@@ -101,7 +101,9 @@ than that below. Either stops a move as a load shift, with two exceptions, whose
 - **A set-down** goes on while hoists turn light, and ends as `set_down` when a light one shows at most
   twice its `min_load`. **On an uneven floor, some hoists may still carry weight after a set-down.**
 
-A slack chain still stops every move, so **the crew must take up any slack before a lift.**
+A slack chain still stops every move, so **the crew must take up any slack before a lift.** Raising a
+hoist while it shows slack is never a slip, so the motors stay off. Once its chain is taut, raising it
+more than another 10 mm (the margin, below) is one, and they come on.
 
 ## Drive your own hoists
 The driver does no input or output. Make a `Group(rig)`, and call it from your own control loop, as
@@ -188,6 +190,8 @@ is told to follow, so a rule about its speed isn't one about the frame's. Time i
   seen a hazard come or go, no brake is released and no motor runs until a command quotes a later ticket.
 - From the tick that a hoist at rest is beyond the margin from its resting height, as NOTES.md defines
   that, every motor is told to hold and every brake to close, until the lock is cleared.
+- Raising a slack chain is never a slip. If nothing else moves and the brakes read closed, a parked
+  group stays parked with its motors off.
 - Once a stall or a slip is reported, no brake is released until the lock is cleared and a command
   quotes a ticket given after that. Nothing else locks the group, not even a stall on a tick that reports
   another fault. A clear acts exactly when the table above says.

@@ -232,6 +232,7 @@ pub fn stays_locked(edit group: Group, events: [Event], edit orders: [Order]) ->
 // From the tick that a hoist at rest is over half the allowed height difference from where it
 // rested, every motor holds and the group is locked, until the lock is cleared. A frame comes to
 // rest on its group's first tick, when it first parks after a release and when a lock is cleared.
+// A slack hoist rests as high as it has been raised.
 pub fn catches_a_slip(take rig: Rig, events: [Event], edit orders: [Order]) -> Bool {
   claim result
 
@@ -253,6 +254,7 @@ pub fn catches_a_slip(take rig: Rig, events: [Event], edit orders: [Order]) -> B
         was_locked = group.is_locked
         report = group.tick(readings, edit orders)
         is_cleared = was_locked and not report.is_locked
+        if is_resting { raise_slack_hoists(group.rig, edit at_rest, readings) }
         has_slipped = if has_slipped {
           not is_cleared
         } else {
@@ -274,6 +276,21 @@ pub fn catches_a_slip(take rig: Rig, events: [Event], edit orders: [Order]) -> B
   }
 
   true
+}
+
+fn raise_slack_hoists(rig: Rig, edit at_rest: [Reading], readings: [Reading]) {
+  require readings.size == rig.hoists.size, at_rest.size == rig.hoists.size
+
+  claim every i, hoist in rig.hoists {
+    is_raised = readings[i].load < hoist.min_load
+      and height_of(rig, readings, i) > height_of(rig, old at_rest, i)
+    at_rest[i] == if is_raised { readings[i] } else { (old at_rest)[i] }
+  }
+
+  for index, hoist in rig.hoists {
+    is_higher = hoist.height_at(readings[index].count) > hoist.height_at(at_rest[index].count)
+    if readings[index].load < hoist.min_load and is_higher { at_rest[index] = readings[index] }
+  }
 }
 
 fn has_strayed(rig: Rig, at_rest: [Reading], readings: [Reading]) -> Bool {
@@ -310,6 +327,8 @@ pub fn lets_the_crew_take_up_slack(
   claim result or not is_only_slack_raised
 
   before = group.tick(earlier, edit orders)
+  prove not group.shows_any_slip(earlier)
+  prove not (is_only_slack_raised and group.shows_any_slip(later))
   after = group.tick(later, edit orders)
   if before.phase is :parked and later.all(reading => reading.brake is :closed) {
     return after.phase is :parked

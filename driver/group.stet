@@ -424,6 +424,8 @@ fn Group.decide(edit self, readings: [Reading], survey: Survey) {
     @pacer = Pacer(survey.middle(), @pacer.target, @pacer.cruise_speed)
   }
 
+  if @rest is :resting { @take_up_slack(readings) }
+
   // A slip comes before a clear, since the rigger can't have seen it yet.
   if @slipped_hoist(readings) is some(hoist) {
     @enter(:holding(hoist))
@@ -474,10 +476,28 @@ fn Group.come_to_rest(edit self, readings: [Reading]) {
   }
 }
 
+// The crew raises a slack chain by hand, so its hoist rests wherever they bring it up to.
+fn Group.take_up_slack(edit self, readings: [Reading]) {
+  require readings.size == @rig.hoists.size
+  proved require @rest is :resting
+
+  claim identical(self, Group { ..old self, resting_heights: @resting_heights })
+  claim every i, height in @resting_heights { height == (old self).resting_height(readings, i) }
+
+  for index, hoist in @rig.hoists {
+    if readings[index].load < hoist.min_load {
+      @resting_heights[index] = max(@resting_heights[index], hoist.height_at(readings[index].count))
+    }
+  }
+}
+
 // Returns the first hoist that's beyond the margin from its resting height, unless the motors have
 // already caught the frame.
 fn Group.slipped_hoist(self, readings: [Reading]) -> Size? {
   require readings.size == @rig.hoists.size
+
+  // This tick's slack has been taken up.
+  proved require every i, height in @resting_heights { height == @resting_height(readings, i) }
 
   claim match result {
     some(hoist) => @shows_first_slip(readings, hoist)

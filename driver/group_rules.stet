@@ -176,9 +176,9 @@ spec fn Group.keeps_the_lock(self, before: Group, readings: [Reading]) -> Bool {
 }
 
 // The resting heights are taken on a new group's first tick, when it first parks after a release
-// and when a lock is cleared. They apply until the next release.
+// and when a lock is cleared. They apply until the next release, and only a slack chain's changes.
 spec fn Group.keeps_its_rest(self, before: Group, readings: [Reading]) -> Bool {
-  require readings.size == @rig.hoists.size
+  require readings.size == @rig.hoists.size == before.rig.hoists.size
 
   if @is_released() { return true }
   if before.rest is :unmeasured
@@ -186,8 +186,19 @@ spec fn Group.keeps_its_rest(self, before: Group, readings: [Reading]) -> Bool {
       or (before.is_locked and not @is_locked) {
     @rests_at(readings)
   } else {
-    @rest == before.rest and identical(@resting_heights, before.resting_heights)
+    @rest == before.rest
+      and every i, height in @resting_heights { height == before.resting_height(readings, i) }
   }
+}
+
+// A hoist's resting height on the tick of these readings, which raise it if they show the hoist
+// slack and above it.
+spec fn Group.resting_height(self, readings: [Reading], i: Int) -> Int {
+  require 0 <= i < readings.size, readings.size == @rig.hoists.size
+
+  height = height_of(@rig, readings, i)
+  is_raised = readings[i].load < @rig.hoists[i].min_load and height > @resting_heights[i]
+  if @rest is :resting and is_raised { height } else { @resting_heights[i] }
 }
 
 pub spec fn Group.rests_at(self, readings: [Reading]) -> Bool {
@@ -202,7 +213,7 @@ pub spec fn Group.is_resting(self) -> Bool { @rest is :resting }
 pub spec fn Group.is_locked_by_a_slip(self) -> Bool { @is_locked and @cause is some(:slipped(_)) }
 spec fn Group.has_caught_a_slip(self) -> Bool { @is_locked_by_a_slip() and @phase is :holding(_) }
 
-spec fn Group.shows_any_slip(self, readings: [Reading]) -> Bool {
+pub spec fn Group.shows_any_slip(self, readings: [Reading]) -> Bool {
   require readings.size == @rig.hoists.size
 
   any i in 0..readings.size { @shows_slip(readings, i) }
@@ -221,7 +232,7 @@ spec fn Group.shows_slip(self, readings: [Reading], i: Int) -> Bool {
 
   @rest is :resting
     and not @has_caught_a_slip()
-    and is_beyond_margin(@rig, height_of(@rig, readings, i), @resting_heights[i])
+    and is_beyond_margin(@rig, height_of(@rig, readings, i), @resting_height(readings, i))
 }
 
 // A tick never starts a move, and never gives out a ticket that has been spent. A parked group's
