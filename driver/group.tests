@@ -903,6 +903,55 @@ test "known loads don't give a sinking frame a new resting height" {
   bench.expect_slip(0)
 }
 
+test "a slip is held with the known loads that were accepted since the last release" {
+  var bench = Bench.parked_at_one_meter()
+  are_accepted = each(true, false)
+  if are_accepted {
+    bench.group.set_known_loads([400, 400, 400])
+  } else {
+    expect bench.group.set_known_loads([400, 400]) fails :wrong_count
+  }
+
+  for index, load in [i32(400), 150, 450] { bench.readings[index].load = load }
+  bench.readings[1].count = 989_999
+  expect bench.tick().cause == :slipped(1)
+  expect bench.orders.map(order => order.motor)
+    == if are_accepted { [:hold(400), :hold(400), :hold(450)] } else { [:hold(1000); 3] }
+}
+
+// After a move with 1000 N on each hoist, lamps come off and a lift begins to prove its motors.
+fn Bench.lightened() -> Bench {
+  var bench = Bench.parked_at_one_meter()
+  bench.group.set_known_loads([400, 400, 400])
+  bench.set_loads(400)
+  bench.start(2 * meter)
+  bench.go_on_to(:proving)
+  bench
+}
+
+test "a move that's stopped before its release holds with the new known loads" {
+  var bench = Bench.lightened()
+  bench.group.stop()
+  bench.expect_orders(50, Order { motor: :hold(400) })
+}
+
+test "the next release replaces the known loads with those that the motors prove" {
+  var bench = Bench.lightened()
+  bench.readings[1].load = 600
+  bench.go_on_to(:releasing)
+  bench.readings[1].load = 0
+  bench.expect_stop(:slack_chain(1))
+  expect bench.orders.map(order => order.motor) == [:hold(400), :hold(600), :hold(400)]
+}
+
+test "a motor whose sensor has failed holds with a known load that it has never proved" {
+  var bench = if each(true, false) { Bench.weighed() } else { Bench.parked_at_one_meter() }
+  bench.group.set_known_loads([1500, 1500, 1500])
+  bench.set_loads(0)
+  bench.readings[1].brake = :open
+  bench.expect_orders(5, Order { motor: :hold(1500) })
+}
+
 test "the report names the first heavy or light hoist, in every phase" {
   var bench = Bench.weighed()
   phase: Phase = each(:parked, :starting, :proving, :releasing, :moving, :stopping, :holding(0))
