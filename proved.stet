@@ -380,6 +380,42 @@ pub fn minds_the_known_loads(take rig: Rig, events: [Event], edit orders: [Order
   true
 }
 
+// From when known loads are accepted until the next release, a motor that holds the frame pulls its
+// known load or the one that it shows, whichever is more, up to its max_load. What the frame
+// weighed before makes no difference.
+pub fn holds_with_the_known_loads(
+  edit group: Group,
+  first_loads: [Int],
+  events: [Event],
+  edit orders: [Order],
+) -> Bool {
+  claim result
+
+  group.set_known_loads(first_loads) catch _ { return true }
+  for event in events {
+    invariant group.relies_on_known_loads()
+
+    match event {
+      :start(move) => group.start(move) catch _ {}
+      :stop => group.stop()
+      :ease => group.ease()
+      :set_known_loads(loads) => group.set_known_loads(loads) catch _ {}
+      :clear_lock => group.clear_lock()
+      :tick(readings) => {
+        report = group.tick(readings, edit orders)
+        if orders.any(order => order.release_brake) { return true }
+        if report.phase is not :stopping | :holding(_) { continue }
+        for index, hoist in group.rig.hoists {
+          load = max(Int(readings[index].load), group.known_loads[index])
+          if orders[index].motor != :hold(min(load, hoist.max_load)) { return false }
+        }
+      }
+    }
+  }
+
+  true
+}
+
 // From the first press of Ease in the `moving` phase, each tick is at least a step slower than the
 // one before. Whatever else is pressed, the move ends within a tick for each step of the speed that
 // it had, and not as an arrival.
