@@ -51,6 +51,8 @@
   `moving`, Ease is exactly the same as Stop.
 - During a stop, a motor holds with the load that its sensor shows or the one that it last proved,
   whichever is more, since the sensor may have failed. That's kept between `min_load` and `max_load`.
+- Known loads that are accepted replace the loads that the motors last proved, until the next release.
+  That goes for a hold, and for judging whether a motor has let go.
 - Before it builds torque, a motor has to show less than half of its load while it's off. Until the
   move begins, it's then asked for 120% of the greater of that tick's load and any known load. Showing
   110% of that proves it, and that's the load that it has proved. While its brake opens, it only has to

@@ -78,6 +78,9 @@ a fault. In a set-down, and in any phase but `moving`, Ease is the same as Stop.
 Give the group each hoist's load from the rigging plot. Without that, each Go takes the load that it
 finds as normal, so repeated presses pull harder and harder on a snag.
 
+**Give known loads whenever the frame's weight changes,** as when lamps come off. Otherwise a motor that
+has to hold the frame, as after a slip, pulls with the old weight if that's more than its sensor shows.
+
 ```stet
 import stage/hoists/rehearsal { Obstacle, Rehearsal }
 
@@ -113,7 +116,7 @@ The driver does no input or output. Make a `Group(rig)`, and call it from your o
 |-|-|
 | `tick(readings, edit orders)` | Takes a [Reading](driver/signals.stet) from each hoist and writes an Order for each. Its [Report](driver/group.stet) has the phase, the progress, the [cause](driver/cause.stet) of any stop, the first heavy or light hoist and whether the group is locked. |
 | `ticket()` | Returns the ticket for the next move, if the group is parked. Take it when the operator presses Go, and never to retry. It goes stale if the group is stopped, a lock is cleared, known loads are given or a hazard comes or goes. |
-| `set_known_loads(loads)` | Replaces the known loads and cancels the ticket, but leaves a lock. It fails, changing nothing, unless the group is parked and there's one load for each hoist, from its `min_load` to its `max_load`. |
+| `set_known_loads(loads)` | Replaces the known loads, and the loads that the motors last proved until the next release. It cancels the ticket, but leaves a lock. It fails, changing nothing, unless the group is parked and there's one load for each hoist, from its `min_load` to its `max_load`. |
 | `start(Move { ticket, target, speed })` | Begins a move, which is a set-down if it has `is_set_down: true`. It fails if the group isn't parked, it's locked, the ticket is stale, the target is out of range or a set-down has no known loads. |
 | `stop()` | Stops the group on the next tick. |
 | `ease()` | Slows a move by at least a *step* on each tick, which is the speed that it gains in a tick, or 2 mm/s by default. The move stops on the tick after one at a step or less. Easing again changes nothing. In a set-down, or in any phase but `moving`, it's the same as `stop()`. |
@@ -184,8 +187,8 @@ is told to follow, so a rule about its speed isn't one about the frame's. Time i
 - No motor is off unless every brake reads closed. After a release, none is off until the brakes have
   been told to close for all of `brake_close_ms`.
 - A motor that holds is never asked for less than `min_load`, or than the load that its sensor shows.
-  During a stop it's never asked for less than the load that it last proved. A load above `max_load`
-  counts as `max_load`.
+  During a stop or a hold, it's asked for exactly the greater of that and the load that it last proved,
+  or its known load if that was given since. A load above `max_load` counts as `max_load`.
 - Once a move has ended, or a parked group has been told to stop, has been given known loads or has
   seen a hazard come or go, no brake is released and no motor runs until a command quotes a later ticket.
 - From the tick that a hoist at rest is beyond the margin from its resting height, as NOTES.md defines

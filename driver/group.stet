@@ -146,17 +146,25 @@ pub fn Group.ticket(self) -> Ticket? {
 }
 
 // Gives each hoist the load that the rigging plot shows for it, in newtons, in place of any earlier
-// one. This cancels the ticket. Never pass what the sensors show, since that may include a snag.
+// one and of the load that its motor last proved. Call it whenever the frame's weight changes. This
+// cancels the ticket. Never pass what the sensors show, since that may include a snag.
 pub fn Group.set_known_loads(edit self, loads: [Int]) fails LoadRefusal {
   claim succeeds
     == (old @phase is :parked
       and loads.size == @rig.hoists.size
       and every i, hoist in @rig.hoists { hoist.min_load <= loads[i] <= hoist.max_load })
   claim if succeeds {
-    identical(self, Group { ..old self, known_loads: @known_loads, latest_ticket: @latest_ticket })
+    identical(self, Group {
+      ..old self,
+      known_loads: @known_loads,
+      watches: @watches,
+      latest_ticket: @latest_ticket,
+    })
       and @latest_ticket == old @latest_ticket + 1
       and @known_loads.size == loads.size
-      and every i, load in loads { @known_loads[i] == load }
+      and every i, load in loads {
+        @known_loads[i] == load and @watches[i].is_reloaded_copy_of((old @watches)[i], i32(load))
+      }
   } else {
     identical(self, old self)
   }
@@ -169,6 +177,7 @@ pub fn Group.set_known_loads(edit self, loads: [Int]) fails LoadRefusal {
     known_loads.push(loads[index])
   }
 
+  for index, known in known_loads { @watches[index].replace_proved_load(i32(known)) }
   @known_loads = known_loads
   @park()
 }

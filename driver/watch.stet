@@ -5,9 +5,9 @@ import ./signals { Reading }
 import ./units { Force, Velocity, meter }
 
 pub type Watch {
-  // The load that the motor proved itself against.
+  // The load that the motor proved itself against, or a known load that has replaced it since.
   pub readonly proved_load: Force = 0,
-  // What its sensor showed on that tick, which is less if the hoist was under its known load.
+  // What its sensor showed at the release, which is less if the hoist was under its known load.
   pub readonly load_at_release: Force = 0,
   // The hoist's latest order, until its travel has been added to unseen_nm.
   pub ordered: Velocity = 0,
@@ -27,6 +27,8 @@ pub fn Watch.begin_move(edit self, reading: Reading, proved_load: Force) {
   @proved_load = proved_load
   @load_at_release = reading.load
 }
+
+pub fn Watch.replace_proved_load(edit self, known_load: Force) { @proved_load = known_load }
 
 pub fn Watch.forget_travel(edit self) {
   @ordered = 0
@@ -77,6 +79,10 @@ pub spec fn Watch.shows_stall(self, rig: Rig, count: u32) -> Bool {
 
 pub spec fn Watch.has_loads_of(self, other: Watch) -> Bool {
   @proved_load == other.proved_load and @load_at_release == other.load_at_release
+}
+
+pub spec fn Watch.is_reloaded_copy_of(self, before: Watch, known_load: Force) -> Bool {
+  self == Watch { ..before, proved_load: known_load }
 }
 
 pub spec fn Watch.begins_from(self, before: Watch, reading: Reading) -> Bool {
