@@ -711,6 +711,64 @@ test "a clear doesn't cover a slip that first shows on its tick" {
   bench.expect_slip(0)
 }
 
+// Stops a lift, and ends on the tick that the group begins holding for hoist 1's open brake.
+fn Bench.holding_for_a_brake() -> Bench {
+  var bench = Bench.cruising_to(3 * meter)
+  bench.group.stop()
+  bench.expect_stop(:requested)
+  bench.readings[0].brake = :closed
+  bench.readings[2].brake = :closed
+  for edit reading in bench.readings { reading.count += 15_000 }  // A stop from speed coasts.
+  bench.go_on_to(:holding(1))
+  bench
+}
+
+fn Bench.expect_late_brake(edit self) {
+  report = @tick()
+  expect report.phase == :holding(1) and report.cause == :brake_not_closed(1)
+  expect not report.is_locked and @orders == [Order { motor: :hold(1000) }; 3]
+}
+
+test "a hoist that sinks while the group holds for a late brake has slipped" {
+  var bench = Bench.holding_for_a_brake()
+  for edit reading in bench.readings { reading.count -= 10_000 }
+  bench.expect_late_brake()
+  bench.readings[2].count -= 1
+  bench.expect_slip(2)
+  bench.group.clear_lock()
+  bench.expect_slip(2)
+  bench.set_brakes(:closed)
+  for _ in 0..100 { bench.expect_slip(2) }
+  bench.group.clear_lock()
+  bench.expect_parked(:slipped(2))
+}
+
+test "parking after a late brake doesn't give a sinking hoist a new resting height" {
+  var bench = Bench.holding_for_a_brake()
+  bench.readings[0].count -= 6000
+  bench.expect_late_brake()
+  bench.set_brakes(:closed)
+  bench.expect_parked(:brake_not_closed(1))
+  bench.readings[0].count -= 4000
+  bench.expect_parked(:brake_not_closed(1))
+  bench.readings[0].count -= 1
+  bench.expect_slip(0)
+}
+
+test "a slip on the tick that a late brake closes keeps the group holding" {
+  var bench = Bench.holding_for_a_brake()
+  bench.set_brakes(:closed)
+  bench.readings[0].count -= 10_001
+  bench.expect_slip(0)
+}
+
+test "slack may be taken up while the group holds for a late brake" {
+  var bench = Bench.holding_for_a_brake()
+  bench.readings[0].load = 99
+  bench.readings[0].count += 10_001
+  bench.expect_late_brake()
+}
+
 test "the motors stay off while the crew takes up slack, and the hoist then rests where it's left" {
   var bench = Bench.parked_at_one_meter()
   bench.readings[1].load = 99
