@@ -231,8 +231,9 @@ pub fn stays_locked(edit group: Group, events: [Event], edit orders: [Order]) ->
 
 // From the tick that a hoist at rest is over half the allowed height difference from where it
 // rested, every motor holds and the group is locked, until the lock is cleared. A frame comes to
-// rest on its group's first tick, when it first parks after a release and when a lock is cleared.
-// A slack hoist rests as high as it has been raised.
+// rest on its group's first tick, as soon as the brakes have had their time to close after a
+// release, whether or not they did, and when a lock is cleared. A slack hoist rests as high as it
+// has been raised.
 pub fn catches_a_slip(take rig: Rig, events: [Event], edit orders: [Order]) -> Bool {
   claim result
 
@@ -265,7 +266,9 @@ pub fn catches_a_slip(take rig: Rig, events: [Event], edit orders: [Order]) -> B
         if has_slipped and not (are_holding and report.is_locked) { return false }
         if orders.any(order => order.release_brake) {
           is_resting = false
-        } else if is_new or is_cleared or (report.phase is :parked and not is_resting) {
+        } else if is_new
+            or is_cleared
+            or (report.phase is :parked | :holding(_) and not is_resting) {
           at_rest = copy readings
           is_resting = true
         }
