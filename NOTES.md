@@ -19,9 +19,9 @@
 7. The report tells the truth about why the group stopped.
 8. After a stall or a slip, no brake is released until the lock is cleared and a command quotes a
    ticket given after that.
-9. A hoist at rest never passes the margin without every motor being told to hold on that tick, but
-   raising a slack chain is never a slip. The margin is half the allowed height difference, and exactly
-   the margin is within it.
+9. A hoist at rest never passes the margin without every motor being told to hold on that tick, even
+   while a brake is late. But raising a slack chain is never a slip. The margin is half the allowed
+   height difference, and exactly the margin is within it.
 10. A group never parks as `arrived` with a hoist beyond the margin from the target.
 11. However often Go is pressed, the shared position never rises while a hoist is heavy. Only in a
     set-down does it fall while one is light.
@@ -64,9 +64,10 @@
 - If a brake opens while the group is parked, every motor holds the frame.
 - A hazard while parked is reported. A parked tick cancels the ticket if it shows a hazard and the tick
   before showed none, or the other way round. A new group counts as having shown none.
-- Each hoist's resting height is taken on a new group's first tick, when the group first parks after a
-  release, and when a lock is cleared. Until the next release, a hoist that's beyond the margin from
-  it, either way, has slipped.
+- Each hoist's resting height is taken on a new group's first tick, and when a lock is cleared. After a
+  release, it's taken when the group first parks or begins `holding`, whichever is sooner, and parking
+  later doesn't take it again. Until the next release, a hoist that's beyond the margin from it, either
+  way, has slipped.
 - On a tick that shows a hoist slack and above its resting height, that height becomes its resting
   height, before any slip is judged. A slack hoist that sinks beyond the margin has still slipped.
 - A slip names the first such hoist and replaces any cause, even a hazard on the same tick. It also

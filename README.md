@@ -192,7 +192,8 @@ is told to follow, so a rule about its speed isn't one about the frame's. Time i
 - Once a move has ended, or a parked group has been told to stop, has been given known loads or has
   seen a hazard come or go, no brake is released and no motor runs until a command quotes a later ticket.
 - From the tick that a hoist at rest is beyond the margin from its resting height, as NOTES.md defines
-  that, every motor is told to hold and every brake to close, until the lock is cleared.
+  that, every motor is told to hold and every brake to close, until the lock is cleared. That includes
+  while the group holds for a late brake.
 - Raising a slack chain is never a slip. If nothing else moves and the brakes read closed, a parked
   group stays parked with its motors off.
 - Once a stall or a slip is reported, no brake is released until the lock is cleared and a command
@@ -258,7 +259,8 @@ The driver believes its sensors, and a stop takes as long as the brakes do.
 - An eased move ends by the shared position's speed alone. A hoist that's still catching up then, as
   after the group has slowed for it, is braked while it's running. So is a fast frame that suddenly has
   to creep, since the shared position slows at once and the hoists can't.
-- After a stop that wasn't an arrival, a level frame can sink unreported until the group parks.
+- After a stop that wasn't an arrival, a level frame can sink unreported for the `brake_close_ms` until
+  the group parks or begins `holding`.
 - `arrived` allows a coast of up to the margin, and the frame then rests where it parked. So it can be
   two margins from the target before a slip is reported.
 - Relief is measured from each release. If a descent makes a heavy hoist heavier, each Go may add

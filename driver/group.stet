@@ -43,7 +43,7 @@ pub type Phase =
   | holding(Size)
 
 // Whether the resting heights apply. They don't until they've been measured, or from a release
-// until the group next parks.
+// until the group next parks or begins holding.
 type Rest = unmeasured | resting | released
 
 // A move has to quote the parked group's latest ticket. So a command that's
@@ -467,7 +467,9 @@ fn Group.decide(edit self, readings: [Reading], survey: Survey) {
   }
 
   // A stop with no release before it keeps the old heights, or repeated stops could hide a slip.
-  if @rest is :unmeasured or is_cleared or (@rest is :released and @phase is :parked) {
+  if @rest is :unmeasured
+      or is_cleared
+      or (@rest is :released and @phase is :parked | :holding(_)) {
     @come_to_rest(readings)
   }
 }

@@ -175,14 +175,15 @@ spec fn Group.keeps_the_lock(self, before: Group, readings: [Reading]) -> Bool {
       == (has_stalled or before.shows_any_slip(readings) or (before.is_locked and not is_cleared))
 }
 
-// The resting heights are taken on a new group's first tick, when it first parks after a release
-// and when a lock is cleared. They apply until the next release, and only a slack chain's changes.
+// The resting heights are taken on a new group's first tick, when it first parks or holds after a
+// release, and when a lock is cleared. They apply until the next release, and until then only a
+// slack hoist's can change.
 spec fn Group.keeps_its_rest(self, before: Group, readings: [Reading]) -> Bool {
   require readings.size == @rig.hoists.size == before.rig.hoists.size
 
   if @is_released() { return true }
   if before.rest is :unmeasured
-      or (before.rest is :released and @phase is :parked)
+      or (before.rest is :released and @phase is :parked | :holding(_))
       or (before.is_locked and not @is_locked) {
     @rests_at(readings)
   } else {
