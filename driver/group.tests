@@ -711,6 +711,76 @@ test "a clear doesn't cover a slip that first shows on its tick" {
   bench.expect_slip(0)
 }
 
+// Jams hoist 1 in a lift, and ends on the tick that reports its stall.
+fn Bench.jammed() -> Bench {
+  var bench = Bench.cruising_to(3 * meter)
+  while bench.obey_and_tick([100 * mm, 0, 100 * mm]).phase is :moving {}
+  expect bench.group.cause == :stalled(1)
+  bench
+}
+
+fn Bench.expect_clear_to_show_the_stall(edit self) {
+  earlier = @move_to(0)
+  @group.clear_lock()
+  report = @tick()
+  expect report.phase == :parked and report.is_locked and report.cause == :stalled(1)
+  expect @orders == [Order {}; 3] and @group.ticket() == earlier.ticket + 1
+  expect @start(0) fails :locked
+  for _ in 0..5 { expect @tick() == report }
+}
+
+fn Bench.expect_clear_to_lift_the_stall(edit self) {
+  earlier = @move_to(0)
+  @group.clear_lock()
+  @expect_parked(:stalled(1))
+  expect @group.start(earlier) fails :stale_ticket
+  expect (copy self).start(0) succeeds
+}
+
+test "a stall takes a clear of its own, each time that a slip has replaced it" {
+  var bench = Bench.jammed()
+  _ = bench.park()
+  for _ in 0..each(0, 1, 2) {
+    bench.readings[0].count -= 10_001
+    bench.expect_slip(0)
+    if each(false, true) { bench.group.clear_lock() }  // Two presses in one tick are one clear.
+    bench.expect_clear_to_show_the_stall()
+  }
+
+  bench.expect_clear_to_lift_the_stall()
+}
+
+test "a stall takes a clear of its own after a brake that opened has replaced it" {
+  var bench = Bench.jammed()
+  _ = bench.park()
+  bench.readings[2].brake = :open
+  bench.expect_stop(:brake_not_closed(2))
+  if each(true, false) { _ = bench.park() } else { bench.go_on_to(:holding(2)) }
+  bench.set_brakes(:closed)
+  bench.expect_clear_to_show_the_stall()
+  bench.expect_clear_to_lift_the_stall()
+}
+
+test "a stall takes a clear of its own after a slip while its brakes were late" {
+  var bench = Bench.jammed()
+  bench.go_on_to(:holding(0))
+  bench.readings[2].count -= 10_001
+  bench.expect_slip(2)
+  bench.set_brakes(:closed)
+  bench.expect_clear_to_show_the_stall()
+  bench.expect_clear_to_lift_the_stall()
+}
+
+test "a stall that has been cleared doesn't come back after a later slip" {
+  var bench = Bench.jammed()
+  _ = bench.park()
+  bench.expect_clear_to_lift_the_stall()
+  bench.readings[0].count -= 10_001
+  bench.expect_slip(0)
+  bench.group.clear_lock()
+  bench.expect_parked(:slipped(0))
+}
+
 // Stops a lift, and ends on the tick that the group begins holding for hoist 1's open brake.
 fn Bench.holding_for_a_brake() -> Bench {
   var bench = Bench.cruising_to(3 * meter)
