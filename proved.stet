@@ -1,7 +1,7 @@
 // Laws about several calls. This file is only here for its proofs, and users can't import it.
 
 import ./driver/rules { height_of, is_beyond_margin }
-import ./hoists { Group, Move, Order, Reading, Rig, Ticket }
+import ./hoists { Cause, Group, Move, Order, Reading, Rig, Ticket }
 
 pub type Event =
   | tick(List<Reading>)
@@ -222,6 +222,43 @@ pub fn stays_locked(edit group: Group, events: [Event], edit orders: [Order]) ->
         }
 
         if awaits_command and orders.any(order => order.release_brake) { return false }
+      }
+    }
+  }
+
+  true
+}
+
+// Whatever faults follow a stall, its lock is only lifted while the report shows that stall, both
+// when the clear is given and on the tick that it acts.
+pub fn shows_the_stall_that_it_unlocks(
+  edit group: Group,
+  events: [Event],
+  edit orders: [Order],
+) -> Bool {
+  claim result
+
+  var stall: Cause? = none, shown: Cause? = none
+  for event in events {
+    invariant stall is none or (group.is_locked and shown == group.latest_cause())
+
+    match event {
+      :start(move) => group.start(move) catch _ {}
+      :stop => group.stop()
+      :ease => group.ease()
+      :set_known_loads(loads) => group.set_known_loads(loads) catch _ {}
+      :clear_lock => group.clear_lock()
+      :tick(readings) => {
+        was_moving = group.phase is :releasing | :moving
+        report = group.tick(readings, edit orders)
+        if stall is not none and not report.is_locked {
+          if shown != stall or report.cause != stall { return false }
+          stall = none
+        }
+
+        has_stalled = was_moving and report.phase is :stopping and report.cause is some(:stalled(_))
+        if has_stalled { stall = report.cause }
+        shown = report.cause
       }
     }
   }

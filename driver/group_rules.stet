@@ -257,6 +257,7 @@ pub spec fn Group.is_under_way(self) -> Bool {
 
 pub spec fn Group.is_released(self) -> Bool { @phase is :releasing | :moving }
 
+pub spec fn Group.latest_cause(self) -> Cause? { @cause }
 pub spec fn Group.is_clearing(self) -> Bool { @is_clear_requested }
 
 // No ticket below this one can start a move.
