@@ -18,7 +18,7 @@
    target.
 7. The report tells the truth about why the group stopped.
 8. After a stall or a slip, no brake is released until the lock is cleared and a command quotes a
-   ticket given after that.
+   ticket given after that. A stall's lock is only lifted while the report shows that stall.
 9. A hoist at rest never passes the margin without every motor being told to hold on that tick, even
    while a brake is late. But raising a slack chain is never a slip. The margin is half the allowed
    height difference, and exactly the margin is within it.
@@ -41,7 +41,7 @@
 - A move's target can't be changed. Stop, and give a new command.
 - Stop and every fault end a move at once, even while it eases. However a move ends, the motors then
   hold for all of `brake_close_ms`, even if the brakes read closed sooner. After a slip they hold until
-  the lock is cleared, however soon that is.
+  a clear acts, however soon that is.
 - A step is the speed that a move gains in one tick at the rig's acceleration. From the tick after Ease,
   the shared position's speed is a step less than on the tick before, or less still if it has to creep,
   wait for a hoist or land on the target. The phase stays `moving`, and the hoists follow as usual.
@@ -64,7 +64,7 @@
 - If a brake opens while the group is parked, every motor holds the frame.
 - A hazard while parked is reported. A parked tick cancels the ticket if it shows a hazard and the tick
   before showed none, or the other way round. A new group counts as having shown none.
-- Each hoist's resting height is taken on a new group's first tick, and when a lock is cleared. After a
+- Each hoist's resting height is taken on a new group's first tick, and when a clear acts. After a
   release, it's taken when the group first parks or begins `holding`, whichever is sooner, and parking
   later doesn't take it again. Until the next release, a hoist that's beyond the margin from it, either
   way, has slipped.
@@ -73,11 +73,15 @@
 - A slip names the first such hoist and replaces any cause, even a hazard on the same tick. It also
   beats a clear on that tick, which is forgotten, since the rigger can't have seen it.
 - Once the motors have caught a slip, the frame is no longer at rest. The cause stays the same until
-  the lock is cleared, whatever the counters show, and the clear takes the frame as it then hangs.
+  a clear acts, whatever the counters show, and the clear takes the frame as it then hangs.
 - A hoist has stalled if it's told to travel over half the allowed height difference, and its counter
   doesn't gain two counts that way from where it last made headway. That travel adds up from one move
   to the next, and starts again from nothing once a stall has been reported. So a jam that
   an operator stopped for can still be reported on the next move.
+- A stall only locks the group once it's reported, so not on a tick that reports another fault.
+- If any other fault has replaced a stall as the cause, a clear still parks the group, gives a new
+  ticket and takes the resting heights. But the group stays locked, and the stall is the cause again. A
+  second clear lifts it.
 - A locked group that's parked still gives out tickets. It refuses a move as `locked`, whatever its
   ticket or target, and as `not_parked` in any other phase.
 - A motor has let go if its brake isn't closed, and it shows under half of its load and under half of

@@ -120,7 +120,7 @@ The driver does no input or output. Make a `Group(rig)`, and call it from your o
 | `start(Move { ticket, target, speed })` | Begins a move, which is a set-down if it has `is_set_down: true`. It fails if the group isn't parked, it's locked, the ticket is stale, the target is out of range or a set-down has no known loads. |
 | `stop()` | Stops the group on the next tick. |
 | `ease()` | Slows a move by at least a *step* on each tick, which is the speed that it gains in a tick, or 2 mm/s by default. The move stops on the tick after one at a step or less. Easing again changes nothing. In a set-down, or in any phase but `moving`, it's the same as `stop()`. |
-| `clear_lock()` | Clears a lock on the next tick, if the group is parked or holding and every brake reads closed. The group is then parked, with a new ticket and the same cause. At any other time, or if that tick shows a new slip, it does nothing and isn't remembered. |
+| `clear_lock()` | Clears a lock on the next tick, if the group is parked or holding and every brake reads closed. The group is then parked, with a new ticket and the same cause. But if another fault had replaced a stall, the group stays locked and the stall is the cause again. At any other time, or if that tick shows a new slip, it does nothing and isn't remembered. |
 
 A move goes through `starting`, `proving`, `releasing`, `moving` and `stopping`, and back to `parked`.
 If a brake won't close or a hoist has slipped, the phase is `holding`: the motors are carrying the
@@ -128,7 +128,10 @@ frame, so don't cut their power.
 
 Two faults lock the group, which then refuses every move. After a stall, it stops and parks as usual.
 A slip is a hoist at rest that moves by more than the *margin*, which is half the allowed height
-difference. Every motor then comes on, with no command, and holds until the lock is cleared.
+difference. Every motor then comes on, with no command, and holds until a clear.
+
+A stall's lock is only lifted while the report shows that stall. If another fault has replaced it, the
+first clear deals with that fault and brings the stall back, so check `is_locked` after each clear.
 
 Only clear a lock once a rigger has looked at the hoist. **Clearing it without looking can still tilt
 the frame:** a dead counter looks like a jam, and each new try runs its hoist further unseen. A clear
@@ -192,13 +195,14 @@ is told to follow, so a rule about its speed isn't one about the frame's. Time i
 - Once a move has ended, or a parked group has been told to stop, has been given known loads or has
   seen a hazard come or go, no brake is released and no motor runs until a command quotes a later ticket.
 - From the tick that a hoist at rest is beyond the margin from its resting height, as NOTES.md defines
-  that, every motor is told to hold and every brake to close, until the lock is cleared. That includes
-  while the group holds for a late brake.
+  that, every motor is told to hold and every brake to close, until a clear acts. That includes while
+  the group holds for a late brake.
 - Raising a slack chain is never a slip. If nothing else moves and the brakes read closed, a parked
   group stays parked with its motors off.
 - Once a stall or a slip is reported, no brake is released until the lock is cleared and a command
   quotes a ticket given after that. Nothing else locks the group, not even a stall on a tick that reports
   another fault. A clear acts exactly when the table above says.
+- A stall's lock is only lifted while the report shows that stall, whatever faults came in between.
 
 **Easing**
 - Once a move has been eased, the shared position is at least a step (2 mm/s by default) slower on each
@@ -216,7 +220,7 @@ is told to follow, so a rule about its speed isn't one about the frame's. Time i
   NOTES.md defines it, so not for a hoist that's just heavy or light in relief, or light in a set-down.
 - The cause then stays until the next move. Only a real fault replaces it: a hazard, a motor that lets
   go or a late brake during an ordinary stop, a hoist that's off course after an arrival, a brake that
-  opens while parked, or a slip.
+  opens while parked, or a slip. A clear brings back a stall that one of those replaced.
 - A group never parks as `arrived` with a hoist beyond the margin from the target.
 - The report's hazard, heavy or light hoist, lock and heights are true. Its velocity is the shared
   position's, so it's 0 while a stopped frame coasts. While that position is moving to the target,

@@ -240,7 +240,7 @@ pub fn shows_the_stall_that_it_unlocks(
 
   var stall: Cause? = none, shown: Cause? = none
   for event in events {
-    invariant stall is none or (group.is_locked and shown == group.latest_cause())
+    invariant stall is none or (stall == group.locking_stall() and shown == group.latest_cause())
 
     match event {
       :start(move) => group.start(move) catch _ {}
@@ -267,16 +267,17 @@ pub fn shows_the_stall_that_it_unlocks(
 }
 
 // From the tick that a hoist at rest is over half the allowed height difference from where it
-// rested, every motor holds and the group is locked, until the lock is cleared. A frame comes to
+// rested, every motor holds and the group is locked, until a clear acts. A frame comes to
 // rest on its group's first tick, as soon as the brakes have had their time to close after a
-// release, whether or not they did, and when a lock is cleared. A slack hoist rests as high as it
+// release, whether or not they did, and when a clear acts. A slack hoist rests as high as it
 // has been raised.
 pub fn catches_a_slip(take rig: Rig, events: [Event], edit orders: [Order]) -> Bool {
   claim result
 
   var group = Group(rig), at_rest = List<Reading>()
-  var is_new = true, is_resting = false, has_slipped = false
+  var is_new = true, is_resting = false, has_slipped = false, is_clear_given = false
   for event in events {
+    invariant is_clear_given == group.is_clearing()
     invariant is_new == group.is_new() and is_resting == group.is_resting()
     invariant not is_resting or group.rests_at(at_rest)
     invariant has_slipped == group.is_locked_by_a_slip()
@@ -287,18 +288,24 @@ pub fn catches_a_slip(take rig: Rig, events: [Event], edit orders: [Order]) -> B
       :stop => group.stop()
       :ease => group.ease()
       :set_known_loads(loads) => group.set_known_loads(loads) catch _ {}
-      :clear_lock => group.clear_lock()
+      :clear_lock => {
+        is_clear_given = true
+        group.clear_lock()
+      }
       :tick(readings) => {
-        was_locked = group.is_locked
+        is_clearing = replace(edit is_clear_given, false)
+          and group.is_locked
+          and group.phase is :parked | :holding(_)
+          and readings.all(reading => reading.brake is :closed)
         report = group.tick(readings, edit orders)
-        is_cleared = was_locked and not report.is_locked
         if is_resting { raise_slack_hoists(group.rig, edit at_rest, readings) }
         has_slipped = if has_slipped {
-          not is_cleared
+          not is_clearing
         } else {
           is_resting and has_strayed(group.rig, at_rest, readings)
         }
 
+        is_cleared = is_clearing and not has_slipped
         are_holding = orders.all(order => order.motor is :hold(_) and not order.release_brake)
         if has_slipped and not (are_holding and report.is_locked) { return false }
         if orders.any(order => order.release_brake) {

@@ -98,6 +98,8 @@ pub type Group {
   time_left_ms: Milliseconds = 0,
   is_stop_requested: Bool = false,
   pub readonly is_locked: Bool = false,
+  // The hoist whose stall has locked the group, even if another fault is now the cause.
+  stalled_hoist: Size? = none,
   is_clear_requested: Bool = false,
   // Whether the latest tick showed a hazard.
   had_hazard: Bool = false,
@@ -115,6 +117,7 @@ pub type Group {
   claim @time_left_ms <= time_allowed(@rig, @phase)
   claim every hoist in @rig.hoists { @pacer.cruise_speed <= hoist.top_speed }
   claim not (@is_locked and @is_under_way())
+  claim @is_locked or @stalled_hoist is none
   claim @rest is :released or not @is_released()
   claim not (@pacer.is_eased and @phase is :starting | :proving | :releasing)
 
@@ -252,8 +255,9 @@ pub fn Group.ease(edit self) {
 }
 
 // Clears the lock on the next tick, if the group is parked or holding and every brake then reads
-// closed. Otherwise it does nothing. It's for a rigger who has looked at the hoist, so never call
-// it to retry a move.
+// closed. Otherwise it does nothing. If another fault has replaced a stall, the group stays locked
+// and reports the stall again, which takes a second clear. It's for a rigger who has looked at the
+// hoist, so never call it to retry a move.
 pub fn Group.clear_lock(edit self) {
   claim identical(self, Group { ..old self, is_clear_requested: true })
 
@@ -443,7 +447,7 @@ fn Group.decide(edit self, readings: [Reading], survey: Survey) {
     return
   }
 
-  if is_cleared { @is_locked = false }
+  if is_cleared { @clear_shown_fault() }
   match @phase {
     :parked => {
       if unclosed_brake(readings) is some(hoist) {
@@ -541,6 +545,16 @@ fn Group.is_holding_a_slip(self) -> Bool {
 
 fn Group.can_be_cleared(self, readings: [Reading]) -> Bool {
   @is_locked and @phase is :parked | :holding(_) and unclosed_brake(readings) is none
+}
+
+// The rigger has only looked at what the report shows, so a stall that it doesn't show is next.
+fn Group.clear_shown_fault(edit self) {
+  if @stalled_hoist is some(hoist) and @cause != :stalled(hoist) {
+    @cause = :stalled(hoist)
+  } else {
+    @stalled_hoist = none
+    @is_locked = false
+  }
 }
 
 // Returns the first brake or motor that has undone a step that it had finished.
@@ -771,7 +785,10 @@ fn Group.stop_for(edit self, cause: Cause) {
   @cause = cause
 
   // A dead counter looks like a jam, and each new try would run its hoist further unseen.
-  if cause is :stalled(_) { @is_locked = true }
+  if cause is :stalled(hoist) {
+    @is_locked = true
+    @stalled_hoist = hoist
+  }
 }
 
 // A fault during an ordinary stop becomes its cause. After another fault, it's likely an effect.

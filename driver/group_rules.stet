@@ -52,7 +52,10 @@ spec fn Group.takes_each_step(self, before: Group, readings: [Reading]) -> Bool 
   require readings.size == before.rig.hoists.size
 
   if before.shows_any_slip(readings) { return @phase is :holding(i) and @cause == :slipped(i) }
-  if before.has_caught_a_slip() and @is_locked { return @phase == before.phase }
+  if before.has_caught_a_slip() and not before.is_cleared(readings) {
+    return @phase == before.phase
+  }
+
   if before.is_under_way() and @phase is :stopping { return true }
   are_idle = every reading in readings { shows_idle(reading) }
   are_proved = every i in 0..readings.size { before.is_proved(readings, i) }
@@ -162,17 +165,35 @@ spec fn Group.shows_fault(self, readings: [Reading], rise: Int) -> Bool {
     }
 }
 
-// A stall or a slip locks the group, and only a clear unlocks it. A clear that can't act isn't
-// remembered.
+// A stall or a slip locks the group, and only a clear unlocks it, unless another fault has replaced
+// a stall. A clear that can't act isn't remembered.
 spec fn Group.keeps_the_lock(self, before: Group, readings: [Reading]) -> Bool {
   require readings.size == before.rig.hoists.size
 
-  is_cleared =
-    before.is_clear_requested and before.phase is :parked | :holding(_) and are_all_closed(readings)
+  is_lifted = before.is_cleared(readings) and not before.hides_a_stall()
   has_stalled = before.is_under_way() and @phase is :stopping and @cause is some(:stalled(_))
   not @is_clear_requested
     and @is_locked
-      == (has_stalled or before.shows_any_slip(readings) or (before.is_locked and not is_cleared))
+      == (has_stalled or before.shows_any_slip(readings) or (before.is_locked and not is_lifted))
+    and @locking_stall()
+      == if has_stalled { @cause } else if is_lifted { none } else { before.locking_stall() }
+}
+
+// Whether a clear acts on the tick of these readings.
+spec fn Group.is_cleared(self, readings: [Reading]) -> Bool {
+  require readings.size == @rig.hoists.size
+
+  @is_clear_requested
+    and @is_locked
+    and @phase is :parked | :holding(_)
+    and are_all_closed(readings)
+    and not @shows_any_slip(readings)
+}
+
+pub spec fn Group.locking_stall(self) -> Cause? { :stalled(try @stalled_hoist) }
+
+spec fn Group.hides_a_stall(self) -> Bool {
+  @stalled_hoist is not none and @cause != @locking_stall()
 }
 
 // The resting heights are taken on a new group's first tick, when it first parks or holds after a
@@ -184,7 +205,7 @@ spec fn Group.keeps_its_rest(self, before: Group, readings: [Reading]) -> Bool {
   if @is_released() { return true }
   if before.rest is :unmeasured
       or (before.rest is :released and @phase is :parked | :holding(_))
-      or (before.is_locked and not @is_locked) {
+      or before.is_cleared(readings) {
     @rests_at(readings)
   } else {
     @rest == before.rest
@@ -239,12 +260,12 @@ spec fn Group.shows_slip(self, readings: [Reading], i: Int) -> Bool {
 // A tick never starts a move, and never gives out a ticket that has been spent. A parked group's
 // ticket stays good until something stops it, its lock is cleared or a hazard comes or goes.
 spec fn Group.stays_stopped(self, before: Group, readings: [Reading]) -> Bool {
-  require readings.size == @rig.hoists.size
+  require readings.size == @rig.hoists.size == before.rig.hoists.size
 
   is_canceled = before.phase is :parked
     and (before.is_stop_requested
       or @phase is not :parked
-      or @is_locked != before.is_locked
+      or before.is_cleared(readings)
       or @had_hazard != before.had_hazard)
   @had_hazard != is_safe(@rig, readings)
     and (before.is_under_way() or not @is_under_way())

@@ -30,12 +30,16 @@ spec fn Group.is_overdue(self, readings: [Reading]) -> Bool {
 }
 
 // On every other tick the cause stays, unless there's a new fault and no earlier one to explain it.
-// A slip replaces any cause.
+// A slip replaces any cause, and a clear brings back a stall that another fault replaced.
 spec fn Group.keeps_the_cause(self, before: Group, readings: [Reading]) -> Bool {
   require readings.size == before.rig.hoists.size
 
   if before.shows_any_slip(readings) {
     return @cause is some(:slipped(i)) and before.shows_first_slip(readings, i)
+  }
+
+  if before.is_cleared(readings) and before.hides_a_stall() {
+    return @cause == before.locking_stall()
   }
 
   is_kept = @cause == before.cause
