@@ -1635,3 +1635,61 @@ test "an eased move that lands at more than a step stands there for a tick, and 
   bench.group.ease()
   expect bench.run_down() == [0]
 }
+
+// Takes a descent or a lift to 100 mm/s, with hoist 1 in relief. Its next tick shows that hoist
+// heavy in the descent, or light in the lift.
+fn Bench.about_to_creep(direction: Int) -> Bench {
+  var bench = Bench(:parked, tall)
+  bench.set_heights(meter)
+  bench.group.set_known_loads([1000, 1000, 1000])
+  bench.readings[1].load = i32(1000 - direction * 250)
+  bench.start(if direction > 0 { 3 * meter } else { 0 })
+  bench.go_on_to(:moving)
+  while bench.obey_and_tick().velocity != direction * 100 * mm {}
+  bench.readings[1].load = i32(1000 - direction * 301)
+  bench
+}
+
+test "a fast move ramps down to the creep speed, and up again once no hoist is heavy or light" {
+  direction = each(1, -1)
+  var bench = Bench.about_to_creep(direction)
+  for tick in 1..=60 {
+    expect bench.obey_and_tick().velocity == direction * max(100 - 2 * tick, 10) * mm
+  }
+
+  bench.readings[1].load = i32(1000 - direction * 250)
+  for tick in 1..=45 {
+    expect bench.obey_and_tick().velocity == direction * (10 + 2 * tick) * mm
+  }
+}
+
+test "a move that's eased as it has to creep runs down its whole ramp" {
+  direction = each(1, -1)
+  var bench = Bench.about_to_creep(direction)
+  bench.group.ease()
+  for tick in 1..=49 {
+    expect bench.obey_and_tick().velocity == direction * (100 - 2 * tick) * mm
+  }
+
+  bench.expect_stop(:requested)
+}
+
+test "a load shift is immediate during the ramp down to the creep speed" {
+  direction = each(1, -1)
+  var bench = Bench.about_to_creep(direction)
+  bench.readings[1].load = i32(1000 - direction * 550)
+  for tick in 1..=10 {
+    expect bench.obey_and_tick().velocity == direction * (100 - 2 * tick) * mm
+  }
+
+  bench.readings[1].load = i32(1000 - direction * 551)
+  bench.expect_stop(:load_shifted(1))
+}
+
+test "a hoist that's catching up during that ramp adds a quarter of the tick's own limit" {
+  var bench = Bench.about_to_creep(-1)
+  for _ in 0..19 { _ = bench.obey_and_tick() }
+  bench.readings[0].count += 4000
+  expect bench.obey_and_tick().velocity == -60 * mm
+  expect bench.orders.map(order => order.motor) == [:run(-75_000), :run(-60_000), :run(-60_000)]
+}

@@ -1,7 +1,7 @@
 // Frames whose weight is known, against snags and floors.
 
-import hoists { meter, mm }
-import hoists/rehearsal { Obstacle }
+import hoists { Hoist, Rig, meter, mm }
+import hoists/rehearsal { Obstacle, Rehearsal }
 import ./stage { hung_at_one_meter, is_at, pair_at }
 
 test "pressing Go against a snag doesn't pull any harder, and one descent backs off it" {
@@ -81,4 +81,42 @@ test "a frame lands on an uneven floor with no chain slack, and lifts off it" (f
 
   stage.go(meter, 100 * mm)
   expect stage.finish().cause == :arrived and is_at(stage, meter, 1250)
+}
+
+// README.md's hoists, but faster, begin a descent with hoist 0 in relief and not yet heavy.
+fn descending_in_relief(speed: Int) -> Rehearsal {
+  rig = pair_at(0).group.rig
+  hoists = rig.hoists.map(hoist => Hoist { ..hoist, top_speed: 500 * mm })
+  var stage = Rehearsal(Rig { ..rig, hoists }, [3150, 6500], 6 * meter)
+  stage.group.set_known_loads([2800, 6500])
+  stage.go(3 * meter, speed)
+  stage
+}
+
+// Returns how fast the faster hoist really went, over the last tick before the brakes were told to
+// close.
+fn braking_speed(edit stage: Rehearsal) -> F64 {
+  var speed = 0.0
+  loop {
+    heights = stage.machines.map(machine => machine.height)
+    if stage.tick().phase is not :moving { return speed }
+    travel = max(heights[0] - stage.machines[0].height, heights[1] - stage.machines[1].height)
+    speed = travel * 1000.0 / F64(stage.group.rig.tick_ms)
+  }
+}
+
+test "a fast descent arrives, though a hoist turns heavy on the way" {
+  var stage = descending_in_relief(400 * mm)
+  for _ in 0..400 { _ = stage.tick() }
+  stage.machines[0].weight = 3210
+  expect stage.finish().cause == :arrived and is_at(stage, 3 * meter, mm)
+}
+
+test "a fast descent that's eased as a hoist turns heavy is nearly at rest when it's braked" {
+  var stage = descending_in_relief(each(260 * mm, 400 * mm))
+  for _ in 0..400 { _ = stage.tick() }
+  stage.machines[0].weight = 3210
+  stage.group.ease()
+  expect braking_speed(edit stage) < F64(5 * mm)
+  expect stage.finish().cause == :requested
 }
