@@ -313,6 +313,13 @@ pub fn Group.tick(edit self, readings: [Reading], edit orders: [Order]) -> Repor
 
   claim if @must_creep(readings) { @step_nm(before).abs() <= @rig.creep_speed * @rig.tick_ms }
 
+  // While the hoists keep up, it's never asked to slow down more sharply than they can follow.
+  claim if @phase is :moving {
+    @pacer.slows_gently_from(before.pacer, @rig) or any i in 0..readings.size {
+      not before.pacer.is_kept_up_with(height_of(@rig, readings, i), @rig)
+    }
+  }
+
   claim every i, order in orders {
     if order.release_brake and readings[i].brake is :closed {
       readings[i].torque >= readings[i].load > 0
@@ -835,6 +842,8 @@ fn Group.give_orders(
   claim if @phase is :moving {
     @pacer.steps_from(old @pacer, result, @rig, is_creeping)
       and @pacer.eases_from(old @pacer, result, @rig)
+      and (@pacer.slows_gently_from(old @pacer, @rig)
+        or not (old @pacer).is_kept_up_with(trailing, @rig))
       and @pacer.waits_for(trailing, old @pacer, @rig)
       and (@pacer.position_nm != old @pacer.position_nm
         or not (old @pacer).may_go_on(trailing, @rig))

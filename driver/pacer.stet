@@ -19,6 +19,7 @@ pub type Pacer {
 }
   // It never passes the target.
   claim min(@start, @target) * 1000 <= @position_nm <= max(@start, @target) * 1000
+  claim @velocity.abs() <= @speed <= @cruise_speed
 
 pub fn Pacer.new(start: MeasuredHeight, target: Height, cruise_speed: Speed) -> Pacer {
   Pacer { target, start, position_nm: start * 1000, cruise_speed }
@@ -67,13 +68,14 @@ pub fn Pacer.advance(
 
   claim @steps_from(old self, result, rig, is_creeping)
   claim @eases_from(old self, result, rig)
+  claim @slows_gently_from(old self, rig) or not (old self).is_kept_up_with(trailing, rig)
   claim @waits_for(trailing, old self, rig)
   claim @position_nm != old @position_nm or not (old self).may_go_on(trailing, rig)
 
   ramped = if @is_eased { @velocity.abs() - speed_step(rig) } else { @ramped_speed(rig) }
-  @speed = min(ramped, @speed_limit(rig, trailing, @full_speed(rig, is_creeping)))
-  step_nm = min(@speed * rig.tick_ms, @remaining_nm())
-  pace = min(@speed, @remaining_nm() / rig.tick_ms)
+  speed = min(ramped, @speed_limit(rig, trailing, @full_speed(rig, is_creeping)))
+  step_nm = min(speed * rig.tick_ms, @remaining_nm())
+  pace = min(speed, @remaining_nm() / rig.tick_ms)
   if @is_lifting() {
     @position_nm += step_nm
     @velocity = pace
@@ -82,6 +84,7 @@ pub fn Pacer.advance(
     @velocity = -pace
   }
 
+  @speed = speed
   @velocity
 }
 
@@ -174,6 +177,24 @@ pub spec fn Pacer.eases_from(self, before: Pacer, velocity: Int, rig: Rig) -> Bo
     and @is_eased == before.is_eased
     and (not @is_eased
       or (before.velocity.abs() - velocity.abs() + 1) * 1000 > rig.acceleration * rig.tick_ms)
+}
+
+// A step less than the latest speed, where a step is what a tick gains at the rig's acceleration.
+pub spec fn Pacer.a_step_slower(self, rig: Rig) -> Int {
+  @velocity.abs() - rig.acceleration * rig.tick_ms / 1000
+}
+
+// It has lost no more than a step of speed, unless it's at the target.
+pub spec fn Pacer.slows_gently_from(self, before: Pacer, rig: Rig) -> Bool {
+  @direction() == 0 or @velocity.abs() >= before.a_step_slower(rig)
+}
+
+// This hoist is too close behind to be waited for, and another tick at a step slower wouldn't leave
+// it more than half the allowed height difference behind.
+pub spec fn Pacer.is_kept_up_with(self, height: Int, rig: Rig) -> Bool {
+  @may_go_on(height, rig)
+    and @a_step_slower(rig) * rig.tick_ms
+      <= (rig.max_height_difference / 2 - @lead_over(height)) * 1000
 }
 
 // It's eased, and its latest speed was no more than a tick gains at the rig's acceleration.
