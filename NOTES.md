@@ -28,6 +28,7 @@
 12. Once a move has been eased, its shared position never gains speed.
 13. An eased move always ends, however often Ease is pressed.
 14. A move that's never eased runs exactly as it would if there were no Ease.
+15. While the hoists keep up, creeping never slows the shared position by more than a step in a tick.
 
 ## Other rules
 - A move runs at no more than the slowest hoist's top speed, even if more was asked for. A hoist that's
@@ -43,8 +44,8 @@
   hold for all of `brake_close_ms`, even if the brakes read closed sooner. After a slip they hold until
   a clear acts, however soon that is.
 - A step is the speed that a move gains in one tick at the rig's acceleration. From the tick after Ease,
-  the shared position's speed is a step less than on the tick before, or less still if it has to creep,
-  wait for a hoist or land on the target. The phase stays `moving`, and the hoists follow as usual.
+  the shared position's speed is a step less than on the tick before, or less still if it has to wait
+  for a hoist or land on the target. The phase stays `moving`, and the hoists follow as usual.
 - If an eased move's speed on the tick before was a step or less, it ends on this tick as it does for
   Stop. It never ends as `arrived`, even at the target.
 - Easing again changes nothing, and the next move isn't eased. In a set-down, and in any phase but
@@ -103,9 +104,13 @@
   known load in a descent, or below it in a lift. Its load has then shifted only if it's more than the
   shift limit further out than it showed at the release, so never before the release. Repeated
   presses in relief aren't limited.
-- A move creeps while any hoist is heavy or light, and a set-down always does. The move's speed is then
-  at most the rig's `creep_speed`, at once and with no ramp, so a hoist that's catching up adds at most
-  a quarter of that. Afterwards it gains speed as usual, unless it has been eased.
+- A move creeps while any hoist is heavy or light, and a set-down always does. A tick's speed is then at
+  most the rig's `creep_speed` or a step less than on the tick before, whichever is more, so a set-down
+  never passes `creep_speed`. It's only less for the usual reasons, such as waiting for a hoist. A hoist
+  that's catching up adds at most a quarter of that limit. Afterwards the move gains speed as usual,
+  unless it has been eased.
+- On its way down to the creep speed, a move slows for a trailing hoist no more than it would if it
+  weren't creeping.
 - A light hoist is no fault in a set-down, but a heavy one is, unless it's in relief. On any of a
   set-down's ticks, the first light hoist that shows at most twice its `min_load` ends it as `set_down`.
   Stop or a fault on that tick comes first, even a wait that runs out then. An arrival on that tick

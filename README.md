@@ -70,7 +70,7 @@ so twice the speed takes four times as far. With the default 200 mm/s² and 10 m
 | 200 mm/s | 99 mm | 1 s |
 | 500 mm/s | 622.5 mm | 2.5 s |
 
-The ramp is shorter if the move has to creep, wait for a hoist or land on its target. A hoist that was
+The ramp is shorter if the move has to wait for a hoist or land on its target. A hoist that was
 trailing may also make up its gap. An eased move ends as `requested`, even at the target, unless there's
 a fault. In a set-down, and in any phase but `moving`, Ease is the same as Stop.
 
@@ -98,6 +98,8 @@ _ = stage.finish()  // The frame has arrived.
 A hoist is *heavy* if it shows more than `max_load_shift` above its known load, and *light* if more
 than that below. Either stops a move as a load shift, with two exceptions, whose exact rules are in
 [NOTES.md](NOTES.md). Both run at no more than the rig's `creep_speed`, which is 10 mm/s by default.
+If a hoist in relief turns heavy or light when the move is already faster, the move ramps down to that,
+over about the distance that an ease takes.
 - **Relief.** A hoist that begins heavy may descend, and one that begins light may lift. The move
   gains speed once no hoist is heavy or light. If one is heavy and another light, neither a lift nor
   an ordinary descent will run.
@@ -171,8 +173,12 @@ is told to follow, so a rule about its speed isn't one about the frame's. Time i
   it only stands still at the target, or for a hoist that trails by over a quarter of that difference.
 - However often Go is pressed, the shared position never rises while a hoist is heavy. Only in a
   set-down does it fall while one is light.
-- In a set-down, or while a hoist is heavy or light, the shared position moves at no more than the creep
-  speed, and no hoist is sent more than a quarter faster.
+- In a set-down, the shared position moves at no more than the creep speed. While a hoist is heavy or
+  light, its limit is that or a step less than on the tick before, whichever is more. No hoist is sent
+  more than a quarter faster than that limit.
+- While `moving`, the shared position never loses more than a step in a tick, even to creep, unless it
+  reaches the target or has to wait. It only has to wait for a hoist that trails by over a quarter of the
+  allowed height difference, or that the tick would leave over half of it behind.
 - A hoist is only sent toward the target, and never past it, so no order takes it out of the rig's
   range. Within that and its own top speed, it gets the shared position's velocity, and up to a quarter
   of the move's speed to narrow its gap.
@@ -240,9 +246,10 @@ series of calls are in [proved.stet](proved.stet).
 - That a jam, a dead counter or a dead motor at up to 130 mm/s, or a brake that slips at up to 30 mm/s,
   is stopped before a simulated frame tilts past its limit. With faster moves, or slower brakes
   and motors, it may not be.
-- On hand-written and generated inputs: the speed ramps, including the one after a creep, how the shared
+- On hand-written and generated inputs: the speed ramps, including that a creep settles at the creep
+  speed and gains speed again afterwards, how the shared
   position slows before it has to wait, the exact percent, and the words of each cause and refusal.
-- That an eased move slows no more sharply than it has to, and how far it travels.
+- How far an eased move travels.
 - That a move that's never eased keeps the speeds that it had before there was an Ease.
 - The simulator itself, of which nothing is proved.
 
@@ -261,8 +268,9 @@ The driver believes its sensors, and a stop takes as long as the brakes do.
   So can a motor that weakens but still shows half of its load.
 - A slip goes on while the motors build torque, and one on a hoist with a dead counter isn't seen.
 - An eased move ends by the shared position's speed alone. A hoist that's still catching up then, as
-  after the group has slowed for it, is braked while it's running. So is a fast frame that suddenly has
-  to creep, since the shared position slows at once and the hoists can't.
+  after the group has slowed for it, is braked while it's running.
+- A fast move takes its whole ramp to reach the creep speed, which is 400 mm from 400 mm/s by default.
+  On the way, only a load shift or a hazard stops a heavy hoist from getting heavier.
 - After a stop that wasn't an arrival, a level frame can sink unreported for the `brake_close_ms` until
   the group parks or begins `holding`.
 - `arrived` allows a coast of up to the margin, and the frame then rests where it parked. So it can be

@@ -116,6 +116,7 @@ pub type Group {
     streaks.size == rig.hoists.size
   claim @time_left_ms <= time_allowed(@rig, @phase)
   claim every hoist in @rig.hoists { @pacer.cruise_speed <= hoist.top_speed }
+  claim not @is_set_down or @pacer.velocity.abs() <= @rig.creep_speed
   claim not (@is_locked and @is_under_way())
   claim @is_locked or @stalled_hoist is none
   claim @rest is :released or not @is_released()
@@ -311,7 +312,13 @@ pub fn Group.tick(edit self, readings: [Reading], edit orders: [Order]) -> Repor
       and not (@step_nm(before) < 0 and @is_light(readings, i) and not @is_set_down)
   }
 
-  claim if @must_creep(readings) { @step_nm(before).abs() <= @rig.creep_speed * @rig.tick_ms }
+  claim if @must_creep(readings) {
+    @step_nm(before).abs() <= max(@rig.creep_speed, before.pacer.a_step_slower(@rig)) * @rig.tick_ms
+  }
+
+  claim if @is_set_down {
+    @step_nm(before).abs() <= @rig.creep_speed * @rig.tick_ms and allowed <= @rig.creep_speed
+  }
 
   // While the hoists keep up, it's never asked to slow down more sharply than they can follow.
   claim if @phase is :moving {
@@ -828,6 +835,7 @@ fn Group.give_orders(
 ) -> Velocity {
   require readings.size == @rig.hoists.size, orders.size == @rig.hoists.size
   proved require not @has_eased_out()
+  proved require is_creeping or not @is_set_down
 
   spec allowed = (old @pacer).allowed_speed(old @rig, is_creeping)
 
@@ -863,11 +871,10 @@ fn Group.give_orders(
     return 0
   }
 
-  position = @pacer.position()
-  velocity = @pacer.advance(@rig, trailing, is_creeping)
-
   // Catching up is kept gentle, so that a slow move is slow for every hoist.
   max_correction = @pacer.full_speed(@rig, is_creeping).ceil_div(4)
+  position = @pacer.position()
+  velocity = @pacer.advance(@rig, trailing, is_creeping)
   for index, hoist in @rig.hoists {
     height = hoist.height_at(readings[index].count)
     correction = ((position - height) * @rig.gain).clamp(-max_correction, max_correction)

@@ -1308,7 +1308,7 @@ test "a move creeps at the rig's own creep speed, or at its own if that's less" 
   expect bench.run_to_the_end() == expected
 }
 
-test "a move gains speed as usual once no hoist is light, and creeps at once if one is again" {
+test "a move gains speed as usual once no hoist is light, and slows again if one is" {
   var bench = Bench.in_relief(:moving, is_lifting: true)
   bench.set_loads(700)
   bench.readings[2].load = 699
@@ -1317,6 +1317,7 @@ test "a move gains speed as usual once no hoist is light, and creeps at once if 
   bench.set_loads(700)
   for step in 1..=45 { expect bench.run_on().velocity == 10 * mm + step * 2 * mm }
   bench.readings[0].load = 699
+  for step in 1..=45 { expect bench.run_on().velocity == 100 * mm - step * 2 * mm }
   expect bench.run_on().velocity == 10 * mm
 }
 
@@ -1692,4 +1693,16 @@ test "a hoist that's catching up during that ramp adds a quarter of the tick's o
   bench.readings[0].count += 4000
   expect bench.obey_and_tick().velocity == -60 * mm
   expect bench.orders.map(order => order.motor) == [:run(-75_000), :run(-60_000), :run(-60_000)]
+}
+
+test "a move that has slowed for a weak hoist still only loses a step as it begins to creep" {
+  var bench = Bench.about_to_creep(-1)
+  weak = [100 * mm, 100 * mm, 40 * mm]
+  bench.readings[1].load = 1250
+  for _ in 0..300 { _ = bench.obey_and_tick(weak) }
+  bench.readings[1].load = 1301
+  for tick in 1..=14 {
+    report = bench.obey_and_tick(weak)
+    expect report.slowed_by == 2 and report.velocity == (2 * tick - 40) * mm
+  }
 }

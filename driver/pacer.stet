@@ -43,9 +43,10 @@ pub fn Pacer.percent_at(self, height: MeasuredHeight) -> Int {
   if @target == @start { 0 } else { ((height - @start) * 100 / (@target - @start)).clamp(0, 100) }
 }
 
-// The move's speed on this tick, once it has ramped up.
+// The most speed that the next tick may have. A move that has to creep gets there a step at a time.
 pub fn Pacer.full_speed(self, rig: Rig, is_creeping: Bool) -> Speed {
-  if is_creeping { min(@cruise_speed, rig.creep_speed) } else { @cruise_speed }
+  if not is_creeping { return @cruise_speed }
+  min(@cruise_speed, max(rig.creep_speed, @velocity.abs() - speed_step(rig)))
 }
 
 // From now on, each tick is at least a step slower than the one before.
@@ -73,7 +74,12 @@ pub fn Pacer.advance(
   claim @position_nm != old @position_nm or not (old self).may_go_on(trailing, rig)
 
   ramped = if @is_eased { @velocity.abs() - speed_step(rig) } else { @ramped_speed(rig) }
-  speed = min(ramped, @speed_limit(rig, trailing, @full_speed(rig, is_creeping)))
+  full_speed = @full_speed(rig, is_creeping)
+
+  // Until it's down to the creep speed, it waits as it would at the move's own speed. Taking a
+  // share of each tick's lower limit would compound, and the ramp would collapse.
+  steady_speed = if full_speed > rig.creep_speed { @cruise_speed } else { full_speed }
+  speed = min(min(ramped, full_speed), @speed_limit(rig, trailing, steady_speed))
   step_nm = min(speed * rig.tick_ms, @remaining_nm())
   pace = min(speed, @remaining_nm() / rig.tick_ms)
   if @is_lifting() {
@@ -135,7 +141,8 @@ fn Pacer.can_stop_from(self, speed: Int, change: Int, rig: Rig) -> Bool {
 pub spec fn Pacer.rise(self) -> Int { @target - @start }
 
 pub spec fn Pacer.allowed_speed(self, rig: Rig, is_creeping: Bool) -> Int {
-  if is_creeping and rig.creep_speed < @cruise_speed { rig.creep_speed } else { @cruise_speed }
+  limit = if @a_step_slower(rig) > rig.creep_speed { @a_step_slower(rig) } else { rig.creep_speed }
+  if is_creeping and limit < @cruise_speed { limit } else { @cruise_speed }
 }
 
 // 1 for a lift, -1 for a descent, and 0 at the target.
@@ -161,7 +168,7 @@ pub spec fn Pacer.steps_from(
     and @target == before.target
     and @cruise_speed == before.cruise_speed
     and min(before.position_nm, target_nm) <= @position_nm <= max(before.position_nm, target_nm)
-    and step_nm <= @allowed_speed(rig, is_creeping) * rig.tick_ms
+    and step_nm <= before.allowed_speed(rig, is_creeping) * rig.tick_ms
     and velocity.abs() == step_nm / rig.tick_ms
     and (velocity == 0 or velocity.sign() == before.direction())
 }

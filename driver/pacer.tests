@@ -73,6 +73,33 @@ test "it slows evenly from the creep speed too" {
   expect pacer.advance(usual, pacer.position() - 6 * mm, is_creeping: true) == 8 * mm
 }
 
+test "it waits for a hoist as usual on its way down to the creep speed" {
+  (lead, speed) = each((5 * mm, 98 * mm), (6 * mm, 80 * mm), (9 * mm, 20 * mm), (10 * mm, 0))
+  var pacer = Pacer(0, meter, 100 * mm)
+  for _ in 0..100 { _ = pacer.advance(usual, pacer.position()) }
+  expect pacer.advance(usual, pacer.position() - lead, is_creeping: true) == speed
+}
+
+test "it gains or loses a step on each tick, toward its own speed or the creep speed" (
+  speed: BriskSpeed,
+  creep_speed: Speed,
+  acceleration: Acceleration,
+  tick_ms: TickMilliseconds,
+  spells: [u8; 4],
+) {
+  rig = Rig { ..usual, creep_speed, acceleration, tick_ms, max_height_difference: 10 * meter }
+  step = acceleration * tick_ms / 1000
+  var pacer = Pacer(-1000 * meter, 1000 * meter, speed), latest = 0
+  for spell, ticks in spells {
+    is_creeping = spell % 2 == 1
+    goal = if is_creeping { min(speed, creep_speed) } else { speed }
+    for _ in 0..ticks {
+      latest = goal.clamp(latest - step, latest + step)
+      expect pacer.advance(rig, pacer.position(), is_creeping) == latest
+    }
+  }
+}
+
 test "it slows evenly as its lead grows from 5 mm to 10 mm" {
   direction = each(1, -1)
   (lead, speed) = each((5 * mm, 100 * mm), (6 * mm, 80 * mm), (9 * mm, 20 * mm), (10 * mm, 0))
@@ -103,7 +130,8 @@ test "eased on any tick, it loses a step on each one after, unless the target cu
 }
 
 test "once eased, it doesn't win back the speed that it lost by creeping or waiting" {
-  (lead, is_creeping, speed) = each((0, true, 10 * mm), (9 * mm, false, 20 * mm))
+  (lead, is_creeping, speed) =
+    each((0, true, 98 * mm), (9 * mm, true, 20 * mm), (9 * mm, false, 20 * mm))
   var pacer = Pacer(0, meter, 100 * mm)
   for _ in 0..100 { _ = pacer.advance(usual, pacer.position()) }
   pacer.ease()

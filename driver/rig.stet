@@ -33,7 +33,7 @@ pub data Rig {
   max_height_difference: Distance = 20 * mm,
   // How quickly a move gains speed, and loses it again before the target.
   acceleration: Acceleration = 200 * mm,
-  // The most speed that a set-down may have, or any move while a hoist is heavy or light.
+  // The most speed that a set-down may have. Any move slows to it while a hoist is heavy or light.
   creep_speed: Speed = 10 * mm,
   // A move ends when every hoist is this close to the target.
   tolerance: Distance = mm,
