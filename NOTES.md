@@ -1,9 +1,7 @@
 # Notes
 
 ## Open questions
-- **Should an eased move wait for a hoist that's still catching up?** It doesn't. The ticket ends it by
-  the shared position's speed alone, so a brake can close on a hoist that's making up a gap at up to a
-  quarter of the move's speed, or on a weak one that's still running as fast as it can.
+None.
 
 ## Rules that must always hold
 1. No brake is released before its motor proves that it can hold both its shown load and any known
@@ -48,6 +46,8 @@
   for a hoist or land on the target. The phase stays `moving`, and the hoists follow as usual.
 - If an eased move's speed on the tick before was a step or less, it ends on this tick as it does for
   Stop. It never ends as `arrived`, even at the target.
+- An eased move doesn't wait for a hoist that's still catching up, so a brake can close on one that's
+  running.
 - Easing again changes nothing, and the next move isn't eased. In a set-down, and in any phase but
   `moving`, Ease is exactly the same as Stop.
 - During a stop, a motor holds with the load that its sensor shows or the one that it last proved,

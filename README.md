@@ -267,6 +267,8 @@ The driver believes its sensors, and a stop takes as long as the brakes do.
 - A hoist whose motor dies falls until its brake grips, so a slow brake lets it pass the height limit.
   So can a motor that weakens but still shows half of its load.
 - A slip goes on while the motors build torque, and one on a hoist with a dead counter isn't seen.
+- A load sensor that has died shows a slack chain, so its hoist can rise at rest without a slip.
+- Slack that's taken up and then let out again by more than the margin is a slip, so the motors come on.
 - An eased move ends by the shared position's speed alone. A hoist that's still catching up then, as
   after the group has slowed for it, is braked while it's running.
 - A fast move takes its whole ramp to reach the creep speed, which is 400 mm from 400 mm/s by default.
