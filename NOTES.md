@@ -71,8 +71,8 @@ None.
   way, has slipped.
 - On a tick that shows a hoist slack and above its resting height, that height becomes its resting
   height, before any slip is judged. A slack hoist that sinks beyond the margin has still slipped.
-- A slip names the first such hoist and replaces any cause, even a hazard on the same tick. It also
-  beats a clear on that tick, which is forgotten, since the rigger can't have seen it.
+- A slip names the first hoist that has slipped and replaces any cause, even a hazard on the same tick.
+  It also beats a clear on that tick, which is forgotten, since the rigger can't have seen it.
 - Once the motors have caught a slip, the frame is no longer at rest. The cause stays the same until
   a clear acts, whatever the counters show, and the clear takes the frame as it then hangs.
 - A hoist has stalled if it's told to travel over half the allowed height difference, and its counter

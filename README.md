@@ -117,7 +117,7 @@ The driver does no input or output. Make a `Group(rig)`, and call it from your o
 | Call | What it does |
 |-|-|
 | `tick(readings, edit orders)` | Takes a [Reading](driver/signals.stet) from each hoist and writes an Order for each. Its [Report](driver/group.stet) has the phase, the progress, the [cause](driver/cause.stet) of any stop, the first heavy or light hoist and whether the group is locked. |
-| `ticket()` | Returns the ticket for the next move, if the group is parked. Take it when the operator presses Go, and never to retry. It goes stale if the group is stopped, a lock is cleared, known loads are given or a hazard comes or goes. |
+| `ticket()` | Returns the ticket for the next move, if the group is parked. Take it when the operator presses Go, and never to retry. It goes stale if the group is stopped, a clear acts, known loads are given or a hazard comes or goes. |
 | `set_known_loads(loads)` | Replaces the known loads, and the loads that the motors last proved until the next release. It cancels the ticket, but leaves a lock. It fails, changing nothing, unless the group is parked and there's one load for each hoist, from its `min_load` to its `max_load`. |
 | `start(Move { ticket, target, speed })` | Begins a move, which is a set-down if it has `is_set_down: true`. It fails if the group isn't parked, it's locked, the ticket is stale, the target is out of range or a set-down has no known loads. |
 | `stop()` | Stops the group on the next tick. |
@@ -247,8 +247,8 @@ series of calls are in [proved.stet](proved.stet).
   is stopped before a simulated frame tilts past its limit. With faster moves, or slower brakes
   and motors, it may not be.
 - On hand-written and generated inputs: the speed ramps, including that a creep settles at the creep
-  speed and gains speed again afterwards, how the shared
-  position slows before it has to wait, the exact percent, and the words of each cause and refusal.
+  speed and gains speed again afterwards. Also how the shared position slows before it has to wait, the
+  exact percent, and the words of each cause and refusal.
 - How far an eased move travels.
 - That a move that's never eased keeps the speeds that it had before there was an Ease.
 - The simulator itself, of which nothing is proved.
@@ -271,8 +271,8 @@ The driver believes its sensors, and a stop takes as long as the brakes do.
 - Slack that's taken up and then let out again by more than the margin is a slip, so the motors come on.
 - An eased move ends by the shared position's speed alone. A hoist that's still catching up then, as
   after the group has slowed for it, is braked while it's running.
-- A fast move takes its whole ramp to reach the creep speed, which is 400 mm from 400 mm/s by default.
-  On the way, only a load shift or a hazard stops a heavy hoist from getting heavier.
+- A fast move takes its whole ramp to reach the creep speed, which is about 400 mm from 400 mm/s by
+  default. On the way, a heavy hoist can get heavier until that's a load shift or an overload.
 - After a stop that wasn't an arrival, a level frame can sink unreported for the `brake_close_ms` until
   the group parks or begins `holding`.
 - `arrived` allows a coast of up to the margin, and the frame then rests where it parked. So it can be
