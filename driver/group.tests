@@ -275,6 +275,68 @@ test "nor does a jammed hoist that shakes" {
   expect bench.tick().cause == :stalled(0)
 }
 
+// Jams a hoist in a lift at 100 mm/s. The next tick is the one that shows its stall.
+fn Bench.about_to_stall(hoist: Size) -> Bench {
+  var bench = Bench.cruising_to(3 * meter), top_speeds = [100 * mm; 3]
+  top_speeds[hoist] = 0
+  loop {
+    bench.obey(top_speeds)
+    if (copy bench).tick().phase is not :moving { return bench }
+    expect not bench.tick().is_locked
+  }
+}
+
+test "a stall comes before a later hoist's load shift on its tick, and locks the group" {
+  var bench = Bench.about_to_stall(0)
+  bench.readings[1].load = 1301
+  bench.expect_stop(:stalled(0))
+  expect bench.group.is_locked
+}
+
+test "a stall that an earlier hoist's load shift hid locks the group after the next release" {
+  var bench = Bench.about_to_stall(1)
+  bench.readings[0].load = 1301
+  bench.expect_stop(:load_shifted(0))
+  report = bench.park()
+  expect report.cause == :load_shifted(0) and not report.is_locked
+
+  bench.readings[0].load = 1000
+  bench.start(3 * meter)
+  bench.go_on_to(:releasing)
+  expect bench.orders.all(order => order.release_brake)
+  bench.expect_stop(:stalled(1))
+  expect bench.group.is_locked
+}
+
+test "a brake that drops comes before a load shift, and a slack chain before both" {
+  var bench = Bench.cruising_to(3 * meter)
+  bench.obey()
+  bench.readings[0].load = 1301
+  bench.readings[2].brake = :between
+  (load, cause): (i32, Cause) = each((1000, :brake_not_open(2)), (99, :slack_chain(1)))
+  bench.readings[1].load = load
+  bench.expect_stop(cause)
+}
+
+test "a load shift comes before a motor that lets go, unless that's on an earlier hoist" {
+  var bench = Bench.cruising_to(3 * meter)
+  bench.obey()
+  shifted = each(0..3)
+  weak = each(0..3)
+  bench.readings[shifted].load = 1301
+  bench.readings[weak].torque = 499
+  bench.expect_stop(if shifted <= weak { :load_shifted(shifted) } else { :torque_lost(weak) })
+}
+
+test "a hoist that barely moves keeps the move going, with no cause and no lock" {
+  var bench = Bench.cruising_to(3 * meter)
+  weak = [100 * mm, 200, 100 * mm]
+  for _ in 1..6000 { _ = bench.obey_and_tick(weak) }
+  report = bench.obey_and_tick(weak)
+  expect report.phase == :moving and report.velocity == 200 and report.slowed_by == 1
+  expect report.cause is none and not report.is_locked
+}
+
 test "a wild load reading isn't passed on to the motor" {
   var bench = Bench(:moving)
   bench.readings[0].load = i32.max_value()
@@ -862,6 +924,20 @@ test "the motors stay off while the crew takes up slack, and the hoist then rest
   expect bench.park().cause == :arrived
 }
 
+test "the margin is measured from as high as a slack chain was raised, taut or let out again" {
+  var bench = Bench.parked_at_one_meter()
+  bench.readings[1].load = 99
+  bench.readings[1].count = 1_005_000
+  bench.expect_parked(:arrived)
+  (load, furthest, too_far): (i32, u32, u32) =
+    each((1000, 1_015_000, 1_015_001), (99, 995_000, 994_999))
+  bench.readings[1].load = load
+  bench.readings[1].count = furthest
+  bench.expect_parked(:arrived)
+  bench.readings[1].count = too_far
+  bench.expect_slip(1)
+}
+
 test "a hoist may only rise past the margin on a tick that shows its own chain slack" {
   var bench = Bench.parked_at_one_meter()
   (raised, load, has_slipped) = each((1, i32(99), false), (1, i32(100), true), (0, i32(99), true))
@@ -1061,6 +1137,20 @@ test "a move that's stopped before its release holds with the new known loads" {
   var bench = Bench.lightened()
   bench.group.stop()
   bench.expect_orders(50, Order { motor: :hold(400) })
+}
+
+test "until the next release, a motor has only let go below half of its new known load" {
+  var bench = Bench.parked_at_one_meter()
+  bench.group.set_known_loads([400, 400, 400])
+  bench.set_loads(600)
+  bench.start(2 * meter)
+  bench.go_on_to(:proving)
+  bench.group.stop()
+  bench.expect_stop(:requested)
+  (torque, cause): (i32, Cause) = each((200, :requested), (199, :torque_lost(1)))
+  bench.readings[1].brake = :open
+  bench.readings[1].torque = torque
+  bench.expect_stop(cause)
 }
 
 test "the next release replaces the known loads with those that the motors prove" {
@@ -1471,15 +1561,18 @@ fn Bench.cruising_to(target: Height, speed: Speed = 100 * mm, rig: Rig = tall) -
   bench
 }
 
-// Each hoist runs as it was last told to, as far as its own speed allows, before the next tick.
-fn Bench.obey_and_tick(edit self, top_speeds: [Int; 3] = [100 * mm; 3]) -> Report {
+// Each hoist runs for a tick as it was last told to, as far as its own speed allows.
+fn Bench.obey(edit self, top_speeds: [Int; 3] = [100 * mm; 3]) {
   for index, order in @orders {
     if order.motor is :run(velocity) {
       travel = Int(velocity).clamp(-top_speeds[index], top_speeds[index]) * @group.rig.tick_ms
       @readings[index].count +%= u32.wrap(travel / 1000)
     }
   }
+}
 
+fn Bench.obey_and_tick(edit self, top_speeds: [Int; 3] = [100 * mm; 3]) -> Report {
+  @obey(top_speeds)
   @tick()
 }
 
@@ -1612,6 +1705,18 @@ test "an eased move doesn't gain speed when the hoist that it slowed for recover
   expect slow.slowed_by == 1 and slow.velocity == 40 * mm
   bench.group.ease()
   expect bench.run_down() == List.filled_by(19, tick => (38 - 2 * tick) * mm)
+}
+
+test "an eased move doesn't wait for a hoist that's still catching up" {
+  var bench = Bench.cruising_to(3 * meter)
+  bench.group.ease()
+  while bench.obey_and_tick().velocity != 4 * mm {}
+  bench.readings[1].count -= 4000
+  expect bench.obey_and_tick().velocity == 2 * mm
+  expect bench.orders.map(order => order.motor) == [:run(2 * mm), :run(22 * mm), :run(2 * mm)]
+  bench.obey()
+  expect bench.readings[1].count < bench.readings[0].count
+  bench.expect_stop(:requested)
 }
 
 test "a move that's eased on any tick ends as requested, even at the target" {

@@ -1,8 +1,8 @@
 // Things that go wrong with the simulated hoists, and what becomes of the frame.
 
-import hoists { Cause, Rig, meter, mm }
+import hoists { Cause, Rig, meter, mm, Phase }
 import hoists/rehearsal { Machine, Rehearsal }
-import ./stage { hung_at_one_meter, in_mid_move, is_at, truss }
+import ./stage { hung_at_one_meter, in_mid_move, is_at, truss, pair_at_one_meter }
 
 type Mishap = lands | snags | gains_a_lamp | jams | loses_its_counter
 
@@ -127,6 +127,16 @@ test "the frame stays up when a brake sticks open" {
   report = stage.tick()
   expect report.phase == :parked and report.cause == :brake_not_closed(1)
   expect is_at(stage, 2 * meter, mm)
+}
+
+test "a simulated brake grips halfway, so it's only late past twice the rig's brake_close_ms" {
+  var stage = pair_at_one_meter()
+  (close_ms, phase, cause): (Int, Phase, Cause) =
+    each((1000, :parked, :arrived), (1010, :holding(1), :brake_not_closed(1)))
+  stage.machines[1].brake_close_ms = close_ms
+  stage.go(1200 * mm, 100 * mm)
+  report = stage.finish()
+  expect report.phase == phase and report.cause == cause and not report.is_locked
 }
 
 test "a fresh command levels the frame and finishes the move, once a jam is cleared" {

@@ -33,6 +33,28 @@ test "one set-down lands a truss with its chains taut, and one Go lifts it again
   expect stage.elapsed - began < 20s
 }
 
+test "a set-down levels a stiff frame that a weak hoist has left both heavy and light" {
+  var stage = pair_at(meter)
+  stage.group.set_known_loads([2800, 6500])
+  stage.frame_stiffness = 120
+  stage.machines[0].top_speed = 60 * mm
+  stage.go(3 * meter, 130 * mm)
+  expect stage.finish().cause == :load_shifted(0) and 7 * mm <= stage.height_difference() <= 8 * mm
+
+  stage.machines[0].top_speed = 260 * mm
+  heights = stage.machines.map(machine => machine.height)
+  for (target, hoist) in [(3 * meter, 1), (meter, 0)] {
+    stage.go(target, 130 * mm)
+    expect stage.finish().cause == :load_shifted(hoist)
+    expect stage.machines.map(machine => machine.height) == heights
+  }
+
+  stage.go(meter, 130 * mm, is_set_down: true)
+  expect stage.finish().cause == :arrived and stage.height_difference() < mm
+  stage.go(3 * meter, 130 * mm)
+  expect stage.finish().cause == :arrived
+}
+
 data Press { is_lifting: Bool, is_set_down: Bool, speed: Int where 20 * mm <= it <= 130 * mm }
 
 type Presses = List<Press> where it.size <= 6
