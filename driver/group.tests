@@ -70,10 +70,6 @@ fn Bench.set_heights(edit self, height: Height) {
   for edit reading in @readings { reading.count = u32.wrap(height) }
 }
 
-fn Bench.keep_up(edit self) {
-  for edit reading in @readings { reading.count = u32(@group.pacer.position()) }
-}
-
 fn Bench.expect_orders(edit self, ticks: Int, order: Order) {
   for _ in 0..ticks {
     _ = @tick()
@@ -219,7 +215,7 @@ test "a load that shifts stops every hoist on the same tick, however slowly it g
   var bench = Bench(each(:releasing, :moving))
   direction = i32(each(1, -1))
   for _ in 0..30 {
-    bench.keep_up()
+    bench.obey()
     bench.readings[1].load += direction * 10
     bench.readings[1].torque += direction * 10
     expect bench.tick().cause is none
@@ -516,8 +512,7 @@ test "progress climbs through every percent, and reaches 100 on arrival" {
 
   var bench = Bench(:moving), percents = List<Int>()
   while bench.group.phase is :moving {
-    bench.keep_up()
-    report = bench.tick()
+    report = bench.obey_and_tick()
     expect (report.percent == 100) == (report.cause == :arrived) and report.slowed_by is none
     percents.push(report.percent)
   }
@@ -532,12 +527,9 @@ test "progress is measured from where the move began, up or down" {
   for edit reading in bench.readings { reading.count = u32(start) }
   bench.start(target)
   bench.go_on_to(:moving)
-  while (bench.group.pacer.position() - start).abs() < 100 * mm {
-    bench.keep_up()
-    _ = bench.tick()
-  }
+  while (bench.group.pacer.position() - start).abs() < 100 * mm { _ = bench.obey_and_tick() }
 
-  bench.keep_up()
+  bench.obey()
   bench.group.stop()
   expect bench.park().percent == 25
 }
@@ -575,28 +567,34 @@ test "a parked group reports a hazard for as long as it lasts" {
   expect bench.tick().hazard is none
 }
 
-// No counter moves, so this ends on the tick that reports hoist 0's stall.
-fn Bench.stalled() -> Bench {
+// Ends on the tick that reports the hoist's stall.
+fn Bench.stalled(hoist: Size) -> Bench {
+  var bench = Bench.about_to_stall(hoist)
+  bench.expect_stop(:stalled(hoist))
+  expect bench.group.is_locked
+  bench
+}
+
+test "counters that never move lock the group on the tick of the stall, and no sooner" {
   var bench = Bench(:moving)
   while bench.group.phase is :moving {
     expect bench.tick().is_locked == (bench.group.phase is :stopping)
   }
 
   expect bench.group.cause == :stalled(0)
-  bench
 }
 
 test "a locked group refuses a move before it looks at the ticket or the target" {
-  var bench = Bench.stalled()
+  var bench = Bench.stalled(0)
   expect bench.start(meter) fails :not_parked
   expect bench.park().is_locked
-  move = Move { ticket: each(0, 1), target: each(meter, meter + 1), speed: 100 * mm }
+  move = Move { ticket: each(0, 1), target: each(3 * meter, 3 * meter + 1), speed: 100 * mm }
   expect bench.group.start(move) fails :locked
   bench.expect_orders(5, Order {})
 }
 
 test "a clear parks the group on the next tick, with a new ticket and the same cause" {
-  var bench = Bench.stalled()
+  var bench = Bench.stalled(0)
   if each(true, false) { _ = bench.park() } else { bench.go_on_to(:holding(0)) }
   bench.set_brakes(:closed)
   earlier = bench.move_to(meter)
@@ -609,7 +607,7 @@ test "a clear parks the group on the next tick, with a new ticket and the same c
 }
 
 test "a clear that's given while the group is stopping is forgotten, even on its last tick" {
-  var bench = Bench.stalled()
+  var bench = Bench.stalled(0)
   bench.set_brakes(:closed)
   while bench.group.phase is :stopping {
     bench.group.clear_lock()
@@ -620,7 +618,7 @@ test "a clear that's given while the group is stopping is forgotten, even on its
 }
 
 test "a clear that meets a brake that isn't closed is forgotten" {
-  var bench = Bench.stalled()
+  var bench = Bench.stalled(0)
   _ = bench.park()
   bench.group.clear_lock()
   bench.readings[1].brake = each(:open, :between)
@@ -642,10 +640,7 @@ fn Bench.arrived() -> Bench {
   bench.set_heights(500 * mm)
   bench.start(meter)
   bench.go_on_to(:moving)
-  while bench.group.phase is :moving {
-    bench.keep_up()
-    _ = bench.tick()
-  }
+  while bench.group.phase is :moving { _ = bench.obey_and_tick() }
 
   expect bench.group.cause == :arrived
   bench
@@ -765,20 +760,12 @@ test "clearing a slip parks the group, which then rests at its new height" {
 }
 
 test "a clear doesn't cover a slip that first shows on its tick" {
-  var bench = if each(true, false) { Bench.stalled() } else { Bench.arrived() }
+  var bench = if each(true, false) { Bench.stalled(0) } else { Bench.arrived() }
   height = bench.park().lowest
   bench.group.clear_lock()
   bench.set_heights(height - 10_001)
   bench.expect_slip(0)
   bench.expect_slip(0)
-}
-
-// Jams hoist 1 in a lift, and ends on the tick that reports its stall.
-fn Bench.jammed() -> Bench {
-  var bench = Bench.cruising_to(3 * meter)
-  while bench.obey_and_tick([100 * mm, 0, 100 * mm]).phase is :moving {}
-  expect bench.group.cause == :stalled(1)
-  bench
 }
 
 fn Bench.expect_clear_to_show_the_stall(edit self) {
@@ -800,7 +787,7 @@ fn Bench.expect_clear_to_lift_the_stall(edit self) {
 }
 
 test "a stall takes a clear of its own, each time that a slip has replaced it" {
-  var bench = Bench.jammed()
+  var bench = Bench.stalled(1)
   _ = bench.park()
   for _ in 0..each(0, 1, 2) {
     bench.readings[0].count -= 10_001
@@ -813,7 +800,7 @@ test "a stall takes a clear of its own, each time that a slip has replaced it" {
 }
 
 test "a stall takes a clear of its own after a brake that opened has replaced it" {
-  var bench = Bench.jammed()
+  var bench = Bench.stalled(1)
   _ = bench.park()
   bench.readings[2].brake = :open
   bench.expect_stop(:brake_not_closed(2))
@@ -824,7 +811,7 @@ test "a stall takes a clear of its own after a brake that opened has replaced it
 }
 
 test "a stall takes a clear of its own after a slip while its brakes were late" {
-  var bench = Bench.jammed()
+  var bench = Bench.stalled(1)
   bench.go_on_to(:holding(0))
   bench.readings[2].count -= 10_001
   bench.expect_slip(2)
@@ -834,7 +821,7 @@ test "a stall takes a clear of its own after a slip while its brakes were late" 
 }
 
 test "a stall that has been cleared doesn't come back after a later slip" {
-  var bench = Bench.jammed()
+  var bench = Bench.stalled(1)
   _ = bench.park()
   bench.expect_clear_to_lift_the_stall()
   bench.readings[0].count -= 10_001
@@ -1090,7 +1077,7 @@ test "known loads replace any earlier ones, and cancel the ticket" {
 }
 
 test "known loads leave a lock and its cause" {
-  var bench = Bench.stalled()
+  var bench = Bench.stalled(0)
   _ = bench.park()
   bench.group.set_known_loads([1000, 1000, 1000])
   expect bench.start(meter) fails :locked
@@ -1219,10 +1206,9 @@ test "each motor proves the greater of its own two loads" {
   bench.expect_stop(:torque_not_proved(weak))
 }
 
-// Follows the shared position for a tick, on which the move has to go on.
+// Obeys the orders for a tick, on which the move has to go on.
 fn Bench.run_on(edit self) -> Report {
-  @keep_up()
-  report = @tick()
+  report = @obey_and_tick()
   expect report.phase == :moving
   report
 }
@@ -1373,13 +1359,10 @@ test "a move that changes direction as it starts is judged by its new one, on al
   expect bench.tick().cause == cause
 }
 
-// Follows the shared position until the move ends, and returns its highest speed on the way.
+// Obeys the orders until the move ends, and returns its highest speed on the way.
 fn Bench.run_to_the_end(edit self) -> Int {
   var fastest = 0
-  while @group.phase is :moving {
-    @keep_up()
-    fastest = max(fastest, @tick().velocity.abs())
-  }
+  while @group.phase is :moving { fastest = max(fastest, @obey_and_tick().velocity.abs()) }
 
   fastest
 }
@@ -1414,7 +1397,7 @@ test "a move gains speed as usual once no hoist is light, and slows again if one
 test "a hoist that's catching up with a creeping move adds a quarter of the creep speed" {
   var bench = Bench.in_relief(:moving, is_lifting: false)
   for _ in 0..20 { _ = bench.run_on() }
-  bench.keep_up()
+  bench.obey()
   bench.readings[0].count += 4000
   _ = bench.tick()
   expect bench.orders.map(order => order.motor) == [:run(-12_500), :run(-10_000), :run(-10_000)]
@@ -1433,7 +1416,7 @@ fn Bench.setting_down(phase: Phase) -> Bench {
 }
 
 test "a set-down is refused without known loads, if nothing else is wrong with it" {
-  var bench = Bench.parked_at_one_meter(), locked = Bench.stalled()
+  var bench = Bench.parked_at_one_meter(), locked = Bench.stalled(0)
   move = Move { ..bench.move_to(0), is_set_down: true }
   expect bench.group.start(move) fails :no_known_loads
   expect bench.group.start(Move { ..move, ticket: move.ticket - 1 }) fails :stale_ticket
