@@ -1,7 +1,7 @@
 // The driver. Each tick takes every hoist's reading, makes one decision for the whole group, and
 // only then writes the orders, so no hoist can act on news that another hasn't had.
 
-part group/rest
+part group/rest, group/lock, group/tickets
 part group_rules, load_rules, order_rules, report_rules
 
 import ./cause { Cause }
@@ -500,24 +500,6 @@ fn Group.note_loads(edit self, readings: [Reading]) {
   }
 }
 
-fn Group.is_holding_a_slip(self) -> Bool {
-  @phase is :holding(_) and @cause is some(:slipped(_)) and @is_locked
-}
-
-fn Group.can_be_cleared(self, readings: [Reading]) -> Bool {
-  @is_locked and @phase is :parked | :holding(_) and unclosed_brake(readings) is none
-}
-
-// The rigger has only looked at what the report shows, so a stall that it doesn't show is next.
-fn Group.clear_shown_fault(edit self) {
-  if @stalled_hoist is some(hoist) and @cause != :stalled(hoist) {
-    @cause = :stalled(hoist)
-  } else {
-    @stalled_hoist = none
-    @is_locked = false
-  }
-}
-
 // Returns the first brake or motor that has undone a step that it had finished.
 fn Group.sequence_fault(self, readings: [Reading]) -> Cause? {
   match @phase {
@@ -732,14 +714,6 @@ fn Group.lost_torque(self, readings: [Reading]) -> Cause? {
 
   none
 }
-
-fn Group.park(edit self) {
-  @latest_ticket = @latest_ticket.checked_add(1) else tickets_ran_out()
-  @enter(:parked)
-}
-
-// At a stop every millisecond, this takes 290 million years.
-fn tickets_ran_out() -> never { panic("the group has run out of tickets") }
 
 fn Group.stop_for(edit self, cause: Cause) {
   @enter(:stopping)

@@ -566,78 +566,6 @@ test "a hoist isn't sent out of the range to meet a shared position that's outsi
   expect bench.orders[0].motor == :run(0)
 }
 
-test "a move is refused if the group is busy, or the target is out of range" {
-  var busy = Bench(each(:starting, :moving, :stopping)), parked = Bench(:parked)
-  expect busy.start(0) fails :not_parked
-  expect parked.start(each(-1, meter + 1)) fails :target_out_of_range
-  parked.expect_orders(5, Order {})
-}
-
-test "each refusal says what's wrong" {
-  expect Refusal.all.map(refusal => "{refusal}") == [
-    "the group isn't parked",
-    "the command wasn't made since the group last parked",
-    "the target is outside the rig's range",
-    "the group is locked until a rigger clears it",
-    "a set-down needs known loads",
-  ]
-}
-
-test "a command that's held down doesn't restart the group when a fault clears" {
-  var bench = Bench(each(under_way))
-  held = bench.move_to(meter)
-  bench.readings[0].load = 0
-  bench.expect_stop(:slack_chain(0))
-  expect bench.group.ticket() is none
-  bench.readings[0].load = 1000
-  _ = bench.park()
-  expect bench.group.start(held) fails :stale_ticket
-  bench.expect_orders(200, Order {})
-
-  bench.group.start(Move { ..held, ticket: bench.group.ticket() else panic("it's parked") })
-  report = bench.tick()
-  expect report.phase == :proving and report.cause is none
-}
-
-test "a command that meets a hazard is used up, and doesn't wait for it to clear" {
-  var bench = Bench(:parked)
-  bench.readings[1].load = 2001
-  move = bench.move_to(meter)
-  bench.group.start(move)
-  bench.expect_stop(:overload(1))
-  bench.readings[1].load = 1000
-  _ = bench.park()
-  expect bench.group.start(move) fails :stale_ticket
-}
-
-test "a stop cancels a move that it overtook" {
-  var bench = Bench(:parked)
-  delayed = bench.move_to(meter)
-  bench.group.stop()
-  bench.expect_orders(1, Order {})
-  expect bench.group.start(delayed) fails :stale_ticket
-}
-
-test "a ticket stays good while the group is left parked" {
-  var bench = Bench(:parked)
-  delayed = bench.move_to(meter)
-  bench.expect_orders(200, Order {})
-  expect bench.group.start(delayed) succeeds
-}
-
-test "a stop beats a move in the same tick, even a later one" {
-  var bench = Bench(:parked)
-  bench.group.stop()
-  bench.start(meter)
-  bench.expect_stop(:requested)
-}
-
-test "a new group can refuse the old one's commands" {
-  var group = Group(three_hoists, first_ticket: 1000)
-  expect group.ticket() == 1000
-  expect group.start(Bench(:parked).move_to(meter)) fails :stale_ticket
-}
-
 test "progress climbs through every percent, and reaches 100 on arrival" {
   var idle = Bench(:parked)
   expect idle.tick().percent == 0
@@ -699,161 +627,6 @@ test "a parked group reports a hazard for as long as it lasts" {
   expect bench.tick().hazard is none
 }
 
-test "counters that never move lock the group on the tick of the stall, and no sooner" {
-  var bench = Bench(:moving)
-  while bench.group.phase is :moving {
-    expect bench.tick().is_locked == (bench.group.phase is :stopping)
-  }
-
-  expect bench.group.cause == :stalled(0)
-}
-
-test "a locked group refuses a move before it looks at the ticket or the target" {
-  var bench = Bench.stalled(0)
-  expect bench.start(meter) fails :not_parked
-  expect bench.park().is_locked
-  move = Move { ticket: each(0, 1), target: each(3 * meter, 3 * meter + 1), speed: 100 * mm }
-  expect bench.group.start(move) fails :locked
-  bench.expect_orders(5, Order {})
-}
-
-test "a clear parks the group on the next tick, with a new ticket and the same cause" {
-  var bench = Bench.stalled(0)
-  if each(true, false) { _ = bench.park() } else { bench.go_on_to(:holding(0)) }
-  bench.set_brakes(:closed)
-  earlier = bench.move_to(meter)
-  bench.group.clear_lock()
-  expect bench.start(meter) fails :locked | :not_parked
-  report = bench.tick()
-  expect report.phase == :parked and not report.is_locked and report.cause == :stalled(0)
-  expect bench.group.start(earlier) fails :stale_ticket
-  expect bench.start(meter) succeeds
-}
-
-test "a clear that's given while the group is stopping is forgotten, even on its last tick" {
-  var bench = Bench.stalled(0)
-  bench.set_brakes(:closed)
-  while bench.group.phase is :stopping {
-    bench.group.clear_lock()
-    _ = bench.tick()
-  }
-
-  expect bench.tick().is_locked
-}
-
-test "a clear that meets a brake that isn't closed is forgotten" {
-  var bench = Bench.stalled(0)
-  _ = bench.park()
-  bench.group.clear_lock()
-  bench.readings[1].brake = each(:open, :between)
-  bench.expect_stop(:brake_not_closed(1))
-  expect bench.park().is_locked and bench.tick().is_locked
-}
-
-test "a clear with no lock doesn't cancel the ticket" {
-  var bench = Bench(:parked)
-  move = bench.move_to(meter)
-  bench.group.clear_lock()
-  bench.expect_orders(1, Order {})
-  expect bench.group.start(move) succeeds
-}
-
-test "a slip is still held after a clear that met an open brake" {
-  var bench = Bench.parked_at_one_meter()
-  bench.set_heights(989_999)
-  bench.expect_slip(0)
-  bench.group.clear_lock()
-  bench.readings[1].brake = :open
-  bench.expect_slip(0)
-  bench.set_brakes(:closed)
-  for _ in 0..100 { bench.expect_slip(0) }
-}
-
-test "clearing a slip parks the group, which then rests at its new height" {
-  var bench = Bench.parked_at_one_meter()
-  earlier = bench.move_to(meter)
-  bench.set_heights(989_999)
-  bench.expect_slip(0)
-  bench.group.clear_lock()
-  bench.expect_parked(:slipped(0))
-  expect bench.group.start(earlier) fails :stale_ticket
-  bench.set_heights(979_999)
-  bench.expect_parked(:slipped(0))
-  bench.set_heights(979_998)
-  bench.expect_slip(0)
-}
-
-test "a clear doesn't cover a slip that first shows on its tick" {
-  var bench = if each(true, false) { Bench.stalled(0) } else { Bench.arrived() }
-  height = bench.park().lowest
-  bench.group.clear_lock()
-  bench.set_heights(height - 10_001)
-  bench.expect_slip(0)
-  bench.expect_slip(0)
-}
-
-fn Bench.expect_clear_to_show_the_stall(edit self) {
-  earlier = @move_to(0)
-  @group.clear_lock()
-  report = @tick()
-  expect report.phase == :parked and report.is_locked and report.cause == :stalled(1)
-  expect @orders == [Order {}; 3] and @group.ticket() == earlier.ticket + 1
-  expect @start(0) fails :locked
-  for _ in 0..5 { expect @tick() == report }
-}
-
-fn Bench.expect_clear_to_lift_the_stall(edit self) {
-  earlier = @move_to(0)
-  @group.clear_lock()
-  @expect_parked(:stalled(1))
-  expect @group.start(earlier) fails :stale_ticket
-  expect (copy self).start(0) succeeds
-}
-
-test "a stall takes a clear of its own, each time that a slip has replaced it" {
-  var bench = Bench.stalled(1)
-  _ = bench.park()
-  for _ in 0..each(0, 1, 2) {
-    bench.readings[0].count -= 10_001
-    bench.expect_slip(0)
-    if each(false, true) { bench.group.clear_lock() }  // Two presses in one tick are one clear.
-    bench.expect_clear_to_show_the_stall()
-  }
-
-  bench.expect_clear_to_lift_the_stall()
-}
-
-test "a stall takes a clear of its own after a brake that opened has replaced it" {
-  var bench = Bench.stalled(1)
-  _ = bench.park()
-  bench.readings[2].brake = :open
-  bench.expect_stop(:brake_not_closed(2))
-  if each(true, false) { _ = bench.park() } else { bench.go_on_to(:holding(2)) }
-  bench.set_brakes(:closed)
-  bench.expect_clear_to_show_the_stall()
-  bench.expect_clear_to_lift_the_stall()
-}
-
-test "a stall takes a clear of its own after a slip while its brakes were late" {
-  var bench = Bench.stalled(1)
-  bench.go_on_to(:holding(0))
-  bench.readings[2].count -= 10_001
-  bench.expect_slip(2)
-  bench.set_brakes(:closed)
-  bench.expect_clear_to_show_the_stall()
-  bench.expect_clear_to_lift_the_stall()
-}
-
-test "a stall that has been cleared doesn't come back after a later slip" {
-  var bench = Bench.stalled(1)
-  _ = bench.park()
-  bench.expect_clear_to_lift_the_stall()
-  bench.readings[0].count -= 10_001
-  bench.expect_slip(0)
-  bench.group.clear_lock()
-  bench.expect_parked(:slipped(0))
-}
-
 test "a frame that passes the margin while its brakes close is off course, and isn't locked" {
   var bench = Bench.arrived()
   bench.set_brakes(:closed)
@@ -887,51 +660,6 @@ test "a requested stop isn't off course for being far from the target" {
   expect bench.park().cause == :requested
 }
 
-test "a command doesn't outlive a hazard that came and went" {
-  var bench = Bench.parked_at_one_meter()
-  move = bench.move_to(0)
-  bench.readings[1].load = 2001
-  _ = bench.tick()
-  bench.readings[1].load = 1000
-  _ = bench.tick()
-  expect bench.group.start(move) fails :stale_ticket
-}
-
-test "a ticket that's taken during a hazard is good for as long as any hazard stands" {
-  var bench = Bench.parked_at_one_meter()
-  bench.readings[1].load = 2001
-  _ = bench.tick()
-  move = bench.move_to(0)
-  bench.readings[1].load = each(2001, 99)
-  bench.expect_orders(9, Order {})
-  if each(true, false) {
-    bench.group.start(move)
-    bench.readings[1].load = 2001
-    bench.expect_stop(:overload(1))
-  } else {
-    bench.readings[1].load = 1000
-    _ = bench.tick()
-    expect bench.group.start(move) fails :stale_ticket
-  }
-}
-
-test "a hazard on a new group's first tick cancels its first ticket" {
-  var bench = Bench(:parked)
-  move = bench.move_to(meter)
-  bench.readings[1].count = 20_001
-  bench.expect_orders(1, Order {})
-  expect bench.group.start(move) fails :stale_ticket
-}
-
-test "a hazard that began before the group parked isn't new once it has" {
-  var bench = Bench(:moving)
-  bench.readings[1].load = 2001
-  _ = bench.park()
-  move = bench.move_to(meter)
-  bench.expect_orders(1, Order {})
-  expect bench.group.start(move) succeeds
-}
-
 test "known loads that don't fit the rig are refused, and change nothing" {
   var bench = if each(true, false) { Bench.weighed() } else { Bench.parked_at_one_meter() }
   before = bench.group
@@ -961,15 +689,6 @@ test "known loads replace any earlier ones, and cancel the ticket" {
   expect bench.group.start(move) fails :stale_ticket
   report = bench.tick()
   expect report.unusual_load == :heavy(0) and report.hazard is none
-}
-
-test "known loads leave a lock and its cause" {
-  var bench = Bench.stalled(0)
-  _ = bench.park()
-  bench.group.set_known_loads([1000, 1000, 1000])
-  expect bench.start(meter) fails :locked
-  report = bench.tick()
-  expect report.is_locked and report.cause == :stalled(0)
 }
 
 test "a slip is held with the known loads that were accepted since the last release" {
