@@ -1,7 +1,7 @@
 // The driver. Each tick takes every hoist's reading, makes one decision for the whole group, and
 // only then writes the orders, so no hoist can act on news that another hasn't had.
 
-part group/rest, group/lock, group/tickets
+part group/rest, group/lock, group/tickets, group/load_checks
 part group_rules, load_rules, order_rules, report_rules
 
 import ./cause { Cause }
@@ -489,17 +489,6 @@ fn Group.decide(edit self, readings: [Reading], survey: Survey) {
   }
 }
 
-fn Group.note_loads(edit self, readings: [Reading]) {
-  require readings.size == @rig.hoists.size
-
-  claim identical(self, Group { ..old self, streaks: @streaks })
-  claim @extends_streaks(old self, readings)
-
-  for index, known in @known_loads {
-    @streaks[index].note(@rig.hoists[index], known, readings[index])
-  }
-}
-
 // Returns the first brake or motor that has undone a step that it had finished.
 fn Group.sequence_fault(self, readings: [Reading]) -> Cause? {
   match @phase {
@@ -555,31 +544,6 @@ fn Group.watch_hoists(edit self, readings: [Reading], survey: Survey) -> Cause? 
   :off_course(try survey.hoist_beyond(@rig.max_height_difference, @pacer.position()))
 }
 
-fn Group.shift_before_release(self, readings: [Reading]) -> Size? {
-  require readings.size == @rig.hoists.size
-
-  for index, reading in readings {
-    if @has_load_shifted(index, reading, change: 0) { return index }
-  }
-
-  none
-}
-
-// `change` is how much the load has risen since the release.
-fn Group.has_load_shifted(self, index: Size, reading: Reading, change: Int) -> Bool {
-  require index < @rig.hoists.size
-
-  limit = @rig.hoists[index].max_load_shift
-  known = @known_loads.get(index) else return change.abs() > limit
-  excess = Int(reading.load) - known
-  if @is_set_down and -excess > limit { return false }
-
-  // A hoist that's in relief may stay heavy or light, as long as it doesn't get much worse.
-  if @pacer.target < @pacer.start and @streaks[index].is_above { return change > limit }
-  if @pacer.target > @pacer.start and @streaks[index].is_below { return -change > limit }
-  excess.abs() > limit
-}
-
 fn Group.continue_move(edit self, readings: [Reading], survey: Survey) {
   require readings.size == @rig.hoists.size
 
@@ -603,26 +567,6 @@ fn Group.unfinished_step(self, readings: [Reading]) -> Cause? {
     :releasing => :brake_not_open(try unopened_brake(readings))
     :parked | :moving | :stopping | :holding(_) => none
   }
-}
-
-// Returns the first hoist that ends a set-down. Its chain is still taut, so the frame can lift
-// again.
-fn Group.landed_hoist(self, readings: [Reading]) -> Size? {
-  require readings.size == @rig.hoists.size
-
-  claim match result {
-    some(hoist) => @bears_out(:set_down(hoist), readings, @pacer.rise())
-    none => not @shows_any_landing(readings)
-  }
-
-  if not @is_set_down { return none }
-  for index, known in @known_loads {
-    hoist = @rig.hoists[index]
-    load = Int(readings[index].load)
-    if known - load > hoist.max_load_shift and load <= 2 * hoist.min_load { return index }
-  }
-
-  none
 }
 
 fn Group.take_next_step(edit self, readings: [Reading], survey: Survey) {
