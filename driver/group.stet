@@ -1,7 +1,7 @@
 // The driver. Each tick takes every hoist's reading, makes one decision for the whole group, and
 // only then writes the orders, so no hoist can act on news that another hasn't had.
 
-part group/rest, group/lock, group/tickets, group/load_checks, group/orders
+part group/rest, group/lock, group/tickets, group/load_checks, group/orders, group/stops
 part group_rules, load_rules, order_rules, report_rules
 
 import ./cause { Cause }
@@ -621,28 +621,6 @@ fn Group.load_to_prove(self, index: Size, reading: Reading) -> Force {
   if @known_loads.get(index) is some(known) { max(reading.load, i32(known)) } else { reading.load }
 }
 
-fn Group.continue_stop(edit self, readings: [Reading], survey: Survey) {
-  require readings.size == @rig.hoists.size
-
-  if (survey.hazard else @lost_torque(readings)) is some(fault) { @note_fault(fault) }
-
-  // The brakes get all of their time even if they read closed, since one that was only just told to
-  // release may yet open before it closes again.
-  if @time_left_ms == 0 {
-    if unclosed_brake(readings) is some(hoist) {
-      @note_fault(:brake_not_closed(hoist))
-      @enter(:holding(hoist))
-    } else {
-      @park()
-    }
-  }
-
-  // This comes last, since any other fault on this tick may be the reason for it.
-  if @cause == :arrived and survey.hoist_beyond(margin(@rig), @pacer.target) is some(hoist) {
-    @cause = :off_course(hoist)
-  }
-}
-
 fn Group.lost_torque(self, readings: [Reading]) -> Cause? {
   require readings.size == @rig.hoists.size
 
@@ -657,23 +635,6 @@ fn Group.lost_torque(self, readings: [Reading]) -> Cause? {
   }
 
   none
-}
-
-fn Group.stop_for(edit self, cause: Cause) {
-  @enter(:stopping)
-  @cause = cause
-
-  // A dead counter looks like a jam, and each new try would run its hoist further unseen.
-  if cause is :stalled(hoist) {
-    @is_locked = true
-    @stalled_hoist = hoist
-  }
-}
-
-// A fault during an ordinary stop becomes its cause. After another fault, it's likely an effect.
-fn Group.note_fault(edit self, fault: Cause) {
-  if @cause is some(cause) and cause.is_fault() { return }
-  @cause = fault
 }
 
 fn Group.enter(edit self, phase: Phase) {

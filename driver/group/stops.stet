@@ -1,0 +1,42 @@
+// How a move ends: the motors hold the frame until the brakes have closed, and the group parks.
+
+part of group
+
+fn Group.stop_for(edit self, cause: Cause) {
+  @enter(:stopping)
+  @cause = cause
+
+  // A dead counter looks like a jam, and each new try would run its hoist further unseen.
+  if cause is :stalled(hoist) {
+    @is_locked = true
+    @stalled_hoist = hoist
+  }
+}
+
+fn Group.continue_stop(edit self, readings: [Reading], survey: Survey) {
+  require readings.size == @rig.hoists.size
+
+  if (survey.hazard else @lost_torque(readings)) is some(fault) { @note_fault(fault) }
+
+  // The brakes get all of their time even if they read closed, since one that was only just told to
+  // release may yet open before it closes again.
+  if @time_left_ms == 0 {
+    if unclosed_brake(readings) is some(hoist) {
+      @note_fault(:brake_not_closed(hoist))
+      @enter(:holding(hoist))
+    } else {
+      @park()
+    }
+  }
+
+  // This comes last, since any other fault on this tick may be the reason for it.
+  if @cause == :arrived and survey.hoist_beyond(margin(@rig), @pacer.target) is some(hoist) {
+    @cause = :off_course(hoist)
+  }
+}
+
+// A fault during an ordinary stop becomes its cause. After another fault, it's likely an effect.
+fn Group.note_fault(edit self, fault: Cause) {
+  if @cause is some(cause) and cause.is_fault() { return }
+  @cause = fault
+}
