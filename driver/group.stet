@@ -1,13 +1,15 @@
 // The driver. Each tick takes every hoist's reading, makes one decision for the whole group, and
 // only then writes the orders, so no hoist can act on news that another hasn't had.
 
-part group/rest, group/steps
-part group/lock
 part group/tickets
-part group/load_checks
-part group/orders
-part group/stops
+part group/steps
 part group/faults
+part group/load_checks
+part group/stops
+part group/rest
+part group/lock
+part group/orders
+part group/report
 part group_rules, load_rules, order_rules, report_rules
 
 import ./cause { Cause }
@@ -58,26 +60,6 @@ pub Refusal is Shown {
       :no_known_loads => "a set-down needs known loads"
     }
   }
-}
-
-pub data Report {
-  phase: Phase,
-  // Why the group stopped, from the tick of the stop until the next move starts.
-  cause: Cause?,
-  // A slack chain, an overload or a tilt that this tick's readings show, in any phase.
-  hazard: Cause?,
-  // The first hoist that this tick's readings show to be heavy or light, in any phase.
-  unusual_load: UnusualLoad?,
-  // Every move is refused until the lock is cleared.
-  is_locked: Bool,
-  // How much of the latest move the frame has covered. It's 100 only once the frame has arrived.
-  percent: Int,
-  // The heights of the lowest hoist and the highest.
-  lowest: MeasuredHeight,
-  highest: MeasuredHeight,
-  // The shared position's velocity, and the hoist that it's slowing for.
-  velocity: Velocity,
-  slowed_by: Size?,
 }
 
 pub type Group {
