@@ -41,10 +41,6 @@ pub type Phase =
   // lock is cleared, if it has slipped.
   | holding(Size)
 
-// A move has to quote the parked group's latest ticket. So a command that's
-// held down, sent twice or delayed past a stop or a hazard can't restart anything.
-pub type Ticket = Int
-
 // A set-down creeps, and ends early once the floor has taken nearly all of one hoist's load.
 pub data Move { ticket: Ticket, target: Height, speed: Speed, is_set_down: Bool = false }
 
@@ -158,7 +154,7 @@ pub fn Group.set_known_loads(edit self, loads: [Int]) fails LoadRefusal {
 
   for index, known in known_loads { @watches[index].replace_proved_load(i32(known)) }
   @known_loads = known_loads
-  @park()
+  @cancel_ticket()
 }
 
 // Begins a move on the next tick, at no more than the slowest hoist's top speed.
@@ -442,7 +438,7 @@ fn Group.decide(edit self, readings: [Reading], survey: Survey) {
       if unclosed_brake(readings) is some(hoist) {
         @stop_for(:brake_not_closed(hoist))
       } else if is_stop_requested or is_cleared or has_hazard_changed {
-        @park()
+        @cancel_ticket()
       }
     }
     :starting | :proving | :releasing | :moving => {

@@ -40,3 +40,8 @@ fn Group.note_fault(edit self, fault: Cause) {
   if @cause is some(cause) and cause.is_fault() { return }
   @cause = fault
 }
+
+fn Group.park(edit self) {
+  @cancel_ticket()
+  @enter(:parked)
+}
