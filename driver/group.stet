@@ -90,6 +90,7 @@ pub type Group {
   claim not @is_set_down or @pacer.velocity.abs() <= @rig.creep_speed
   claim not (@is_locked and @is_under_way())
   claim @is_locked or @stalled_hoist is none
+  claim not @is_locked or @cause is some(:stalled(_) | :slipped(_) | :brake_not_closed(_))
   claim @rest is :released or not @is_released()
   claim not (@pacer.is_eased and @phase is :starting | :proving | :releasing)
 
@@ -415,7 +416,7 @@ fn Group.decide(edit self, readings: [Reading], survey: Survey) {
 
   @time_left_ms = max(@time_left_ms - @rig.tick_ms, 0)
   is_stop_requested = replace(edit @is_stop_requested, false)
-  is_cleared = replace(edit @is_clear_requested, false) and @can_be_cleared(readings)
+  is_clear_requested = replace(edit @is_clear_requested, false)
   has_hazard = survey.hazard is not none
   has_hazard_changed = replace(edit @had_hazard, has_hazard) != has_hazard
   if @phase is :starting {
@@ -432,12 +433,16 @@ fn Group.decide(edit self, readings: [Reading], survey: Survey) {
     return
   }
 
-  if is_cleared { @clear_shown_fault() }
+  if is_clear_requested and @can_be_cleared(readings) {
+    @clear_shown_fault(readings)
+    return
+  }
+
   match @phase {
     :parked => {
       if unclosed_brake(readings) is some(hoist) {
         @stop_for(:brake_not_closed(hoist))
-      } else if is_stop_requested or is_cleared or has_hazard_changed {
+      } else if is_stop_requested or has_hazard_changed {
         @cancel_ticket()
       }
     }
@@ -456,9 +461,7 @@ fn Group.decide(edit self, readings: [Reading], survey: Survey) {
   }
 
   // A stop with no release before it keeps the old heights, or repeated stops could hide a slip.
-  if @rest is :unmeasured
-      or is_cleared
-      or (@rest is :released and @phase is :parked | :holding(_)) {
+  if @rest is :unmeasured or (@rest is :released and @phase is :parked | :holding(_)) {
     @come_to_rest(readings)
   }
 }

@@ -10,12 +10,18 @@ fn Group.can_be_cleared(self, readings: [Reading]) -> Bool {
   @is_locked and @phase is :parked | :holding(_) and unclosed_brake(readings) is none
 }
 
-// The rigger has only looked at what the report shows, so a stall that it doesn't show is next.
-fn Group.clear_shown_fault(edit self) {
+// Parks the group, which then rests as it hangs. The rigger has only looked at what the report
+// shows, so a stall that it doesn't show keeps the group locked, and is shown next.
+fn Group.clear_shown_fault(edit self, readings: [Reading]) {
+  require readings.size == @rig.hoists.size
+
   if @stalled_hoist is some(hoist) and @cause != :stalled(hoist) {
     @cause = :stalled(hoist)
   } else {
     @stalled_hoist = none
     @is_locked = false
   }
+
+  @park()
+  @come_to_rest(readings)
 }
