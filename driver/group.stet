@@ -68,9 +68,9 @@ pub type Group {
   is_set_down: Bool = false,
   time_left_ms: Milliseconds = 0,
   is_stop_requested: Bool = false,
+  lock: Lock = :unlocked,
+  // All that callers see of the lock. Only group/lock.stet sets these two.
   pub readonly is_locked: Bool = false,
-  // The hoist whose stall has locked the group, even if another fault is now the cause.
-  stalled_hoist: Size? = none,
   is_clear_requested: Bool = false,
   // Whether the latest tick showed a hazard.
   had_hazard: Bool = false,
@@ -88,9 +88,13 @@ pub type Group {
   claim @time_left_ms <= time_allowed(@rig, @phase)
   claim every hoist in @rig.hoists { @pacer.cruise_speed <= hoist.top_speed }
   claim not @is_set_down or @pacer.velocity.abs() <= @rig.creep_speed
+  claim @is_locked == (@lock is not :unlocked)
   claim not (@is_locked and @is_under_way())
-  claim @is_locked or @stalled_hoist is none
-  claim not @is_locked or @cause is some(:stalled(_) | :slipped(_) | :brake_not_closed(_))
+  claim match @lock {
+    :unlocked => true
+    :stall(i) => @cause == :stalled(i) or @cause is some(:brake_not_closed(_))
+    :slip | :slip_after_stall(_) => @phase is :holding(i) and @cause == :slipped(i)
+  }
   claim @rest is :released or not @is_released()
   claim not (@pacer.is_eased and @phase is :starting | :proving | :releasing)
 
@@ -427,9 +431,7 @@ fn Group.decide(edit self, readings: [Reading], survey: Survey) {
 
   // A slip comes before a clear, since the rigger can't have seen it yet.
   if @slipped_hoist(readings) is some(hoist) {
-    @enter(:holding(hoist))
-    @cause = :slipped(hoist)
-    @is_locked = true
+    @lock_for_slip(hoist)
     return
   }
 
@@ -457,7 +459,7 @@ fn Group.decide(edit self, readings: [Reading], survey: Survey) {
         @continue_move(readings, survey)
       }
     }
-    :stopping | :holding(_) => if not @is_holding_a_slip() { @continue_stop(readings, survey) }
+    :stopping | :holding(_) => if not @lock.is_for_a_slip() { @continue_stop(readings, survey) }
   }
 
   // A stop with no release before it keeps the old heights, or repeated stops could hide a slip.

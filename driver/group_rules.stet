@@ -190,10 +190,12 @@ spec fn Group.is_cleared(self, readings: [Reading]) -> Bool {
     and not @shows_any_slip(readings)
 }
 
-pub spec fn Group.locking_stall(self) -> Cause? { :stalled(try @stalled_hoist) }
+pub spec fn Group.locking_stall(self) -> Cause? {
+  if @lock is :stall(i) | :slip_after_stall(i) { :stalled(i) } else { none }
+}
 
 spec fn Group.hides_a_stall(self) -> Bool {
-  @stalled_hoist is not none and @cause != @locking_stall()
+  @locking_stall() is not none and @cause != @locking_stall()
 }
 
 // The resting heights are taken on a new group's first tick, when it first parks or holds after a

@@ -47,7 +47,7 @@ fn Group.slipped_hoist(self, readings: [Reading]) -> Size? {
     none => not @shows_any_slip(readings)
   }
 
-  if @rest is not :resting or @is_holding_a_slip() { return none }
+  if @rest is not :resting or @lock.is_for_a_slip() { return none }
   for index, hoist in @rig.hoists {
     distance = hoist.height_at(readings[index].count) - @resting_heights[index]
     if distance.abs() > margin(@rig) { return index }

@@ -14,6 +14,7 @@ const off_percent = 50
 
 fn Group.continue_move(edit self, readings: [Reading], survey: Survey) {
   require readings.size == @rig.hoists.size
+  proved require @is_under_way()
 
   unfinished = @unfinished_step(readings)
   if unfinished is some(fault) and @time_left_ms == 0 {
@@ -90,6 +91,7 @@ fn Group.load_to_prove(self, index: Size, reading: Reading) -> Force {
 }
 
 fn Group.enter(edit self, phase: Phase) {
+  proved require not @lock.is_for_a_slip()
   proved require not @is_locked or phase is :parked | :stopping | :holding(_)
   proved require @rest is :released or phase is not :releasing | :moving
   proved require not (@pacer.is_eased and phase is :starting | :proving | :releasing)

@@ -3,18 +3,16 @@
 part of group
 
 fn Group.stop_for(edit self, cause: Cause) {
+  proved require @is_under_way() or (@phase is :parked and cause is :brake_not_closed(_))
+
   @enter(:stopping)
   @cause = cause
-
-  // A dead counter looks like a jam, and each new try would run its hoist further unseen.
-  if cause is :stalled(hoist) {
-    @is_locked = true
-    @stalled_hoist = hoist
-  }
+  if cause is :stalled(hoist) { @lock_for_stall(hoist) }
 }
 
 fn Group.continue_stop(edit self, readings: [Reading], survey: Survey) {
   require readings.size == @rig.hoists.size
+  proved require not @lock.is_for_a_slip()
 
   if (survey.hazard else @lost_torque(readings)) is some(fault) { @note_fault(fault) }
 
@@ -42,6 +40,8 @@ fn Group.note_fault(edit self, fault: Cause) {
 }
 
 fn Group.park(edit self) {
+  proved require not @lock.is_for_a_slip()
+
   @cancel_ticket()
   @enter(:parked)
 }
