@@ -13,7 +13,7 @@ part group/report
 part group_rules, load_rules, order_rules, report_rules
 
 import ./cause { Cause }
-import ./loads { LoadRefusal, Streak, UnusualLoad, first_unusual_load }
+import ./loads { LoadRefusal, Streak, UnusualLoad, Weight, first_unusual_load, weigh }
 import ./pacer { Pacer }
 import ./rig { Hoist, LoadLimit, Rig }
 import ./rules {
@@ -450,9 +450,8 @@ fn Group.decide(edit self, readings: [Reading], survey: Survey) {
     }
     :starting | :proving | :releasing | :moving => {
       @note_loads(readings)
-      fault = survey.hazard else @sequence_fault(readings) else @watch_hoists(readings, survey)
-      if fault is some(cause) {
-        @stop_for(cause)
+      if @find_fault(readings, survey) is some(fault) {
+        @stop_for(fault)
       } else if is_stop_requested or @pacer.has_run_down(@rig) {
         @stop_for(:requested)
       } else {

@@ -2,6 +2,15 @@
 
 import ./rig { Hoist, LoadLimit, Rig }
 import ./signals { Reading }
+import ./units { Force }
+
+pub type Weight = usual | heavy | light
+
+// Whether a hoist shows more than its shift limit above a load, or below it.
+pub fn weigh(hoist: Hoist, reading: Reading, against: Force) -> Weight {
+  excess = Int(reading.load) - Int(against)
+  if excess.abs() <= hoist.max_load_shift { :usual } else if excess > 0 { :heavy } else { :light }
+}
 
 // A hoist that shows more than its shift limit above its known load, or below it.
 pub type UnusualLoad = heavy(Size) | light(Size)
@@ -42,9 +51,11 @@ pub fn first_unusual_load(rig: Rig, known_loads: [LoadLimit], readings: [Reading
   require known_loads.size <= readings.size, readings.size == rig.hoists.size
 
   for index, known in known_loads {
-    excess = Int(readings[index].load) - known
-    if excess > rig.hoists[index].max_load_shift { return :heavy(index) }
-    if -excess > rig.hoists[index].max_load_shift { return :light(index) }
+    match weigh(rig.hoists[index], readings[index], against: i32(known)) {
+      :heavy => return :heavy(index)
+      :light => return :light(index)
+      :usual => {}
+    }
   }
 
   none

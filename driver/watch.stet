@@ -35,11 +35,6 @@ pub fn Watch.forget_travel(edit self) {
   @unseen_nm = 0
 }
 
-// How much the load has risen since the release.
-pub fn Watch.load_change(self, reading: Reading) -> Int {
-  Int(reading.load) - Int(@load_at_release)
-}
-
 // Whether the motor shows under half of a load that only it can be carrying. A load that has risen
 // since the proof isn't counted, since the motor needs a moment to take that up.
 pub fn Watch.has_lost_torque(self, reading: Reading) -> Bool {

@@ -2,6 +2,20 @@
 
 part of group
 
+// Of several faults on one tick, this order decides which is the cause.
+fn Group.find_fault(edit self, readings: [Reading], survey: Survey) -> Cause? {
+  require readings.size == @rig.hoists.size
+  proved require survey.describes(@rig, readings)
+  proved require @extends_streaks(self, readings)  // This tick's loads have been noted.
+
+  if (survey.hazard else @sequence_fault(readings)) is some(fault) { return fault }
+  if @phase is :releasing | :moving {
+    @watch_hoists(readings, survey)
+  } else {
+    @shift_from_known_loads(readings)
+  }
+}
+
 // Returns the first brake or motor that has undone a step that it had finished.
 fn Group.sequence_fault(self, readings: [Reading]) -> Cause? {
   match @phase {
@@ -14,10 +28,10 @@ fn Group.sequence_fault(self, readings: [Reading]) -> Cause? {
   }
 }
 
-// Looks for a load shift, and for the faults that can only happen while the motors carry the frame.
+// Returns the first hoist's fault, of those that are watched for while the motors carry the frame.
 fn Group.watch_hoists(edit self, readings: [Reading], survey: Survey) -> Cause? {
   require readings.size == @rig.hoists.size
-  proved require survey.describes(@rig, readings)
+  proved require @is_released() and survey.describes(@rig, readings)
   proved require @extends_streaks(self, readings)  // This tick's loads have been noted.
 
   claim have_same_loads(@watches, old @watches)
@@ -34,17 +48,15 @@ fn Group.watch_hoists(edit self, readings: [Reading], survey: Survey) -> Cause? 
     match result {
       some(:stalled(_)) => watch.told_nm(@rig) == 0
       some(_) => is_followed or watch == (old @watches)[i]
-      none => if @is_released() { is_followed } else { watch == (old @watches)[i] }
+      none => is_followed
     }
   }
 
-  if @phase is not :releasing | :moving {
-    return :load_shifted(try @shift_before_release(readings))
-  }
-
   for index, reading in readings {
-    change = @watches[index].load_change(reading)
-    if @has_load_shifted(index, reading, change) { return :load_shifted(index) }
+    if @has_shifted_from_known(index, reading) or @has_shifted_since_release(index, reading) {
+      return :load_shifted(index)
+    }
+
     if @watches[index].has_lost_torque(reading) { return :torque_lost(index) }
     if not @watches[index].follow(@rig, reading.count) {
       // Once a jam is cleared, the hoists need some travel to show it.

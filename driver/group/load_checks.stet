@@ -13,29 +13,65 @@ fn Group.note_loads(edit self, readings: [Reading]) {
   }
 }
 
-fn Group.shift_before_release(self, readings: [Reading]) -> Size? {
+// Returns the first hoist whose load has shifted from its known one.
+fn Group.shift_from_known_loads(self, readings: [Reading]) -> Cause? {
   require readings.size == @rig.hoists.size
 
-  for index, reading in readings {
-    if @has_load_shifted(index, reading, change: 0) { return index }
+  for index in 0..@known_loads.size {
+    if @has_shifted_from_known(index, readings[index]) { return :load_shifted(index) }
   }
 
   none
 }
 
-// `change` is how much the load has risen since the release.
-fn Group.has_load_shifted(self, index: Size, reading: Reading, change: Int) -> Bool {
+// A hoist may only be heavy in relief, and light in relief or in a set-down.
+fn Group.has_shifted_from_known(self, index: Size, reading: Reading) -> Bool {
   require index < @rig.hoists.size
 
-  limit = @rig.hoists[index].max_load_shift
-  known = @known_loads.get(index) else return change.abs() > limit
-  excess = Int(reading.load) - known
-  if @is_set_down and -excess > limit { return false }
+  match @weight_of(index, reading) {
+    :usual => false
+    :heavy => not @is_in_heavy_relief(index)
+    :light => not (@is_in_light_relief(index) or @is_set_down)
+  }
+}
 
-  // A hoist that's in relief may stay heavy or light, as long as it doesn't get much worse.
-  if @pacer.target < @pacer.start and @streaks[index].is_above { return change > limit }
-  if @pacer.target > @pacer.start and @streaks[index].is_below { return -change > limit }
-  excess.abs() > limit
+// A hoist with no known load is held to what it showed at the release. So is one in relief, which
+// may stay heavy or light as long as it doesn't get much worse.
+fn Group.has_shifted_since_release(self, index: Size, reading: Reading) -> Bool {
+  require index < @rig.hoists.size
+
+  match weigh(@rig.hoists[index], reading, against: @watches[index].load_at_release) {
+    :usual => false
+    _ if @known_loads.is_empty() => true
+    :heavy => @is_in_heavy_relief(index)
+    :light => @is_in_light_relief(index) and not @is_landing(index, reading)
+  }
+}
+
+fn Group.weight_of(self, index: Size, reading: Reading) -> Weight {
+  require index < @rig.hoists.size
+
+  known = @known_loads.get(index) else return :usual
+  weigh(@rig.hoists[index], reading, against: i32(known))
+}
+
+fn Group.is_in_heavy_relief(self, index: Size) -> Bool {
+  require index < @rig.hoists.size
+
+  @pacer.target < @pacer.start and @streaks[index].is_above
+}
+
+fn Group.is_in_light_relief(self, index: Size) -> Bool {
+  require index < @rig.hoists.size
+
+  @pacer.target > @pacer.start and @streaks[index].is_below
+}
+
+// Whether the floor is taking this hoist's load in a set-down.
+fn Group.is_landing(self, index: Size, reading: Reading) -> Bool {
+  require index < @rig.hoists.size
+
+  @is_set_down and @weight_of(index, reading) is :light
 }
 
 // Returns the first hoist that ends a set-down. Its chain is still taut, so the frame can lift
@@ -49,10 +85,9 @@ fn Group.landed_hoist(self, readings: [Reading]) -> Size? {
   }
 
   if not @is_set_down { return none }
-  for index, known in @known_loads {
-    hoist = @rig.hoists[index]
-    load = Int(readings[index].load)
-    if known - load > hoist.max_load_shift and load <= 2 * hoist.min_load { return index }
+  for index, reading in readings {
+    is_nearly_slack = reading.load <= 2 * @rig.hoists[index].min_load
+    if is_nearly_slack and @is_landing(index, reading) { return index }
   }
 
   none
