@@ -157,7 +157,7 @@ pub fn Group.set_known_loads(edit self, loads: [Int]) fails LoadRefusal {
     known_loads.push(loads[index])
   }
 
-  for index, known in known_loads { @watches[index].replace_proved_load(i32(known)) }
+  for index, known in known_loads { @watches[index].replace_trusted_load(i32(known)) }
   @known_loads = known_loads
   @cancel_ticket()
 }
@@ -311,7 +311,7 @@ pub fn Group.tick(edit self, readings: [Reading], edit orders: [Order]) -> Repor
 
   // No brake is kept open, and no stop passes for an ordinary one, while a motor has let go.
   claim every i, reading in readings {
-    if has_let_go(reading, @watches[i].proved_load) {
+    if has_let_go(reading, @watches[i].trusted_load) {
       (every order in orders { is_stop(order) })
         and result.cause is not some(:arrived | :requested | :set_down(_))
     }

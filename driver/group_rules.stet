@@ -28,7 +28,7 @@ spec fn Group.releases_on_proof(self, before: Group, readings: [Reading]) -> Boo
 
   every i, reading in readings {
     if @is_released() and not before.is_released() {
-      @watches[i].proved_load == before.greater_load(readings, i)
+      @watches[i].trusted_load == before.greater_load(readings, i)
         and @watches[i].load_at_release == reading.load
         and before.is_proved(readings, i)
     } else {
@@ -306,7 +306,7 @@ spec fn Group.shows_fault_in_motion(self, readings: [Reading], i: Int, rise: Int
 spec fn Group.shows_lost_torque(self, readings: [Reading], i: Int) -> Bool {
   require 0 <= i < readings.size, readings.size == @rig.hoists.size
 
-  has_let_go(readings[i], @watches[i].proved_load)
+  has_let_go(readings[i], @watches[i].trusted_load)
 }
 
 spec fn Group.shows_stall(self, readings: [Reading], i: Int) -> Bool {

@@ -46,7 +46,7 @@ spec fn Group.greater_load(self, readings: [Reading], i: Int) -> Int {
 pub spec fn Group.relies_on_known_loads(self) -> Bool {
   @known_loads.size == @rig.hoists.size and every i, hoist in @rig.hoists {
     hoist.min_load <= @known_loads[i] <= hoist.max_load
-      and @watches[i].proved_load == @known_loads[i]
+      and @watches[i].trusted_load == @known_loads[i]
   }
 }
 

@@ -13,7 +13,7 @@ pub spec fn Group.calls_for(self, order: Order, readings: [Reading], i: Int) -> 
     :hold(force) if @phase is :proving | :releasing =>
       force == (min(max(load, @greater_load(readings, i)), hoist.max_load) * 6).ceil_div(5)
     :hold(force) => @phase is :stopping | :holding(_)
-      and force == min(max(load, Int(@watches[i].proved_load)), hoist.max_load)
+      and force == min(max(load, Int(@watches[i].trusted_load)), hoist.max_load)
     :run(velocity) =>
       @phase is :moving and velocity.abs() <= hoist.top_speed and @watches[i].ordered == velocity
   }

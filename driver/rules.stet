@@ -60,10 +60,10 @@ pub spec fn has_faded(reading: Reading) -> Bool {
   reading.brake is :closed and reading.torque < reading.load
 }
 
-// The brake isn't holding the load, and the motor shows under half of it. A load that has risen
-// since the proof isn't counted, since the motor needs a moment to take that up.
-pub spec fn has_let_go(reading: Reading, proved_load: Int) -> Bool {
-  reading.brake is not :closed and 2 * Int(reading.torque) < min(Int(reading.load), proved_load)
+// The brake isn't holding the load, and the motor shows under half of it. Whatever is above the
+// trusted load isn't counted, since the motor needs a moment to take that up.
+pub spec fn has_let_go(reading: Reading, trusted_load: Int) -> Bool {
+  reading.brake is not :closed and 2 * Int(reading.torque) < min(Int(reading.load), trusted_load)
 }
 
 pub spec fn are_all_closed(readings: [Reading]) -> Bool {

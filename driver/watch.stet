@@ -5,8 +5,9 @@ import ./signals { Reading }
 import ./units { Force, Velocity, meter }
 
 pub type Watch {
-  // The load that the motor proved itself against, or a known load that has replaced it since.
-  pub readonly proved_load: Force = 0,
+  // The load that the motor is taken to carry, even if its sensor fails. It's the one that it
+  // proved at the latest release, or its known load if that was given since.
+  pub readonly trusted_load: Force = 0,
   // What its sensor showed at the release, which is less if the hoist was under its known load.
   pub readonly load_at_release: Force = 0,
   // The hoist's latest order, until its travel has been added to unseen_nm.
@@ -20,25 +21,25 @@ pub fn Watch.unused() -> Watch { Watch {} }
 
 // Call this as the brakes are released. Travel that the counter still hasn't shown is carried over
 // from earlier moves, or a series of short ones could hide a dead counter.
-pub fn Watch.begin_move(edit self, reading: Reading, proved_load: Force) {
-  claim @begins_from(old self, reading) and @proved_load == proved_load
+pub fn Watch.begin_move(edit self, reading: Reading, trusted_load: Force) {
+  claim @begins_from(old self, reading) and @trusted_load == trusted_load
 
   if Int(i32.wrap(reading.count -% @count)).abs() > 1 { self = Watch { count: reading.count } }
-  @proved_load = proved_load
+  @trusted_load = trusted_load
   @load_at_release = reading.load
 }
 
-pub fn Watch.replace_proved_load(edit self, known_load: Force) { @proved_load = known_load }
+pub fn Watch.replace_trusted_load(edit self, known_load: Force) { @trusted_load = known_load }
 
 pub fn Watch.forget_travel(edit self) {
   @ordered = 0
   @unseen_nm = 0
 }
 
-// Whether the motor shows under half of a load that only it can be carrying. A load that has risen
-// since the proof isn't counted, since the motor needs a moment to take that up.
+// Whether the motor shows under half of a load that only it can be carrying. Whatever is above the
+// trusted load isn't counted, since the motor needs a moment to take that up.
 pub fn Watch.has_lost_torque(self, reading: Reading) -> Bool {
-  reading.brake is not :closed and Int(reading.torque) * 2 < min(reading.load, @proved_load)
+  reading.brake is not :closed and Int(reading.torque) * 2 < min(reading.load, @trusted_load)
 }
 
 // Takes in a tick's count, and returns false if the hoist has stalled.
@@ -73,11 +74,11 @@ pub spec fn Watch.shows_stall(self, rig: Rig, count: u32) -> Bool {
 }
 
 pub spec fn Watch.has_loads_of(self, other: Watch) -> Bool {
-  @proved_load == other.proved_load and @load_at_release == other.load_at_release
+  @trusted_load == other.trusted_load and @load_at_release == other.load_at_release
 }
 
 pub spec fn Watch.is_reloaded_copy_of(self, before: Watch, known_load: Force) -> Bool {
-  self == Watch { ..before, proved_load: known_load }
+  self == Watch { ..before, trusted_load: known_load }
 }
 
 pub spec fn Watch.begins_from(self, before: Watch, reading: Reading) -> Bool {

@@ -83,7 +83,7 @@ fn Group.standing_order(self, index: Size, reading: Reading) -> Order {
     // The stop may be for a load sensor that has failed, so a reading that has fallen isn't
     // trusted.
     :stopping | :holding(_) => Order {
-      motor: :hold(Int(@watches[index].proved_load).clamp(load, hoist.max_load)),
+      motor: :hold(Int(@watches[index].trusted_load).clamp(load, hoist.max_load)),
     }
     :moving => never
   }

@@ -64,7 +64,7 @@ fn Group.begin_watches(edit self, readings: [Reading]) {
   claim identical(self, Group { ..old self, watches: @watches })
   claim every i, watch in @watches {
     watch.begins_from((old @watches)[i], readings[i])
-      and watch.proved_load == @greater_load(readings, i)
+      and watch.trusted_load == @greater_load(readings, i)
   }
 
   for index, reading in readings {
