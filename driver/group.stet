@@ -63,7 +63,7 @@ pub type Group {
   pub readonly phase: Phase = :parked,
   latest_ticket: Ticket,
   cause: Cause? = none,
-  pacer: Pacer = Pacer(0, 0, 1),
+  pacer: Pacer = Pacer.idle(),
   // Whether the latest move is a set-down.
   is_set_down: Bool = false,
   time_left_ms: Milliseconds = 0,
@@ -284,16 +284,17 @@ pub fn Group.tick(edit self, readings: [Reading], edit orders: [Order]) -> Repor
 
   // The shared position doesn't pull on a snag, or lower a frame that has landed, unasked.
   claim every i in 0..readings.size {
-    not (@step_nm(before) > 0 and @is_heavy(readings, i))
-      and not (@step_nm(before) < 0 and @is_light(readings, i) and not @is_set_down)
+    not (@travel_nm(before) > 0 and @is_heavy(readings, i))
+      and not (@travel_nm(before) < 0 and @is_light(readings, i) and not @is_set_down)
   }
 
   claim if @must_creep(readings) {
-    @step_nm(before).abs() <= max(@rig.creep_speed, before.pacer.a_step_slower(@rig)) * @rig.tick_ms
+    @travel_nm(before).abs()
+      <= max(@rig.creep_speed, before.pacer.a_step_slower(@rig)) * @rig.tick_ms
   }
 
   claim if @is_set_down {
-    @step_nm(before).abs() <= @rig.creep_speed * @rig.tick_ms and allowed <= @rig.creep_speed
+    @travel_nm(before).abs() <= @rig.creep_speed * @rig.tick_ms and allowed <= @rig.creep_speed
   }
 
   // While the hoists keep up, it's never asked to slow down more sharply than they can follow.

@@ -19,12 +19,12 @@ pub spec fn Group.calls_for(self, order: Order, readings: [Reading], i: Int) -> 
   }
 }
 
-// While the group moves, the shared position takes a step that waits for every hoist, and doesn't
+// While the group moves, the shared position waits for every hoist as it advances, and doesn't
 // stand still unless one is trailing.
 spec fn Group.paces(self, before: Pacer, readings: [Reading], velocity: Int) -> Bool {
   require readings.size == @rig.hoists.size
 
-  @pacer.steps_from(before, velocity, @rig, @must_creep(readings))
+  @pacer.advances_from(before, velocity, @rig, @must_creep(readings))
     and @pacer.eases_from(before, velocity, @rig)
     and (every i in 0..readings.size {
       @pacer.waits_for(height_of(@rig, readings, i), before, @rig)
@@ -33,8 +33,8 @@ spec fn Group.paces(self, before: Pacer, readings: [Reading], velocity: Int) -> 
       or any i in 0..readings.size { not before.may_go_on(height_of(@rig, readings, i), @rig) })
 }
 
-// How far a tick raised the shared position. Finding where it starts isn't a step.
-spec fn Group.step_nm(self, before: Group) -> Int {
+// How far a tick raised the shared position. Finding where it starts doesn't count.
+spec fn Group.travel_nm(self, before: Group) -> Int {
   if before.phase is :starting { 0 } else { @pacer.position_nm - before.pacer.position_nm }
 }
 

@@ -11,19 +11,23 @@ pub type Pacer {
   pub readonly target: Height,
   pub readonly start: MeasuredHeight,
   pub readonly position_nm: Nanometers,
+  // The move's own speed.
   pub readonly cruise_speed: Speed,
-  speed: Pace = 0,
-  // Over the latest tick. The target can cut this short of `speed`.
+  // Over the latest tick.
   pub readonly velocity: Velocity = 0,
   pub readonly is_eased: Bool = false,
 }
   // It never passes the target.
   claim min(@start, @target) * 1000 <= @position_nm <= max(@start, @target) * 1000
-  claim @velocity.abs() <= @speed <= @cruise_speed
+  claim @velocity.abs() <= @cruise_speed
 
 pub fn Pacer.new(start: MeasuredHeight, target: Height, cruise_speed: Speed) -> Pacer {
   Pacer { target, start, position_nm: start * 1000, cruise_speed }
 }
+
+// Stands in until a group's first move. It has nowhere to go, so it shows no progress, and it has
+// the least speed that there is, so it isn't too fast for any hoist.
+pub fn Pacer.idle() -> Pacer { Pacer(start: 0, target: 0, cruise_speed: 1) }
 
 pub fn Pacer.position(self) -> MeasuredHeight {
   claim (result * 1000 - @position_nm).abs() < 1000
@@ -34,6 +38,7 @@ pub fn Pacer.position(self) -> MeasuredHeight {
 pub fn Pacer.is_lifting(self) -> Bool { @position_nm < @target * 1000 }
 pub fn Pacer.has_arrived(self) -> Bool { @remaining_nm() == 0 }
 
+fn Pacer.speed(self) -> Pace { @velocity.abs() }
 fn Pacer.remaining_nm(self) -> Int { (@target * 1000 - @position_nm).abs() }
 
 // How much of the way a frame at this height has covered, rounded down.
@@ -44,18 +49,16 @@ pub fn Pacer.percent_at(self, height: MeasuredHeight) -> Int {
 }
 
 // The most speed that the next tick may have. A move that has to creep gets there a step at a time.
-pub fn Pacer.full_speed(self, rig: Rig, is_creeping: Bool) -> Speed {
+pub fn Pacer.speed_limit(self, rig: Rig, is_creeping: Bool) -> Speed {
   if not is_creeping { return @cruise_speed }
-  min(@cruise_speed, max(rig.creep_speed, @velocity.abs() - speed_step(rig)))
+  min(@cruise_speed, max(rig.creep_speed, @speed() - step(rig)))
 }
 
 // From now on, each tick is at least a step slower than the one before.
 pub fn Pacer.ease(edit self) { @is_eased = true }
 
 // Whether an eased move has no step left to lose, and so has to end.
-pub fn Pacer.has_run_down(self, rig: Rig) -> Bool {
-  @is_eased and @velocity.abs() <= speed_step(rig)
-}
+pub fn Pacer.has_run_down(self, rig: Rig) -> Bool { @is_eased and @speed() <= step(rig) }
 
 // Moves on by one tick, and returns the velocity over that tick. `trailing` is the height of the
 // hoist that has furthest to go.
@@ -67,31 +70,32 @@ pub fn Pacer.advance(
 ) -> Velocity {
   require not @has_run_down(rig)
 
-  claim @steps_from(old self, result, rig, is_creeping)
+  claim @advances_from(old self, result, rig, is_creeping)
   claim @eases_from(old self, result, rig)
   claim @slows_gently_from(old self, rig) or not (old self).is_kept_up_with(trailing, rig)
   claim @waits_for(trailing, old self, rig)
   claim @position_nm != old @position_nm or not (old self).may_go_on(trailing, rig)
 
-  ramped = if @is_eased { @velocity.abs() - speed_step(rig) } else { @ramped_speed(rig) }
-  full_speed = @full_speed(rig, is_creeping)
+  travel_nm = min(@next_speed(rig, trailing, is_creeping) * rig.tick_ms, @remaining_nm())
+  if @is_lifting() {
+    @position_nm += travel_nm
+    @velocity = travel_nm / rig.tick_ms
+  } else {
+    @position_nm -= travel_nm
+    @velocity = -(travel_nm / rig.tick_ms)
+  }
+
+  @velocity
+}
+
+// The speed for the next tick, unless the target cuts that tick short.
+fn Pacer.next_speed(self, rig: Rig, trailing: MeasuredHeight, is_creeping: Bool) -> Int {
+  limit = @speed_limit(rig, is_creeping)
 
   // Until it's down to the creep speed, it waits as it would at the move's own speed. Taking a
   // share of each tick's lower limit would compound, and the ramp would collapse.
-  steady_speed = if full_speed > rig.creep_speed { @cruise_speed } else { full_speed }
-  speed = min(min(ramped, full_speed), @speed_limit(rig, trailing, steady_speed))
-  step_nm = min(speed * rig.tick_ms, @remaining_nm())
-  pace = min(speed, @remaining_nm() / rig.tick_ms)
-  if @is_lifting() {
-    @position_nm += step_nm
-    @velocity = pace
-  } else {
-    @position_nm -= step_nm
-    @velocity = -pace
-  }
-
-  @speed = speed
-  @velocity
+  slowing_from = if limit > rig.creep_speed { @cruise_speed } else { limit }
+  min(min(@ramped_speed(rig), limit), @waiting_speed(rig, trailing, slowing_from))
 }
 
 pub fn Pacer.is_held_back(self, rig: Rig, trailing: MeasuredHeight) -> Bool {
@@ -109,32 +113,32 @@ fn slowing_zone(rig: Rig) -> Int { rig.max_height_difference / 4 }
 
 // The speed falls evenly to zero as the last of the room is used up. This ignores the rig's
 // acceleration, since a level frame matters more than a smooth ride.
-fn Pacer.speed_limit(self, rig: Rig, trailing: MeasuredHeight, full_speed: Speed) -> Pace {
+fn Pacer.waiting_speed(self, rig: Rig, trailing: MeasuredHeight, slowing_from: Speed) -> Pace {
   room = @room(rig, trailing)
   if room <= 0 { return 0 }
   zone = slowing_zone(rig)
-  slowed = if room < zone { full_speed * room / zone } else { full_speed }
+  slowed = if room < zone { slowing_from * room / zone } else { slowing_from }
 
-  // A long tick could otherwise step over the whole zone.
+  // A long tick could otherwise jump over the whole zone.
   min(slowed, room * 1000 / rig.tick_ms)
 }
 
-// The speed that a move gains or loses in one tick.
-fn speed_step(rig: Rig) -> Int { rig.acceleration * rig.tick_ms / 1000 }
+// A step is the speed that a move gains or loses in one tick.
+fn step(rig: Rig) -> Int { rig.acceleration * rig.tick_ms / 1000 }
 
-// Speeds up if there would still be room to stop at the target, and slows down once it has to. It
-// never slows to zero, so that it can't come to rest just short.
+// Speeds up if there would still be room to stop at the target, and slows down once it has to.
+// Unless it's eased, it never slows to zero, so that it can't come to rest just short.
 fn Pacer.ramped_speed(self, rig: Rig) -> Int {
-  change = speed_step(rig)
-  if @can_stop_from(@speed + change, change, rig) { return @speed + change }
-  max(if @can_stop_from(@speed, change, rig) { @speed } else { @speed - change }, change)
+  if @is_eased { return @speed() - step(rig) }
+  if @can_stop_from(@speed() + step(rig), rig) { return @speed() + step(rig) }
+  max(if @can_stop_from(@speed(), rig) { @speed() } else { @speed() - step(rig) }, step(rig))
 }
 
-// Whether a tick at `speed`, and then ticks that are each `change` slower, fit in what's left.
-fn Pacer.can_stop_from(self, speed: Int, change: Int, rig: Rig) -> Bool {
-  require 0 <= speed <= 11 * meter, 1 <= change <= meter
+// Whether a tick at `speed`, and then ticks that are each a step slower, fit in what's left.
+fn Pacer.can_stop_from(self, speed: Int, rig: Rig) -> Bool {
+  require 0 <= speed <= 11 * meter
 
-  speed * (speed + change) * rig.tick_ms / (2 * change) <= @remaining_nm()
+  speed * (speed + step(rig)) * rig.tick_ms / (2 * step(rig)) <= @remaining_nm()
 }
 
 // This is positive for a lift and negative for a descent, for the whole of the move.
@@ -153,9 +157,9 @@ pub spec fn Pacer.lead_over(self, height: Int) -> Int {
   if @direction() > 0 { @position() - height } else { height - @position() }
 }
 
-// A step goes toward the target and not past it, within the speed that's allowed. The velocity is
-// that step's, rounded toward zero.
-pub spec fn Pacer.steps_from(
+// A tick's travel is toward the target and not past it, within the speed that's allowed. The
+// velocity is that travel's, rounded toward zero.
+pub spec fn Pacer.advances_from(
   self,
   before: Pacer,
   velocity: Int,
@@ -163,13 +167,13 @@ pub spec fn Pacer.steps_from(
   is_creeping: Bool,
 ) -> Bool {
   target_nm = before.target * 1000
-  step_nm = (@position_nm - before.position_nm).abs()
+  travel_nm = (@position_nm - before.position_nm).abs()
   @start == before.start
     and @target == before.target
     and @cruise_speed == before.cruise_speed
     and min(before.position_nm, target_nm) <= @position_nm <= max(before.position_nm, target_nm)
-    and step_nm <= before.allowed_speed(rig, is_creeping) * rig.tick_ms
-    and velocity.abs() == step_nm / rig.tick_ms
+    and travel_nm <= before.allowed_speed(rig, is_creeping) * rig.tick_ms
+    and velocity.abs() == travel_nm / rig.tick_ms
     and (velocity == 0 or velocity.sign() == before.direction())
 }
 
@@ -209,8 +213,8 @@ pub spec fn Pacer.is_eased_out(self, rig: Rig) -> Bool {
   @is_eased and @velocity.abs() * 1000 <= rig.acceleration * rig.tick_ms
 }
 
-// A step never ends more than half the allowed height difference ahead of this hoist, and there's
-// none once the position is that far ahead.
+// The position never advances to more than half the allowed height difference ahead of this hoist,
+// and stands still once it's that far ahead.
 pub spec fn Pacer.waits_for(self, height: Int, before: Pacer, rig: Rig) -> Bool {
   limit = rig.max_height_difference / 2
   lead = if before.direction() > 0 { @position() - height } else { height - @position() }

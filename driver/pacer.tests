@@ -32,17 +32,19 @@ test "it ramps within its limits, and lands gently on the target" (
   tick_ms: TickMilliseconds,
 ) {
   rig = Rig { ..usual, acceleration, tick_ms, max_height_difference: 10 * meter }
-  change = acceleration * tick_ms / 1000
-  var pacer = Pacer(start, target, speed)
+  step = acceleration * tick_ms / 1000
+  var pacer = Pacer(start, target, speed), planned = 0
   while not pacer.has_arrived() {
     before = pacer
+    planned = pacer.next_speed(rig, pacer.position(), is_creeping: false)
     velocity = pacer.advance(rig, pacer.position())
-    expect velocity.abs() <= speed and (pacer.speed - before.speed).abs() <= change
+    expect velocity.abs() <= planned <= speed and (planned - before.speed()).abs() <= step
+    expect velocity.abs() == planned or pacer.has_arrived()
     expect pacer.remaining_nm() < before.remaining_nm()
     expect min(start, target) <= pacer.position() <= max(start, target)
   }
 
-  expect pacer.position() == target and pacer.speed <= 2 * change
+  expect pacer.position() == target and planned <= 2 * step
 }
 
 test "it waits 10 mm ahead of a hoist that doesn't move" {

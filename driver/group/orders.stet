@@ -25,7 +25,7 @@ fn Group.give_orders(
   }
 
   claim if @phase is :moving {
-    @pacer.steps_from(old @pacer, result, @rig, is_creeping)
+    @pacer.advances_from(old @pacer, result, @rig, is_creeping)
       and @pacer.eases_from(old @pacer, result, @rig)
       and (@pacer.slows_gently_from(old @pacer, @rig)
         or not (old @pacer).is_kept_up_with(trailing, @rig))
@@ -49,7 +49,7 @@ fn Group.give_orders(
   }
 
   // Catching up is kept gentle, so that a slow move is slow for every hoist.
-  max_correction = @pacer.full_speed(@rig, is_creeping).ceil_div(4)
+  max_correction = @pacer.speed_limit(@rig, is_creeping).ceil_div(4)
   position = @pacer.position()
   velocity = @pacer.advance(@rig, trailing, is_creeping)
   for index, hoist in @rig.hoists {
