@@ -372,23 +372,18 @@ pub fn Group.tick(edit self, readings: [Reading], edit orders: [Order]) -> Repor
   survey = Survey(@rig, readings)
   unusual_load = first_unusual_load(@rig, @known_loads, readings)
   @decide(readings, survey)
-
-  trailing = survey.trailing(@pacer.is_lifting())
-  is_slowed = @phase is :moving and @pacer.is_held_back(@rig, trailing.height)
-  is_creeping = @is_set_down or unusual_load is not none
-  velocity = @give_orders(readings, trailing.height, is_creeping, edit orders)
-  Report {
-    phase: @phase,
-    cause: @cause,
-    hazard: survey.hazard,
-    unusual_load,
-    is_locked: @is_locked,
-    percent: if @cause == :arrived { 100 } else { min(@pacer.percent_at(survey.middle()), 99) },
-    lowest: survey.lowest.height,
-    highest: survey.highest.height,
-    velocity,
-    slowed_by: if is_slowed { trailing.hoist } else { none },
+  if @phase is not :moving {
+    @give_standing_orders(readings, edit orders)
+    return @report(survey, unusual_load, slowed_by: none)
   }
+
+  earlier = @pacer
+  trailing = survey.trailing(@pacer.is_lifting())
+  is_slowed = @pacer.is_held_back(@rig, trailing.height)
+  is_creeping = @is_set_down or unusual_load is not none
+  _ = @pacer.advance(@rig, trailing.height, is_creeping)
+  @give_running_orders(readings, earlier, is_creeping, edit orders)
+  @report(survey, unusual_load, slowed_by: if is_slowed { trailing.hoist } else { none })
 }
 
 fn Group.decide(edit self, readings: [Reading], survey: Survey) {

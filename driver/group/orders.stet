@@ -2,56 +2,36 @@
 
 part of group
 
-// Writes each hoist's order, and returns the shared position's velocity.
-fn Group.give_orders(
+// Has every hoist follow the shared position, which has just advanced from where `earlier` had it.
+fn Group.give_running_orders(
   edit self,
   readings: [Reading],
-  trailing: MeasuredHeight,
+  earlier: Pacer,
   is_creeping: Bool,
   edit orders: [Order],
-) -> Velocity {
+) {
   require readings.size == @rig.hoists.size, orders.size == @rig.hoists.size
-  proved require not @has_eased_out()
-  proved require is_creeping or not @is_set_down
+  proved require @phase is :moving and earlier.target == @pacer.target
 
-  spec allowed = (old @pacer).allowed_speed(old @rig, is_creeping)
+  spec allowed = earlier.allowed_speed(old @rig, is_creeping)
 
+  claim identical(self, Group { ..old self, watches: @watches })
   claim every i, order in orders { @calls_for(order, readings, i) }
   claim every i, watch in old @watches {
     @watches[i].has_loads_of(watch)
       and @watches[i].count == watch.count
       and @watches[i].unseen_nm == watch.unseen_nm
-      and (@phase is :moving or @watches[i].ordered == watch.ordered)
-  }
-
-  claim if @phase is :moving {
-    @pacer.advances_from(old @pacer, result, @rig, is_creeping)
-      and @pacer.eases_from(old @pacer, result, @rig)
-      and (@pacer.slows_gently_from(old @pacer, @rig)
-        or not (old @pacer).is_kept_up_with(trailing, @rig))
-      and @pacer.waits_for(trailing, old @pacer, @rig)
-      and (@pacer.position_nm != old @pacer.position_nm
-        or not (old @pacer).may_go_on(trailing, @rig))
-  } else {
-    result == 0 and @pacer == old @pacer
   }
 
   claim every i, order in orders {
-    if order.motor is :run(speed) {
-      speed == following_speed(@rig, old @pacer, allowed, result, readings, i)
-    }
-  }
-
-  if @phase is not :moving {
-    for index, reading in readings { orders[index] = @standing_order(index, reading) }
-
-    return 0
+    order.motor is :run(speed)
+      and speed == following_speed(@rig, earlier, allowed, @pacer.velocity, readings, i)
   }
 
   // Catching up is kept gentle, so that a slow move is slow for every hoist.
-  max_correction = @pacer.speed_limit(@rig, is_creeping).ceil_div(4)
-  position = @pacer.position()
-  velocity = @pacer.advance(@rig, trailing, is_creeping)
+  max_correction = earlier.speed_limit(@rig, is_creeping).ceil_div(4)
+  position = earlier.position()
+  velocity = @pacer.velocity
   for index, hoist in @rig.hoists {
     height = hoist.height_at(readings[index].count)
     correction = ((position - height) * @rig.gain).clamp(-max_correction, max_correction)
@@ -63,8 +43,15 @@ fn Group.give_orders(
     @watches[index].ordered = ordered
     orders[index] = Order { motor: :run(ordered), release_brake: true }
   }
+}
 
-  velocity
+fn Group.give_standing_orders(self, readings: [Reading], edit orders: [Order]) {
+  require readings.size == @rig.hoists.size, orders.size == @rig.hoists.size
+  proved require @phase is not :moving
+
+  claim every i, order in orders { @calls_for(order, readings, i) }
+
+  for index, reading in readings { orders[index] = @standing_order(index, reading) }
 }
 
 fn Group.standing_order(self, index: Size, reading: Reading) -> Order {

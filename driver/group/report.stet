@@ -21,3 +21,18 @@ pub data Report {
   velocity: Velocity,
   slowed_by: Size?,
 }
+
+fn Group.report(self, survey: Survey, unusual_load: UnusualLoad?, slowed_by: Size?) -> Report {
+  Report {
+    phase: @phase,
+    cause: @cause,
+    hazard: survey.hazard,
+    unusual_load,
+    is_locked: @is_locked,
+    percent: if @cause == :arrived { 100 } else { min(@pacer.percent_at(survey.middle()), 99) },
+    lowest: survey.lowest.height,
+    highest: survey.highest.height,
+    velocity: if @phase is :moving { @pacer.velocity } else { 0 },
+    slowed_by,
+  }
+}
