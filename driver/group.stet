@@ -10,7 +10,13 @@ part group/rest
 part group/lock
 part group/orders
 part group/report
-part group_rules, load_rules, order_rules, report_rules
+
+// These hold the terms of the claims, and are kept apart from the code that they check.
+part group/rules/tick_rules
+part group/rules/load_rules
+part group/rules/order_rules
+part group/rules/report_rules
+part group/rules/law_terms
 
 import ./cause { Cause }
 import ./loads { LoadRefusal, Streak, UnusualLoad, Weight, first_unusual_load, weigh }
@@ -412,7 +418,7 @@ fn Group.decide(edit self, readings: [Reading], survey: Survey) {
   claim @keeps_the_lock(before, readings)
   claim @keeps_its_rest(before, readings)
   claim @keeps_its_loads(before, readings)
-  claim @stays_stopped(before, readings)
+  claim @minds_the_ticket(before, readings)
 
   @time_left_ms = max(@time_left_ms - @rig.tick_ms, 0)
   is_stop_requested = replace(edit @is_stop_requested, false)

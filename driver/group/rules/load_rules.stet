@@ -42,14 +42,6 @@ spec fn Group.greater_load(self, readings: [Reading], i: Int) -> Int {
   if i < @known_loads.size and @known_loads[i] > shown { @known_loads[i] } else { shown }
 }
 
-// The known loads are within their limits, and stand in for the ones that the motors last proved.
-pub spec fn Group.relies_on_known_loads(self) -> Bool {
-  @known_loads.size == @rig.hoists.size and every i, hoist in @rig.hoists {
-    hoist.min_load <= @known_loads[i] <= hoist.max_load
-      and @watches[i].trusted_load == @known_loads[i]
-  }
-}
-
 spec fn Group.is_proved(self, readings: [Reading], i: Int) -> Bool {
   require 0 <= i < readings.size
 
@@ -134,5 +126,3 @@ spec fn Group.must_creep(self, readings: [Reading]) -> Bool {
 
   @is_set_down or any i in 0..readings.size { @is_unusual(readings, i) }
 }
-
-pub spec fn Group.is_setting_down(self) -> Bool { @is_set_down }

@@ -2,6 +2,12 @@
 
 part of group
 
+pub spec fn Group.is_under_way(self) -> Bool {
+  @phase is :starting | :proving | :releasing | :moving
+}
+
+pub spec fn Group.is_released(self) -> Bool { @phase is :releasing | :moving }
+
 pub spec fn Group.follows_from(self, before: Group, readings: [Reading]) -> Bool {
   require readings.size == before.rig.hoists.size
 
@@ -20,7 +26,7 @@ pub spec fn Group.follows_from(self, before: Group, readings: [Reading]) -> Bool
     and @keeps_the_lock(before, readings)
     and @keeps_its_rest(before, readings)
     and @keeps_its_loads(before, readings)
-    and @stays_stopped(before, readings)
+    and @minds_the_ticket(before, readings)
 }
 
 spec fn Group.releases_on_proof(self, before: Group, readings: [Reading]) -> Bool {
@@ -35,6 +41,10 @@ spec fn Group.releases_on_proof(self, before: Group, readings: [Reading]) -> Boo
       @watches[i].has_loads_of(before.watches[i]) and not (@is_released() and has_faded(reading))
     }
   }
+}
+
+spec fn have_same_loads(a: [Watch], b: [Watch]) -> Bool {
+  a.size == b.size and every i, watch in a { watch.has_loads_of(b[i]) }
 }
 
 spec fn Group.minds_the_brakes(self, readings: [Reading]) -> Bool {
@@ -74,6 +84,17 @@ spec fn Group.takes_each_step(self, before: Group, readings: [Reading]) -> Bool 
   }
 }
 
+spec fn Group.has_arrived(self, readings: [Reading]) -> Bool {
+  require readings.size == @rig.hoists.size
+
+  @phase is :moving
+    and not @pacer.is_eased
+    and @pacer.direction() == 0
+    and every i in 0..readings.size {
+      (height_of(@rig, readings, i) - @pacer.target).abs() <= @rig.tolerance
+    }
+}
+
 // Each phase gets the rig's own time, and doesn't outlast it.
 spec fn Group.keeps_time(self, before: Group) -> Bool {
   if @phase != before.phase { return @time_left_ms == time_allowed(@rig, @phase) }
@@ -92,15 +113,6 @@ spec fn time_allowed(rig: Rig, phase: Phase) -> Int {
 
 // Whether the phase's time runs out on the next tick.
 spec fn Group.is_late(self) -> Bool { @time_left_ms <= @rig.tick_ms }
-
-// How long after the latest tick the motors are sure to stay on, following a release.
-pub spec fn Group.powered_for_ms(self) -> Int {
-  match @phase {
-    :releasing | :moving => @rig.tick_ms + @rig.brake_close_ms
-    :stopping => if @rest is :released { @time_left_ms } else { 0 }
-    :parked | :starting | :proving | :holding(_) => 0
-  }
-}
 
 // Travel that a counter hasn't shown is remembered from move to move, until a stall is reported.
 spec fn Group.tracks_headway(self, before: Group, readings: [Reading]) -> Bool {
@@ -122,16 +134,6 @@ spec fn Group.tracks_headway(self, before: Group, readings: [Reading]) -> Bool {
   }
 }
 
-// Whether a hoist has been told to go this far, all while its counter showed about this count.
-pub spec fn Group.awaits_headway(self, i: Int, count: u32, travel_nm: Int) -> Bool {
-  0 <= i < @watches.size
-    and if @watches[i].is_still_at(count) {
-      travel_nm == @watches[i].told_nm(@rig)
-    } else {
-      travel_nm == 0 and not @is_released()
-    }
-}
-
 spec fn Group.stops_when_it_must(self, before: Group, readings: [Reading]) -> Bool {
   require readings.size == before.rig.hoists.size
 
@@ -143,13 +145,6 @@ spec fn Group.stops_when_it_must(self, before: Group, readings: [Reading]) -> Bo
 }
 
 spec fn Group.has_eased_out(self) -> Bool { @phase is :moving and @pacer.is_eased_out(@rig) }
-
-// Whether a move is either ramping down, or will be stopped on the next tick.
-pub spec fn Group.is_winding_down(self) -> Bool {
-  @phase is :moving and (@pacer.is_eased or @is_stop_requested)
-}
-
-pub spec fn Group.latest_speed(self) -> Int { @pacer.velocity.abs() }
 
 // Whether these readings show a fault that ends a move at once, with no wait.
 spec fn Group.shows_fault(self, readings: [Reading], rise: Int) -> Bool {
@@ -163,6 +158,34 @@ spec fn Group.shows_fault(self, readings: [Reading], rise: Int) -> Bool {
       :moving => not are_all_open(readings)
       :parked | :stopping | :holding(_) => false
     }
+}
+
+spec fn Group.shows_fault_in_motion(self, readings: [Reading], i: Int, rise: Int) -> Bool {
+  require 0 <= i < readings.size, readings.size == @rig.hoists.size
+
+  @shows_shift(readings, i, rise)
+    or (@is_released() and @shows_lost_torque(readings, i))
+    or @shows_stall(readings, i)
+    or @is_off_course(readings, i)
+}
+
+spec fn Group.shows_lost_torque(self, readings: [Reading], i: Int) -> Bool {
+  require 0 <= i < readings.size, readings.size == @rig.hoists.size
+
+  has_let_go(readings[i], @watches[i].trusted_load)
+}
+
+spec fn Group.shows_stall(self, readings: [Reading], i: Int) -> Bool {
+  require 0 <= i < readings.size, readings.size == @rig.hoists.size
+
+  @is_released() and @watches[i].shows_stall(@rig, readings[i].count)
+}
+
+spec fn Group.is_off_course(self, readings: [Reading], i: Int) -> Bool {
+  require 0 <= i < readings.size, readings.size == @rig.hoists.size
+
+  @is_released()
+    and (height_of(@rig, readings, i) - @pacer.position()).abs() > @rig.max_height_difference
 }
 
 // A stall or a slip locks the group, and only a clear unlocks it, unless another fault has replaced
@@ -231,9 +254,6 @@ pub spec fn Group.rests_at(self, readings: [Reading]) -> Bool {
     and every i in 0..readings.size { @resting_heights[i] == height_of(@rig, readings, i) }
 }
 
-pub spec fn Group.is_new(self) -> Bool { @rest is :unmeasured }
-pub spec fn Group.is_resting(self) -> Bool { @rest is :resting }
-
 pub spec fn Group.is_locked_by_a_slip(self) -> Bool { @is_locked and @cause is some(:slipped(_)) }
 spec fn Group.has_caught_a_slip(self) -> Bool { @is_locked_by_a_slip() and @phase is :holding(_) }
 
@@ -261,7 +281,7 @@ spec fn Group.shows_slip(self, readings: [Reading], i: Int) -> Bool {
 
 // A tick never starts a move, and never gives out a ticket that has been spent. A parked group's
 // ticket stays good until something stops it, its lock is cleared or a hazard comes or goes.
-spec fn Group.stays_stopped(self, before: Group, readings: [Reading]) -> Bool {
+spec fn Group.minds_the_ticket(self, before: Group, readings: [Reading]) -> Bool {
   require readings.size == @rig.hoists.size == before.rig.hoists.size
 
   is_canceled = before.phase is :parked
@@ -274,71 +294,7 @@ spec fn Group.stays_stopped(self, before: Group, readings: [Reading]) -> Bool {
     and @first_unspent() == before.first_unspent() + if is_canceled { 1 } else { 0 }
 }
 
-pub spec fn Group.is_under_way(self) -> Bool {
-  @phase is :starting | :proving | :releasing | :moving
-}
-
-pub spec fn Group.is_released(self) -> Bool { @phase is :releasing | :moving }
-
-pub spec fn Group.latest_cause(self) -> Cause? { @cause }
-pub spec fn Group.is_clearing(self) -> Bool { @is_clear_requested }
-
 // No ticket below this one can start a move.
 pub spec fn Group.first_unspent(self) -> Int {
   if @phase is :parked { @latest_ticket } else { @latest_ticket + 1 }
-}
-
-// This ticket is spent and nothing is moving, or a stop will see to both on the next tick.
-pub spec fn Group.has_canceled(self, ticket: Ticket) -> Bool {
-  (@first_unspent() > ticket and (@is_stop_requested or not @is_under_way()))
-    or (@is_stop_requested and @ticket() == ticket)
-}
-
-spec fn Group.shows_fault_in_motion(self, readings: [Reading], i: Int, rise: Int) -> Bool {
-  require 0 <= i < readings.size, readings.size == @rig.hoists.size
-
-  @shows_shift(readings, i, rise)
-    or (@is_released() and @shows_lost_torque(readings, i))
-    or @shows_stall(readings, i)
-    or @is_off_course(readings, i)
-}
-
-spec fn Group.shows_lost_torque(self, readings: [Reading], i: Int) -> Bool {
-  require 0 <= i < readings.size, readings.size == @rig.hoists.size
-
-  has_let_go(readings[i], @watches[i].trusted_load)
-}
-
-spec fn Group.shows_stall(self, readings: [Reading], i: Int) -> Bool {
-  require 0 <= i < readings.size, readings.size == @rig.hoists.size
-
-  @is_released() and @watches[i].shows_stall(@rig, readings[i].count)
-}
-
-spec fn Group.is_off_course(self, readings: [Reading], i: Int) -> Bool {
-  require 0 <= i < readings.size, readings.size == @rig.hoists.size
-
-  @is_released()
-    and (height_of(@rig, readings, i) - @pacer.position()).abs() > @rig.max_height_difference
-}
-
-spec fn Group.misses_target(self, readings: [Reading], i: Int) -> Bool {
-  require 0 <= i < readings.size, readings.size == @rig.hoists.size
-
-  is_beyond_margin(@rig, height_of(@rig, readings, i), @pacer.target)
-}
-
-spec fn Group.has_arrived(self, readings: [Reading]) -> Bool {
-  require readings.size == @rig.hoists.size
-
-  @phase is :moving
-    and not @pacer.is_eased
-    and @pacer.direction() == 0
-    and every i in 0..readings.size {
-      (height_of(@rig, readings, i) - @pacer.target).abs() <= @rig.tolerance
-    }
-}
-
-spec fn have_same_loads(a: [Watch], b: [Watch]) -> Bool {
-  a.size == b.size and every i, watch in a { watch.has_loads_of(b[i]) }
 }

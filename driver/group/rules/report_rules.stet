@@ -67,6 +67,12 @@ spec fn Group.keeps_the_cause(self, before: Group, readings: [Reading]) -> Bool 
   }
 }
 
+spec fn Group.misses_target(self, readings: [Reading], i: Int) -> Bool {
+  require 0 <= i < readings.size, readings.size == @rig.hoists.size
+
+  is_beyond_margin(@rig, height_of(@rig, readings, i), @pacer.target)
+}
+
 // Whether these readings bear out a cause for ending the move.
 pub spec fn Group.bears_out(self, cause: Cause, readings: [Reading], rise: Int) -> Bool {
   require readings.size == @rig.hoists.size
