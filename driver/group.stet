@@ -16,6 +16,7 @@ part group/rules/tick_rules
 part group/rules/load_rules
 part group/rules/order_rules
 part group/rules/report_rules
+part group/rules/harms
 part group/rules/law_terms
 
 import ./cause { Cause }
@@ -255,124 +256,44 @@ pub fn Group.tick(edit self, readings: [Reading], edit orders: [Order]) -> Repor
   claim never allocates
   claim terminates
 
+  // The tick follows the rules.
   spec before = old self
-  spec allowed = before.pacer.allowed_speed(before.rig, before.must_creep(readings))
 
   claim @follows_from(before, readings)
+  claim @sets_the_pace(before, readings, result)
   claim every i, order in orders { @calls_for(order, readings, i) }
+  claim @has_hoists_follow(before, readings, orders, result)
   claim @reports(result, before.pacer, readings)
   claim (result.hazard is none) == is_safe(@rig, readings)
 
-  // The shared position starts midway between the hoists, and only moves while they may.
-  claim if @phase is :moving {
-    @paces(before.pacer, readings, result.velocity)
-  } else if before.phase is :starting {
-    result.velocity == 0
-      and @pacer.start == (result.lowest + result.highest) / 2
-      and @pacer.position_nm == @pacer.start * 1000
-  } else {
-    result.velocity == 0 and @pacer == before.pacer
-  }
+  // It never drops the frame.
+  claim @proves_before_releasing(before, readings, orders)
+  claim takes_back_a_faded_release(readings, orders)
+  claim runs_or_rests_with_the_brakes(readings, orders)
+  claim @holds_hard_enough(readings, orders)
 
-  claim every i, order in orders {
-    if order.motor is :run(speed) {
-      speed == following_speed(@rig, before.pacer, allowed, result.velocity, readings, i)
-    }
-  }
-
-  // The harms that those rule out, in terms of what each hoist is told.
-  claim every order in orders {
-    if order.release_brake and not before.is_released() {
-      (every reading in readings { proves_torque(reading) })
-        and every i, known in @known_loads { Int(readings[i].torque) * 10 >= known * 11 }
-    }
-  }
-
-  // The shared position doesn't pull on a snag, or lower a frame that has landed, unasked.
-  claim every i in 0..readings.size {
-    not (@travel_nm(before) > 0 and @is_heavy(readings, i))
-      and not (@travel_nm(before) < 0 and @is_light(readings, i) and not @is_set_down)
-  }
-
-  claim if @must_creep(readings) {
-    @travel_nm(before).abs()
-      <= max(@rig.creep_speed, before.pacer.a_step_slower(@rig)) * @rig.tick_ms
-  }
-
-  claim if @is_set_down {
-    @travel_nm(before).abs() <= @rig.creep_speed * @rig.tick_ms and allowed <= @rig.creep_speed
-  }
-
-  // While the hoists keep up, it's never asked to slow down more sharply than they can follow.
-  claim if @phase is :moving {
-    @pacer.slows_gently_from(before.pacer, @rig) or any i in 0..readings.size {
-      not before.pacer.is_kept_up_with(height_of(@rig, readings, i), @rig)
-    }
-  }
-
-  claim every i, order in orders {
-    if order.release_brake and readings[i].brake is :closed {
-      readings[i].torque >= readings[i].load > 0
-    }
-  }
-
-  // No brake is kept open, and no stop passes for an ordinary one, while a motor has let go.
-  claim every i, reading in readings {
-    if has_let_go(reading, @watches[i].trusted_load) {
-      (every order in orders { is_stop(order) })
-        and result.cause is not some(:arrived | :requested | :set_down(_))
-    }
-  }
-
-  // From an arrival until the group has parked, the frame is only said to have arrived while it's
-  // there.
-  claim if result.cause == :arrived and before.phase is not :parked and not @is_under_way() {
-    every i in 0..readings.size {
-      not is_beyond_margin(@rig, height_of(@rig, readings, i), @pacer.target)
-    }
-  }
-
+  // It stops for danger, and doesn't hide it.
   claim is_safe(@rig, readings) or every order in orders { is_stop(order) }
+  claim @stops_if_a_motor_lets_go(readings, orders, result)
+  claim @only_arrives_at_the_target(before, readings, result)
 
-  claim every order in orders {
-    match order.motor {
-      :run(_) => every reading in readings { reading.brake is :open }
-      :off => not order.release_brake and every reading in readings { reading.brake is :closed }
-      :hold(_) => true
-    }
-  }
+  // The shared position minds the loads and the hoists.
+  claim @spares_unusual_loads(before, readings)
+  claim @creeps_when_it_must(before, readings)
+  claim @sets_down_slowly(before, readings)
+  claim @slows_gently(before, readings)
 
-  // Nor does a motor let go by holding with too little, even if its load sensor has failed.
-  claim every i, hoist in @rig.hoists {
-    if orders[i].motor is :hold(force) {
-      force > 0 and force >= min(readings[i].load, hoist.max_load)
-    }
-  }
+  // No hoist is sent too far or too fast.
+  spec allowed = before.allowed_speed(readings)
 
+  claim @sends_toward_the_target(readings, orders)
+  claim @sends_none_ahead(before, readings, orders)
   claim every i, order in orders {
     if order.motor is :run(speed) {
       is_gentle(speed, allowed, result.velocity, @rig, before.pacer, height_of(@rig, readings, i))
     }
   } by {
     following_is_gentle(@rig, before.pacer, allowed, result.velocity, readings, i)
-  }
-
-  // No order takes a hoist away from the target or past it, so none takes it out of the rig's
-  // range.
-  claim every i, order in orders {
-    if order.motor is :run(speed) {
-      to_go_nm = (@pacer.target - height_of(@rig, readings, i)) * 1000
-      min(to_go_nm, 0) <= speed * @rig.tick_ms <= max(to_go_nm, 0)
-    }
-  }
-
-  // While a hoist trails by half the allowed height difference, none is sent on past the position.
-  claim every i, order in orders {
-    if order.motor is :run(speed) and speed != 0 and speed.sign() == before.pacer.direction() {
-      before.pacer.lead_over(height_of(@rig, readings, i)) > 0 or every j in 0..readings.size {
-        before.pacer.lead_over(height_of(@rig, readings, j)) < @rig.max_height_difference / 2
-      }
-    }
   }
 
   survey = Survey(@rig, readings)

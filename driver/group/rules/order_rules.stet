@@ -19,6 +19,21 @@ pub spec fn Group.calls_for(self, order: Order, readings: [Reading], i: Int) -> 
   }
 }
 
+// The shared position starts midway between the hoists, and only moves while they may.
+spec fn Group.sets_the_pace(self, before: Group, readings: [Reading], report: Report) -> Bool {
+  require readings.size == @rig.hoists.size
+
+  if @phase is :moving {
+    @paces(before.pacer, readings, report.velocity)
+  } else if before.phase is :starting {
+    report.velocity == 0
+      and @pacer.start == (report.lowest + report.highest) / 2
+      and @pacer.position_nm == @pacer.start * 1000
+  } else {
+    report.velocity == 0 and @pacer == before.pacer
+  }
+}
+
 // While the group moves, the shared position waits for every hoist as it advances, and doesn't
 // stand still unless one is trailing.
 spec fn Group.paces(self, before: Pacer, readings: [Reading], velocity: Int) -> Bool {
@@ -33,9 +48,28 @@ spec fn Group.paces(self, before: Pacer, readings: [Reading], velocity: Int) -> 
       or any i in 0..readings.size { not before.may_go_on(height_of(@rig, readings, i), @rig) })
 }
 
-// How far a tick raised the shared position. Finding where it starts doesn't count.
-spec fn Group.travel_nm(self, before: Group) -> Int {
-  if before.phase is :starting { 0 } else { @pacer.position_nm - before.pacer.position_nm }
+// The most speed that the shared position may have on the tick of these readings.
+spec fn Group.allowed_speed(self, readings: [Reading]) -> Int {
+  require readings.size == @rig.hoists.size
+
+  @pacer.allowed_speed(@rig, @must_creep(readings))
+}
+
+spec fn Group.has_hoists_follow(
+  self,
+  before: Group,
+  readings: [Reading],
+  orders: [Order],
+  report: Report,
+) -> Bool {
+  require readings.size == orders.size == @rig.hoists.size == before.rig.hoists.size
+
+  allowed = before.allowed_speed(readings)
+  every i, order in orders {
+    if order.motor is :run(speed) {
+      speed == following_speed(@rig, before.pacer, allowed, report.velocity, readings, i)
+    }
+  }
 }
 
 // A hoist runs at the shared velocity, and may add a quarter of the allowed speed to catch up.
@@ -60,47 +94,4 @@ spec fn following_speed(
 
 spec fn landing_speed(rig: Rig, pacer: Pacer, height: Int) -> Int {
   (pacer.target - height) * 1000 / rig.tick_ms
-}
-
-// A hoist is only sent in the move's direction or toward the shared position, and never much faster
-// than is allowed. Unless it's waiting or landing on the target, what it adds to the shared
-// velocity narrows its gap, by no more than half.
-spec fn is_gentle(
-  speed: Int,
-  allowed: Int,
-  velocity: Int,
-  rig: Rig,
-  pacer: Pacer,
-  height: Int,
-) -> Bool {
-  behind = pacer.position() - height
-  extra = speed - velocity
-  narrows_gently = (extra == 0 or extra.sign() == behind.sign())
-    and extra.abs() * rig.tick_ms <= behind.abs() * 500
-  (speed == 0 or speed.sign() == pacer.direction() or speed.sign() == behind.sign())
-    and 4 * speed.abs() <= 5 * allowed + 3
-    and (speed == 0 or speed == landing_speed(rig, pacer, height) or narrows_gently)
-}
-
-proof fn following_is_gentle(
-  rig: Rig,
-  pacer: Pacer,
-  allowed: Int,
-  velocity: Int,
-  readings: [Reading],
-  i: Int,
-) {
-  require 0 <= i < readings.size, readings.size == rig.hoists.size
-  require velocity.abs() <= allowed <= rig.hoists[i].top_speed
-  require velocity == 0 or velocity.sign() == pacer.direction()
-
-  spec speed = following_speed(rig, pacer, allowed, velocity, readings, i)
-  claim is_gentle(speed, allowed, velocity, rig, pacer, height_of(rig, readings, i))
-
-  gap = (pacer.position() - height_of(rig, readings, i)).abs()
-
-  // The rig keeps gain times tick_ms within 500, so a tick closes at most half of the gap.
-  prove speed == 0
-    or speed == landing_speed(rig, pacer, height_of(rig, readings, i))
-    or (speed - velocity).abs() * rig.tick_ms <= gap * (rig.gain * rig.tick_ms)
 }
