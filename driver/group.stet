@@ -373,8 +373,14 @@ fn Group.decide(edit self, readings: [Reading], survey: Survey) {
     }
     :starting | :proving | :releasing | :moving => {
       @note_loads(readings)
-      if @find_fault(readings, survey) is some(fault) {
-        @stop_for(fault)
+      fault = @find_fault(readings, survey)
+      prove match fault {
+        some(cause) => before.bears_out(cause, readings, @pacer.rise())
+        none => not before.shows_fault(readings, @pacer.rise())
+      }
+
+      if fault is some(cause) {
+        @stop_for(cause)
       } else if is_stop_requested or @pacer.has_run_down(@rig) {
         @stop_for(:requested)
       } else {

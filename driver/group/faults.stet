@@ -35,6 +35,7 @@ fn Group.watch_hoists(edit self, readings: [Reading], survey: Survey) -> Cause? 
   proved require @extends_streaks(self, readings)  // This tick's loads have been noted.
 
   claim have_same_loads(@watches, old @watches)
+  claim result is none | some(:load_shifted(_) | :torque_lost(_) | :stalled(_) | :off_course(_))
   claim match result {
     some(fault) => (old self).bears_out(fault, readings, @pacer.rise())
     none => every i in 0..readings.size {

@@ -16,6 +16,14 @@ fn Group.note_loads(edit self, readings: [Reading]) {
 // Returns the first hoist whose load has shifted from its known one.
 fn Group.shift_from_known_loads(self, readings: [Reading]) -> Cause? {
   require readings.size == @rig.hoists.size
+  proved require not @is_released()
+  proved require @extends_streaks(self, readings)  // This tick's loads have been noted.
+
+  claim match result {
+    some(fault) =>
+      fault is :load_shifted(i) and i < readings.size and @shows_shift(readings, i, @pacer.rise())
+    none => every i in 0..readings.size { not @shows_shift(readings, i, @pacer.rise()) }
+  }
 
   for index in 0..@known_loads.size {
     if @has_shifted_from_known(index, readings[index]) { return :load_shifted(index) }
