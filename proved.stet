@@ -3,13 +3,20 @@
 import ./driver/rules { height_of, is_beyond_margin }
 import ./hoists { Cause, Group, Move, Order, Reading, Rig, Ticket }
 
-pub type Event =
-  | tick(List<Reading>)
-  | start(Move)
-  | stop
-  | ease
-  | set_known_loads(List<Int>)
-  | clear_lock
+// Anything that a caller can do to a group.
+pub type Event = tick(List<Reading>) | command(Command)
+pub type Command = start(Move) | stop | ease | set_known_loads(List<Int>) | clear_lock
+
+// A command that's refused is dropped, and the events go on.
+fn give(edit group: Group, command: Command) {
+  match command {
+    :start(move) => group.start(move) catch _ {}
+    :stop => group.stop()
+    :ease => group.ease()
+    :set_known_loads(loads) => group.set_known_loads(loads) catch _ {}
+    :clear_lock => group.clear_lock()
+  }
+}
 
 // Once a move has ended, no brake is released and no motor runs, whatever happens next, unless a
 // command quotes a later ticket than that move did.
@@ -28,12 +35,8 @@ pub fn stays_stopped(
     invariant not has_ended or not group.is_under_way()
 
     match event {
-      :start(move) if move.ticket > first.ticket => return true
-      :start(move) => group.start(move) catch _ {}
-      :stop => group.stop()
-      :ease => group.ease()
-      :set_known_loads(loads) => group.set_known_loads(loads) catch _ {}
-      :clear_lock => group.clear_lock()
+      :command(:start(move)) if move.ticket > first.ticket => return true
+      :command(command) => give(edit group, command)
       :tick(readings) => {
         report = group.tick(readings, edit orders)
         if report.phase is :stopping | :holding(_) | :parked { has_ended = true }
@@ -96,12 +99,8 @@ fn moves_nothing(edit group: Group, ticket: Ticket, events: [Event], edit orders
     invariant group.has_canceled(ticket)
 
     match event {
-      :start(move) if move.ticket > ticket => return true
-      :start(move) => group.start(move) catch _ {}
-      :stop => group.stop()
-      :ease => group.ease()
-      :set_known_loads(loads) => group.set_known_loads(loads) catch _ {}
-      :clear_lock => group.clear_lock()
+      :command(:start(move)) if move.ticket > ticket => return true
+      :command(command) => give(edit group, command)
       :tick(readings) => {
         _ = group.tick(readings, edit orders)
         if orders.any(order => order.release_brake or order.motor is :run(_)) { return false }
@@ -122,11 +121,7 @@ pub fn outlasts_the_brakes(edit group: Group, events: [Event], edit orders: [Ord
     invariant may_be_open_ms <= group.powered_for_ms()
 
     match event {
-      :start(move) => group.start(move) catch _ {}
-      :stop => group.stop()
-      :ease => group.ease()
-      :set_known_loads(loads) => group.set_known_loads(loads) catch _ {}
-      :clear_lock => group.clear_lock()
+      :command(command) => give(edit group, command)
       :tick(readings) => {
         _ = group.tick(readings, edit orders)
 
@@ -165,11 +160,7 @@ pub fn catches_a_dead_counter(
     invariant not is_counted or group.awaits_headway(hoist, count, travel_nm)
 
     match event {
-      :start(move) => group.start(move) catch _ {}
-      :stop => group.stop()
-      :ease => group.ease()
-      :set_known_loads(loads) => group.set_known_loads(loads) catch _ {}
-      :clear_lock => group.clear_lock()
+      :command(command) => give(edit group, command)
       :tick(readings) => {
         if readings[hoist].count != count { return true }
         if group.tick(readings, edit orders).cause is some(:stalled(_)) { return true }
@@ -200,16 +191,11 @@ pub fn stays_locked(edit group: Group, events: [Event], edit orders: [Order]) ->
     is_newly_cleared = awaits_command and not awaits_clear
     if not is_newly_cleared and group.ticket() is some(ticket) { old_ticket = ticket }
     match event {
-      :start(move) => {
-        if not awaits_clear and move.ticket > old_ticket { awaits_command = false }
-        group.start(move) catch _ {}
-      }
-      :stop => group.stop()
-      :ease => group.ease()
-      :set_known_loads(loads) => group.set_known_loads(loads) catch _ {}
-      :clear_lock => {
-        is_clear_given = true
-        group.clear_lock()
+      :command(command) => {
+        is_fresh = command is :start(move) and move.ticket > old_ticket
+        if is_fresh and not awaits_clear { awaits_command = false }
+        if command is :clear_lock { is_clear_given = true }
+        give(edit group, command)
       }
       :tick(readings) => {
         was_moving = group.phase is :releasing | :moving
@@ -243,11 +229,7 @@ pub fn shows_the_stall_that_it_unlocks(
     invariant stall is none or (stall == group.locking_stall() and shown == group.latest_cause())
 
     match event {
-      :start(move) => group.start(move) catch _ {}
-      :stop => group.stop()
-      :ease => group.ease()
-      :set_known_loads(loads) => group.set_known_loads(loads) catch _ {}
-      :clear_lock => group.clear_lock()
+      :command(command) => give(edit group, command)
       :tick(readings) => {
         was_moving = group.phase is :releasing | :moving
         report = group.tick(readings, edit orders)
@@ -284,13 +266,9 @@ pub fn catches_a_slip(take rig: Rig, events: [Event], edit orders: [Order]) -> B
     invariant not has_slipped or (is_resting and group.phase is :holding(_))
 
     match event {
-      :start(move) => group.start(move) catch _ {}
-      :stop => group.stop()
-      :ease => group.ease()
-      :set_known_loads(loads) => group.set_known_loads(loads) catch _ {}
-      :clear_lock => {
-        is_clear_given = true
-        group.clear_lock()
+      :command(command) => {
+        if command is :clear_lock { is_clear_given = true }
+        give(edit group, command)
       }
       :tick(readings) => {
         is_clearing = replace(edit is_clear_given, false)
@@ -400,17 +378,16 @@ pub fn minds_the_known_loads(take rig: Rig, events: [Event], edit orders: [Order
     invariant every i, load in given { load == group.known_loads[i] }
 
     match event {
-      :start(move) => {
+      // These two are spelled out, since they only count if they're accepted.
+      :command(:start(move)) => {
         group.start(move) catch _ { continue }
         is_set_down = move.is_set_down
       }
-      :stop => group.stop()
-      :ease => group.ease()
-      :set_known_loads(loads) => {
+      :command(:set_known_loads(loads)) => {
         group.set_known_loads(loads) catch _ { continue }
         given = loads
       }
-      :clear_lock => group.clear_lock()
+      :command(command) => give(edit group, command)
       :tick(readings) => {
         velocity = group.tick(readings, edit orders).velocity
         for index, load in given {
@@ -443,11 +420,7 @@ pub fn holds_with_the_known_loads(
     invariant group.relies_on_known_loads()
 
     match event {
-      :start(move) => group.start(move) catch _ {}
-      :stop => group.stop()
-      :ease => group.ease()
-      :set_known_loads(loads) => group.set_known_loads(loads) catch _ {}
-      :clear_lock => group.clear_lock()
+      :command(command) => give(edit group, command)
       :tick(readings) => {
         report = group.tick(readings, edit orders)
         if orders.any(order => order.release_brake) { return true }
@@ -485,18 +458,14 @@ pub fn an_eased_move_slows_and_ends(
     }
 
     match event {
-      :start(move) => group.start(move) catch _ {}
-      :stop => group.stop()
-      :ease => {
-        if group.phase is :moving and not is_eased {
+      :command(command) => {
+        if command is :ease and group.phase is :moving and not is_eased {
           is_eased = true
           speed_when_eased = speed
         }
 
-        group.ease()
+        give(edit group, command)
       }
-      :set_known_loads(loads) => group.set_known_loads(loads) catch _ {}
-      :clear_lock => group.clear_lock()
       :tick(readings) => {
         report = group.tick(readings, edit orders)
         if is_eased {
