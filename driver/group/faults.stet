@@ -54,7 +54,7 @@ fn Group.watch_hoists(edit self, readings: [Reading], survey: Survey) -> Cause? 
   }
 
   for index, reading in readings {
-    if @has_shifted_from_known(index, reading) or @has_shifted_since_release(index, reading) {
+    if @has_shifted_since_release(index, reading) or @has_shifted_from_known(index, reading) {
       return :load_shifted(index)
     }
 

@@ -58,20 +58,25 @@ fn Group.standing_order(self, index: Size, reading: Reading) -> Order {
   require @phase is not :moving, index < @rig.hoists.size
 
   hoist = @rig.hoists[index]
-
-  // A faulty sensor mustn't make a motor pull far harder than its hoist is meant to, or let go.
-  load = Int(reading.load).clamp(hoist.min_load, hoist.max_load)
-  to_prove = Int(@load_to_prove(index, reading)).clamp(load, hoist.max_load)
-  asked = (to_prove * asked_percent).ceil_div(100)
   match @phase {
     :parked | :starting => Order {}
-    :proving => Order { motor: :hold(asked) }
-    :releasing => Order { motor: :hold(asked), release_brake: true }
+    :proving | :releasing => {
+      load = load_to_hold(hoist, reading, at_least: @load_to_prove(index, reading))
+      Order {
+        motor: :hold((load * asked_percent).ceil_div(100)),
+        release_brake: @phase is :releasing,
+      }
+    }
     // The stop may be for a load sensor that has failed, so a reading that has fallen isn't
     // trusted.
     :stopping | :holding(_) => Order {
-      motor: :hold(Int(@watches[index].trusted_load).clamp(load, hoist.max_load)),
+      motor: :hold(load_to_hold(hoist, reading, at_least: @watches[index].trusted_load)),
     }
     :moving => never
   }
+}
+
+// A faulty sensor mustn't make a motor pull far harder than its hoist is meant to, or let go.
+fn load_to_hold(hoist: Hoist, reading: Reading, at_least: Force) -> LoadLimit {
+  Int(max(reading.load, at_least)).clamp(hoist.min_load, hoist.max_load)
 }
