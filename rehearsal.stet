@@ -92,7 +92,8 @@ pub fn Rehearsal.tick(edit self) -> Report {
   report
 }
 
-// Ticks until the group is parked, or is left holding the frame for a brake that won't close.
+// Ticks until the group is parked, or is left holding the frame for a brake that won't close or a
+// hoist that has slipped.
 pub fn Rehearsal.finish(edit self) -> Report {
   loop {
     report = @tick()
