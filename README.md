@@ -53,11 +53,32 @@ close on the next tick, at any speed, and the jerk can be enough to show as a sl
 every fault act at once during a ramp too.
 
 ```stet
-var stage = Rehearsal(rig, [2800, 6500])
-stage.go(6 * meter, 100 * mm)
-for _ in 0..500 { _ = stage.tick() }
-stage.group.ease()
-_ = stage.finish()  // A stop was requested, and the frame is 24.5 mm higher than when it was eased.
+import stage/hoists { Hoist, Rig, meter, mm }
+import stage/hoists/rehearsal { Rehearsal }
+
+fn main() {
+  fast = Hoist {
+    top_speed: 260 * mm,
+    nanometers_per_count: 50_000,
+    min_load: 200,
+    max_load: 5000,
+    max_load_shift: 400,
+  }
+
+  strong = Hoist { ..fast, top_speed: 130 * mm, max_load: 10_000 }
+  rig = Rig { hoists: [fast, strong], lowest_target: 0, highest_target: 12 * meter }
+  var stage = Rehearsal(rig, [2800, 6500])
+
+  stage.go(6 * meter, 100 * mm)
+  for _ in 0..500 { _ = stage.tick() }
+  eased_at = stage.machines[0].height
+  stage.group.ease()
+  _ = stage.finish()
+  travel = (stage.machines[0].height - eased_at) / F64(mm)
+
+  // Prints "The frame rose another 24.5 mm".
+  Console.print("The frame rose another {travel.to_fixed(1)} mm")
+}
 ```
 
 **A frame keeps moving while it eases, so leave it room.** It travels about speed² / (2 × `acceleration`),
@@ -82,17 +103,34 @@ finds as normal, so repeated presses pull harder and harder on a snag.
 has to hold the frame, as after a slip, pulls with the old weight if that's more than its sensor shows.
 
 ```stet
+import stage/hoists { Hoist, Rig, meter, mm }
 import stage/hoists/rehearsal { Obstacle, Rehearsal }
 
-var stage = Rehearsal(rig, [2800, 6500], height: 150 * mm)
-stage.machines[0].floor = Obstacle { height: 100 * mm, stiffness: 280 }
-stage.machines[1].floor = Obstacle { height: 100 * mm, stiffness: 650 }
-stage.group.set_known_loads([2800, 6500])
+fn main() {
+  fast = Hoist {
+    top_speed: 260 * mm,
+    nanometers_per_count: 50_000,
+    min_load: 200,
+    max_load: 5000,
+    max_load_shift: 400,
+  }
 
-stage.go(0, 100 * mm, is_set_down: true)
-_ = stage.finish()  // Hoist 0 has set its load down, at 91 mm.
-stage.go(1200 * mm, 100 * mm)
-_ = stage.finish()  // The frame has arrived.
+  strong = Hoist { ..fast, top_speed: 130 * mm, max_load: 10_000 }
+  rig = Rig { hoists: [fast, strong], lowest_target: 0, highest_target: 12 * meter }
+  var stage = Rehearsal(rig, [2800, 6500], height: 150 * mm)
+  stage.machines[0].floor = Obstacle { height: 100 * mm, stiffness: 280 }
+  stage.machines[1].floor = Obstacle { height: 100 * mm, stiffness: 650 }
+  stage.group.set_known_loads([2800, 6500])
+
+  // Prints "At 91 mm, hoist 0 has set its load down".
+  stage.go(0, 100 * mm, is_set_down: true)
+  landed = stage.finish()
+  if landed.cause is some(cause) { Console.print("At {landed.lowest / mm} mm, {cause}") }
+
+  // Prints "Then the frame has arrived".
+  stage.go(1200 * mm, 100 * mm)
+  if stage.finish().cause is some(cause) { Console.print("Then {cause}") }
+}
 ```
 
 A hoist is *heavy* if it shows more than `max_load_shift` above its known load, and *light* if more
