@@ -89,7 +89,9 @@ pub fn Pacer.advance(
 }
 
 // The speed for the next tick, unless the target cuts that tick short.
-fn Pacer.next_speed(self, rig: Rig, trailing: MeasuredHeight, is_creeping: Bool) -> Int {
+fn Pacer.next_speed(self, rig: Rig, trailing: MeasuredHeight, is_creeping: Bool) -> Pace {
+  proved require not @has_run_down(rig)
+
   limit = @speed_limit(rig, is_creeping)
 
   // Until it's down to the creep speed, it waits as it would at the move's own speed. Taking a

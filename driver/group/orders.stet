@@ -55,7 +55,8 @@ fn Group.give_standing_orders(self, readings: [Reading], edit orders: [Order]) {
 }
 
 fn Group.standing_order(self, index: Size, reading: Reading) -> Order {
-  require @phase is not :moving, index < @rig.hoists.size
+  require index < @rig.hoists.size
+  proved require @phase is not :moving
 
   hoist = @rig.hoists[index]
   match @phase {
