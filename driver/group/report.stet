@@ -23,6 +23,11 @@ pub data Report {
 }
 
 fn Group.report(self, survey: Survey, unusual_load: UnusualLoad?, slowed_by: Size?) -> Report {
+  proved require survey.lowest.height <= survey.highest.height
+
+  claim 0 <= result.percent <= 100 and (result.percent == 100) == (@cause == :arrived)
+  claim result.percent == 100 or @pacer.is_progress(result.percent, result.lowest, result.highest)
+
   Report {
     phase: @phase,
     cause: @cause,
